@@ -1,0 +1,72 @@
+// The plan for one print: a base exposure, the dodges that happen inside it, and the burns that
+// follow it. A plan holds stops and not times, so every time follows the base.
+import ./stops { Twelfths, max_stops, one_stop, unit }
+
+// A lamp can't be switched by hand for less than the shortest base. The longest keeps the
+// arithmetic in range.
+pub const min_base_ms = 1_000
+pub const max_base_ms = 9_999_000
+
+pub type BaseMs = Int where min_base_ms <= it <= max_base_ms
+
+// How much a dodge takes away or a burn adds, in twelfths of a stop.
+pub type Strength = Int where 1 <= it <= max_stops * one_stop
+
+// The time that the printer typed, and the stops that it has been moved by since. They're kept
+// apart so that going up and down again comes back to just the same time.
+pub data Base { start_ms: BaseMs = 10_000, twelfths: Twelfths = 0 }
+  where min_base_ms <= scaled(start_ms, twelfths) <= max_base_ms, "the base time is out of range"
+
+// A part of the print that's dodged or burned.
+pub data Area { name: Text, twelfths: Strength }
+
+pub data Plan { base: Base = Base {}, dodges: List<Area> = [], burns: List<Area> = [] }
+
+// Returns a time changed by some stops, to the nearest millisecond. A half rounds up, so that two
+// one-stop dodges always fit.
+fn scaled(ms: BaseMs, twelfths: Twelfths) -> Size {
+  (ms * stops.factor(twelfths) + unit / 2) / unit
+}
+
+pub fn Base.ms(self) -> BaseMs {
+  claim if @twelfths == 0 { result == @start_ms }
+  claim if @twelfths == one_stop { result == 2 * @start_ms }
+
+  scaled(@start_ms, @twelfths)
+}
+
+// Returns the base moved by some twelfths, or none if that's out of range.
+pub fn Base.moved(self, change: Twelfths) -> Base? {
+  twelfths = try Twelfths.of(@twelfths + change)
+  if BaseMs.of(scaled(@start_ms, twelfths)) is none { return none }
+  Base { start_ms: @start_ms, twelfths }
+}
+
+// Returns how long an area is shaded, so that it gets that many stops less than the base.
+pub fn dodge_ms(base: BaseMs, strength: Strength) -> Size {
+  claim if strength == one_stop { result == base / 2 }
+
+  // No dodge is too short to happen, or longer than the exposure that it's part of.
+  claim 0 < result <= base
+
+  base - scaled(base, -strength)
+}
+
+// Returns how long an area is exposed after the base, so that it gets that many stops more.
+pub fn burn_ms(base: BaseMs, strength: Strength) -> Size {
+  claim if strength == one_stop { result == base }
+  claim result > 0
+
+  scaled(base, strength) - base
+}
+
+// Returns how far the dodges, one after another, would run past the end of the base exposure, or
+// none if they fit.
+pub fn Plan.overrun_ms(self) -> Int? {
+  claim (result is none)
+    == (@dodges.sum(dodge => dodge_ms(@base.ms(), dodge.twelfths)) <= @base.ms())
+
+  base = @base.ms()
+  needed = @dodges.sum(dodge => dodge_ms(base, dodge.twelfths))
+  if needed > base { needed - base } else { none }
+}

@@ -1,0 +1,181 @@
+// Making one print from a plan: the base exposure with its dodges, and then each burn. There's no
+// clock here, so the caller says how much time has passed.
+import ./plan { Plan, burn_ms, dodge_ms }
+
+pub const lead_in_ms = 3_000
+
+// Space does nothing for this long after a countdown stops. Otherwise a key that's held, or hit by
+// reflex, could replace the order to switch off before it had been seen.
+pub const settle_ms = 500
+
+pub type Phase =
+  | ready                    // Waiting, and the lamp hasn't just been on.
+  | lead_in(left_ms: Size)   // The lamp is about to go on.
+  | exposing                 // The lamp should be on.
+  | stopped(settling: Size)  // Waiting, after an exposure has ended or been paused.
+
+// Exposure 0 is the base, and the burns follow. `exposure` is one past the last when the print is
+// finished. `given_ms` is how much of that exposure the paper has had.
+pub type Run {
+  pub readonly plan: Plan,
+  pub readonly exposure: Size = 0,
+  pub readonly given_ms: Size = 0,
+  pub readonly phase: Phase = :ready,
+}
+  // No print is ever started with dodges that don't fit.
+  claim @plan.overrun_ms() is none
+
+  // The paper never gets more than was planned.
+  claim if @exposure <= @plan.burns.size {
+    @given_ms < planned_ms(@plan, @exposure)
+  } else {
+    @exposure == @plan.burns.size + 1 and @given_ms == 0 and @phase is :ready | :stopped(_)
+  }
+
+pub data DodgesDontFit {}
+
+pub fn planned_ms(plan: Plan, exposure: Size) -> Size {
+  require exposure <= plan.burns.size
+
+  base = plan.base.ms()
+  if exposure == 0 { base } else { burn_ms(base, plan.burns[exposure - 1].twelfths) }
+}
+
+pub fn Run.new(plan: Plan) -> Run {
+  claim fails == (plan.overrun_ms() is not none)
+  claim if succeeds {
+    result.plan == plan and result.exposure == 0 and result.given_ms == 0
+  }
+
+  claim if succeeds { result.phase is :ready }
+
+  if plan.overrun_ms() is not none { fail DodgesDontFit {} }
+  Run { plan }
+}
+
+pub fn Run.exposure_count(self) -> Size { @plan.burns.size + 1 }
+pub fn Run.is_finished(self) -> Bool { @exposure == @exposure_count() }
+pub fn Run.is_counting(self) -> Bool { @phase is :lead_in(_) | :exposing }
+pub fn Run.is_settling(self) -> Bool { @phase is :stopped(settling) and settling > 0 }
+
+// Returns how much of the current exposure is still to be given.
+pub fn Run.left_ms(self) -> Size {
+  if @is_finished() { 0 } else { planned_ms(@plan, @exposure) - @given_ms }
+}
+
+// Starts the lead-in to the current exposure, or to the rest of it after a pause.
+pub fn Run.start(edit self) {
+  claim @plan == old @plan and @exposure == old @exposure and @given_ms == old @given_ms
+  claim if old @is_counting() or old @is_finished() or old @is_settling() {
+    @phase == old @phase
+  } else {
+    @phase == :lead_in(lead_in_ms)
+  }
+
+  if @is_counting() or @is_finished() or @is_settling() { return }
+  @phase = :lead_in(lead_in_ms)
+}
+
+// Stops the countdown, and keeps its place.
+pub fn Run.pause(edit self) {
+  claim @plan == old @plan and @exposure == old @exposure and @given_ms == old @given_ms
+  claim not @is_counting()
+
+  match @phase {
+    :lead_in(_) => @phase = :ready
+    :exposing => @phase = :stopped(settle_ms)
+    :ready | :stopped(_) => {}
+  }
+}
+
+// How long it is until the lamp goes on.
+spec fn Run.wait_ms(self) -> Int {
+  if @phase is :lead_in(left) { left } else { 0 }
+}
+
+// Lets some time pass.
+pub fn Run.advance(edit self, ms: Size) {
+  claim @plan == old @plan
+
+  // Time alone never starts an exposure.
+  claim if not old @is_counting() {
+    not @is_counting() and @exposure == old @exposure and @given_ms == old @given_ms
+  }
+
+  // A countdown uses up its lead-in, and then its exposure, a millisecond for each that passes.
+  claim if old @is_counting() and ms < old @wait_ms() + old @left_ms() {
+    @exposure == old @exposure
+      and @is_counting()
+      and (@phase is :exposing) == (ms >= old @wait_ms())
+      and @wait_ms() == max(old @wait_ms() - ms, 0)
+      and @given_ms == old @given_ms + max(ms - old @wait_ms(), 0)
+  }
+
+  // Then it stops, and waits at the beginning of the next exposure.
+  claim if old @is_counting() and ms >= old @wait_ms() + old @left_ms() {
+    @exposure == old @exposure + 1 and @given_ms == 0 and @phase == :stopped(settle_ms)
+  }
+
+  lit_ms = match @phase {
+    :ready => return
+    :stopped(settling) => {
+      @phase = :stopped(max(settling - ms, 0))
+      return
+    }
+    :lead_in(left) if ms < left => {
+      @phase = :lead_in(left - ms)
+      return
+    }
+    :lead_in(left) => ms - left
+    :exposing => ms
+  }
+
+  if lit_ms < @left_ms() {
+    (@given_ms, @phase) = (@given_ms + lit_ms, :exposing)
+  } else {
+    (@exposure, @given_ms, @phase) = (@exposure + 1, 0, :stopped(settle_ms))
+  }
+}
+
+// Goes back to the beginning of this exposure, or to the one before if it hasn't begun.
+pub fn Run.go_back(edit self) {
+  if @is_counting() { return }
+  if @given_ms == 0 and @exposure > 0 { @exposure -= 1 }
+  (@given_ms, @phase) = (0, :ready)
+}
+
+// Leaves out what's left of this exposure.
+pub fn Run.skip(edit self) {
+  if @is_counting() or @is_finished() { return }
+  (@exposure, @given_ms, @phase) = (@exposure + 1, 0, :ready)
+}
+
+// The dodge at `index` of the plan, and how much longer its area has to be shaded.
+pub data Shading { index: Size, left_ms: Size }
+
+// How long the first `count` dodges take, one after another.
+spec fn dodging_ms(plan: Plan, count: Int) -> Int {
+  plan.dodges[..count].sum(dodge => dodge_ms(plan.base.ms(), dodge.twelfths))
+}
+
+// Returns the dodge that's due. They begin with the base exposure, and follow in the plan's order.
+pub fn Run.shading(self) -> Shading? {
+  claim (result is none) == (@exposure > 0 or @given_ms >= dodging_ms(@plan, @plan.dodges.size))
+  claim if result is some(due) {
+    due.index < @plan.dodges.size
+      and dodging_ms(@plan, due.index) <= @given_ms
+      and due.left_ms == dodging_ms(@plan, due.index + 1) - @given_ms
+      and due.left_ms > 0
+  }
+
+  if @exposure > 0 { return none }
+  var end_ms = 0
+  for index, dodge in @plan.dodges {
+    invariant end_ms == dodging_ms(@plan, index) and end_ms <= @given_ms
+
+    end_ms += dodge_ms(@plan.base.ms(), dodge.twelfths)
+    if @given_ms < end_ms { return Shading { index, left_ms: end_ms - @given_ms } }
+  }
+
+  none
+}

@@ -1,0 +1,74 @@
+import ./plan { Area, Base, BaseMs, Strength }
+
+fn plan_of(base: BaseMs, dodges: [Strength], burns: [Strength]) -> Plan {
+  Plan {
+    base: Base { start_ms: base },
+    dodges: dodges.map(twelfths => Area { name: "dodge", twelfths }),
+    burns: burns.map(twelfths => Area { name: "burn", twelfths }),
+  }
+}
+
+test "dodges that don't fit are refused" {
+  expect Run.new(plan_of(8_000, [12, 12, 12], [])) fails DodgesDontFit {}
+}
+
+test "the dodges follow one another inside the base, and then it waits for the burn" {
+  var run = Run.new(plan_of(16_000, [12, 6], [12]))
+  run.start()
+  run.advance(2_999)
+  expect run.phase == :lead_in(1)
+  run.advance(1)
+  expect run.phase == :exposing and run.shading() == Shading { index: 0, left_ms: 8_000 }
+  run.advance(8_000)
+  expect run.shading() == Shading { index: 1, left_ms: 4_686 }
+  run.advance(4_686)
+  expect run.shading() is none and run.left_ms() == 3_314
+  run.advance(3_600_000)
+  expect not run.is_counting() and run.exposure == 1 and run.left_ms() == 16_000
+}
+
+test "Space can't hide the end of an exposure" {
+  var run = Run.new(plan_of(1_000, [], [12]))
+  run.start()
+  run.advance(4_000)
+  run.start()
+  expect not run.is_counting()
+  run.advance(500)
+  run.start()
+  expect run.phase == :lead_in(3_000)
+}
+
+test "going back restarts a paused exposure, and then goes to the one before" {
+  var run = Run.new(plan_of(8_000, [], [12, 24]))
+  run.skip()
+  run.start()
+  run.advance(4_000)
+  run.skip()
+  run.go_back()
+  expect run.exposure == 1 and run.left_ms() == 7_000
+  run.pause()
+  run.go_back()
+  expect run.exposure == 1 and run.left_ms() == 8_000
+  run.go_back()
+  run.go_back()
+  expect run.exposure == 0
+}
+
+type Press = space | pause | nothing
+
+test "however it's paused, the lamp is on for just the planned times" (presses: List<Press>) {
+  var run = Run.new(plan_of(2_000, [12], [12, 24])), lit = [0, 0, 0], step = 0
+  while not run.is_finished() {
+    match presses.get(step / 17) else :space {
+      :space => run.start()
+      :pause => run.pause()
+      :nothing => {}
+    }
+
+    if run.phase is :exposing { lit[run.exposure] += 100 }
+    run.advance(100)
+    step += 1
+  }
+
+  expect lit == [2_000, 2_000, 6_000]
+}

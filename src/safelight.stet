@@ -101,9 +101,15 @@ pub fn lights_out() -> Text {
   "{defaults}{Ink.text.sequence()}\x1b[?25l\x1b[H\x1b[2J"
 }
 
-// Returns what to write to give the terminal its own colors and its cursor back.
+// Returns what to write to give the terminal its own colors and its cursor back. It erases only
+// below the cursor, so that the report of a panic stays.
 pub fn lights_on() -> Text {
-  "\x1b]110\x1b\\\x1b]111\x1b\\\x1b]112\x1b\\\x1b[0m\x1b[?25h\x1b[2J"
+  "\x1b]110\x1b\\\x1b]111\x1b\\\x1b]112\x1b\\\x1b[0m\x1b[?25h\x1b[J"
+}
+
+// Returns a message in dim red on black, to print outside the full screen. The ink is left on.
+pub fn in_ink(message: Str) -> Text {
+  message.lines().map(line => "{Ink.text.sequence()}{dimmable(line)}\x1b[K\r\n").join("")
 }
 
 // Stands between the interface library and the real screen.

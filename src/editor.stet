@@ -1,0 +1,105 @@
+// A plan that's being edited, and the row of it that's selected.
+import ./plan { Area, Base, BaseMs, Plan, Strength }
+import ./stops { Increment }
+
+// The base is the first row. The dodges follow it, and then the burns.
+pub type Row = base | dodge(Size) | burn(Size)
+
+pub type Kind = dodge | burn
+
+pub type Editor {
+  pub readonly plan: Plan = Plan {},
+  pub readonly selected: Size = 0,
+  pub readonly increment: Increment = :third,
+}
+  claim @selected <= @plan.dodges.size + @plan.burns.size
+
+pub data OutOfRange {}
+
+pub fn Editor.new() -> Editor { Editor {} }
+
+pub fn Editor.replace_plan(edit self, plan: Plan) { (@plan, @selected) = (plan, 0) }
+
+pub fn Editor.row_count(self) -> Int { 1 + @plan.dodges.size + @plan.burns.size }
+
+pub fn Editor.row(self, position: Size) -> Row {
+  if position == 0 { return :base }
+  if position <= @plan.dodges.size { return :dodge(position - 1) }
+  :burn(position - 1 - @plan.dodges.size)
+}
+
+// Returns the selected dodge or burn, or none if the base is selected.
+pub fn Editor.selected_area(self) -> Area? {
+  match @row(@selected) {
+    :base => none
+    :dodge(index) => @plan.dodges[index]
+    :burn(index) => @plan.burns[index]
+  }
+}
+
+pub fn Editor.select_previous(edit self) {
+  if @selected > 0 { @selected -= 1 }
+}
+
+pub fn Editor.select_next(edit self) {
+  if @selected < @row_count() - 1 { @selected += 1 }
+}
+
+pub fn Editor.next_increment(edit self) { @increment = @increment.next() }
+
+pub fn Editor.set_base(edit self, ms: BaseMs) {
+  claim @plan.base.ms() == ms
+  claim @plan.dodges == old @plan.dodges and @plan.burns == old @plan.burns
+
+  @plan.base = Base { start_ms: ms }
+}
+
+// Makes the selected row's time longer or shorter by one increment.
+pub fn Editor.adjust(edit self, is_longer: Bool) {
+  claim if fails { self == old self }
+
+  change = if is_longer { @increment.twelfths } else { -@increment.twelfths }
+  match @row(@selected) {
+    :base => @plan.base = @plan.base.moved(change) else fail OutOfRange {}
+    :dodge(index) => strengthen(edit @plan.dodges[index], change)
+    :burn(index) => strengthen(edit @plan.burns[index], change)
+  }
+}
+
+fn strengthen(edit area: Area, change: Int) {
+  area.twelfths = Strength.of(area.twelfths + change) else fail OutOfRange {}
+}
+
+// Adds an area of one increment after the others of its kind, and selects it.
+pub fn Editor.add(edit self, kind: Kind, name: Str) {
+  area = Area { name, twelfths: @increment.twelfths }
+  match kind {
+    :dodge => {
+      @plan.dodges.push(area)
+      @selected = @plan.dodges.size
+    }
+    :burn => {
+      @plan.burns.push(area)
+      @selected = @plan.dodges.size + @plan.burns.size
+    }
+  }
+}
+
+pub fn Editor.rename(edit self, name: Str) {
+  match @row(@selected) {
+    :base => {}
+    :dodge(index) => @plan.dodges[index].name = name
+    :burn(index) => @plan.burns[index].name = name
+  }
+}
+
+// Removes the selected dodge or burn, and selects the row above it.
+pub fn Editor.remove(edit self) {
+  match @row(@selected) {
+    :base => return
+    :dodge(index) => _ = @plan.dodges.remove(index)
+    :burn(index) => _ = @plan.burns.remove(index)
+  }
+
+  @selected -= 1
+}

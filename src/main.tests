@@ -13,14 +13,15 @@ fn press(process: HostProcess, keys: Str, expected: Str) {
 
 fn start(arguments: Str = "") -> HostProcess {
   process = start_command(arguments, has_terminal: true)
-  press(process, "", "Count")
+  press(process, "", "Base")
   process
 }
 
 test "quitting gives the terminal its colors back" with scenarios {
   scenarios.run(main, autostart: false, () => {
     process = start()
-    process.type_text("q")
+    press(process, each("q", "\x03"), "Put your paper away")
+    process.type_text("y")
     expect process.wait_for_exit(1s) == 0
     expect process.terminal_output().ends_with(safelight.lights_on())
   })

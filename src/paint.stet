@@ -1,0 +1,31 @@
+// Puts text on a frame. The screens draw only through these, so they can only draw in an Ink.
+import extra/tui { Frame, Run }
+import ./safelight { Ink, dimmable }
+
+// Paints every cell, for a terminal that doesn't erase in the current background.
+pub fn black(edit frame: Frame) {
+  for row in 0..frame.rows { text(edit frame, 0, row, " ".repeat(frame.columns), :text) }
+}
+
+pub fn text(edit frame: Frame, column: Int, row: Int, line: Str, ink: Ink) {
+  frame.put(column, row, dimmable(line), ink.style())
+}
+
+pub fn width(line: Str) -> Size { tui.display_width(dimmable(line)) }
+
+// Returns the line cut or padded to just this many columns.
+pub fn fitted(line: Str, columns: Size) -> Text {
+  cut = tui.truncate(dimmable(line), columns)
+  cut + " ".repeat(max(columns - width(cut), 0))
+}
+
+pub fn wrapped(paragraph: Str, columns: Size) -> List<Text> {
+  if paragraph.is_empty() { return [] }
+  tui.wrap([Run { text: dimmable(paragraph) }], columns)
+    .map(row => copy row.map(run => run.text).join("").trim_end())
+}
+
+// Returns the first item to show in a list of `height` rows, so that the selected one is in sight.
+pub fn first_visible(count: Int, selected: Size, height: Int) -> Size {
+  max(min(selected - height / 2, count - height), 0)
+}

@@ -29,3 +29,9 @@ pub fn wrapped(paragraph: Str, columns: Size) -> List<Text> {
 pub fn first_visible(count: Int, selected: Size, height: Int) -> Size {
   max(min(selected - height / 2, count - height), 0)
 }
+
+// A line that's too long for the frame is cut.
+pub fn centered(edit frame: Frame, row: Int, line: Str, ink: Ink) {
+  cut = tui.truncate(dimmable(line), frame.columns)
+  text(edit frame, (frame.columns - width(cut)) / 2, row, cut, ink)
+}

@@ -3,6 +3,7 @@ import unicode
 import extra/tui { Event, Key }
 import ./editor { Editor, Kind }
 import ./plan { BaseMs, max_base_ms, min_base_ms }
+import ./run { Run }
 import ./seconds
 import ./stops { max_stops }
 
@@ -16,10 +17,10 @@ pub type Field = base_seconds | new_area(Kind) | area_name
 
 pub data Entry { field: Field, text: Text = "" }
 
-pub type Mode = planning | typing(Entry)
+pub type Mode = planning | typing(Entry) | running(Run)
 
 // Something that only happens if the next key is y.
-pub type Question = quit
+pub type Question = quit | abandon_print
 
 pub type App {
   pub readonly editor: Editor = Editor.new(),
@@ -27,9 +28,19 @@ pub type App {
   pub readonly question: Question? = none,
   pub readonly notice: Text = fog_reminder,  // This stays until the next key.
   pub readonly has_quit: Bool = false,
+  clock_ms: Int = 0,
 }
 
 pub fn App.new() -> App { App {} }
+
+pub fn App.is_counting(self) -> Bool { @mode is :running(run) and run.is_counting() }
+
+// Brings a run up to the present. `elapsed` is from a clock that never goes back. A countdown
+// follows that clock and not the number of calls, so a slow terminal can't stretch it.
+pub fn App.tick(edit self, elapsed: Duration) {
+  if edit @mode is :running(run) { run.advance(elapsed.ms() - @clock_ms) }
+  @clock_ms = elapsed.ms()
+}
 
 pub fn App.handle(edit self, event: Event) {
   match event {
@@ -56,14 +67,19 @@ fn App.press(edit self, key: Key) {
   match @mode {
     :planning => @press_planning(command)
     :typing(_) => @press_typing(key)
+    :running(_) => @press_running(command)
   }
 }
 
-fn App.ask_to_quit(edit self) { @question = :quit }
+// A stray key mustn't spoil a countdown.
+fn App.ask_to_quit(edit self) {
+  if @is_counting() { @notice = "Pause before you quit." } else { @question = :quit }
+}
 
 fn App.confirm(edit self, question: Question) {
   match question {
     :quit => @has_quit = true
+    :abandon_print => @mode = :planning
   }
 }
 
@@ -81,6 +97,7 @@ fn App.press_planning(edit self, key: Key) {
       @mode = :typing(Entry { field: :area_name, text: area.name })
     }
     :char('x') | :delete => @editor.remove()
+    :char(' ') => @begin_run()
     :char('q') => @ask_to_quit()
     else => {}
   }
@@ -93,6 +110,29 @@ fn App.adjust(edit self, is_longer: Bool) {
     } else {
       "A dodge or a burn is from 1/12 to {max_stops} stops."
     }
+  }
+}
+
+fn App.begin_run(edit self) {
+  run = Run(@editor.plan) catch _ {
+    return @notice.add("Not started. Weaken or remove a dodge: a longer base won't help.")
+  }
+
+  @mode = :running(run)
+}
+
+fn App.press_running(edit self, key: Key) {
+  :running(run) = edit @mode else return
+  match key {
+    :char(' ') if run.is_finished() => if not run.is_settling() { @mode = :planning }
+    :char(' ') => run.start()
+    :char('p') | :escape if run.is_counting() => run.pause()
+    :escape if run.is_under_way() => @question = :abandon_print
+    :escape => @mode = :planning
+    :left => run.go_back()
+    :right => run.skip()
+    :char('q') => @ask_to_quit()
+    else => {}
   }
 }
 

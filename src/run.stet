@@ -58,6 +58,9 @@ pub fn Run.is_finished(self) -> Bool { @exposure == @exposure_count() }
 pub fn Run.is_counting(self) -> Bool { @phase is :lead_in(_) | :exposing }
 pub fn Run.is_settling(self) -> Bool { @phase is :stopped(settling) and settling > 0 }
 
+// Returns whether the paper has had some of its light, but not all.
+pub fn Run.is_under_way(self) -> Bool { (@exposure > 0 or @given_ms > 0) and not @is_finished() }
+
 // Returns how much of the current exposure is still to be given.
 pub fn Run.left_ms(self) -> Size {
   if @is_finished() { 0 } else { planned_ms(@plan, @exposure) - @given_ms }

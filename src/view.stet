@@ -1,15 +1,20 @@
-// The whole screen: the plan above, and any messages and the keys below.
+// The whole screen: the plan or the run above, and any messages and the keys below.
 import extra/term_ui as ui
 import extra/tui { Frame }
 import ./app { App, Entry, Question }
 import ./paint
 import ./plan_screen
+import ./run_screen
 import ./safelight { Ink }
+
+// How late a countdown's digits can be.
+const tick = 20ms
 
 // The keys are left out if they'd leave fewer rows than this for the rest.
 const min_body_rows = 4
 
 const planning_keys = [
+  "space run",
   "up/down select",
   "left/right less/more",
   "f step size",
@@ -27,11 +32,13 @@ pub fn show(edit app: App) {
   // Every key but Ctrl-L is taken, since the library would show the shell at Ctrl-C or Ctrl-Z.
   ui.intercept_keys(event => {
     if event is :key(:char('l'), :ctrl) { return false }
+    app.tick(ui.elapsed())
     app.handle(event)
     if app.has_quit { ui.quit() }
     true
   })
 
+  if app.is_counting() and ui.every("countdown", tick) { app.tick(ui.elapsed()) }
   ui.canvas((edit frame) => draw(edit frame, app))
 }
 
@@ -40,7 +47,11 @@ fn draw(edit frame: Frame, app: App) {
   footer = footer_lines(app, max(frame.columns - 2, 1), frame.rows)
   var body = Frame.new((frame.columns, frame.rows - footer.size))
   paint.black(edit body)
-  plan_screen.draw(edit body, app.editor, "Darkroom timer")
+  match app.mode {
+    :planning | :typing(_) => plan_screen.draw(edit body, app.editor, "Darkroom timer")
+    :running(run) => run_screen.draw(edit body, run)
+  }
+
   frame.put_frame(0, 0, body)
   for index, line in footer {
     paint.text(edit frame, 1, body.rows + index, line.text, line.ink)
@@ -69,6 +80,7 @@ fn paragraph(text: Str, columns: Size, ink: Ink) -> List<Line> {
 fn question_text(question: Question) -> Text {
   match question {
     :quit => "Put your paper away: the terminal will be bright again. Quit?"
+    :abandon_print => "This print isn't finished. Abandon it?"
   }
 }
 
@@ -94,6 +106,9 @@ fn key_help(app: App) -> List<Str> {
   match app.mode {
     :planning => copy planning_keys[..]
     :typing(_) => ["enter accept", "esc cancel"]
+    :running(run) if run.is_counting() => ["p or esc pause"]
+    :running(run) if run.is_finished() => ["space back to the plan", "left go back", "q quit"]
+    :running(_) => ["space start", "left go back", "right skip", "esc back to the plan", "q quit"]
   }
 }
 

@@ -18,6 +18,12 @@ fn Bench.press(edit self, keys: Str) -> Text {
   @render().text().lines().map(line => line.words().list().join(" ")).join("\n")
 }
 
+// Lets time pass, and returns the screen.
+fn Bench.wait(edit self, time: Duration) -> Text {
+  @session.advance(time)
+  @press("")
+}
+
 fn screen_after(keys: Str) -> Text {
   var bench = Bench {}
   bench.press(keys)
@@ -76,7 +82,69 @@ test "a long plan scrolls to the selected row" {
   expect bench.press(up.repeat(40)).contains("Base 0 10.0")
 }
 
+// A base of 16 seconds, with dodges of one stop and a third, and a burn of two stops.
+const portrait = "t16\rdface\r++dhands\rbsky\r+++++"
+
+test "a print is counted down, one exposure for each press of Space" {
+  var bench = Bench {}
+  expect bench.press("{portrait} ").contains("Exposure 1 of 2, 16.0 s: base\nPress Space")
+  expect bench.wait(1h).contains("Press Space")
+  expect bench.press(" ").contains("Switch the lamp on in")
+  expect bench.wait(2980ms).contains("Switch the lamp on in")
+  expect bench.wait(20ms).contains("LAMP ON")
+  expect bench.wait(1s).contains("DODGE 7.0 s: face, then hands")
+  expect bench.wait(7s).contains("DODGE 3.3 s: hands\n")
+  expect bench.wait(4s).contains("No more dodging")
+  expect bench.wait(3980ms).contains("LAMP ON")
+  expect bench.wait(20ms).contains("Next is exposure 2 of 2, 48.0 s: burn sky\nLAMP OFF")
+  expect bench.wait(1h).contains("LAMP OFF")
+  expect bench.press(" ").contains("Switch the lamp on in")
+  expect bench.wait(50980ms).contains("LAMP ON")
+  expect bench.wait(20ms).contains("The print is finished\nLAMP OFF")
+  expect bench.press(" ").contains("The print is finished")
+  _ = bench.wait(1s)
+  expect bench.press(" ").contains("Burn sky +2 48.0")
+}
+
+test "the big digits show the lead-in, the time that's left and then OFF" {
+  // These are too few rows for segments, so the digits are plain text.
+  var bench = Bench { session: ui.Session.new((40, 4)) }
+  expect bench.press(" ").ends_with("\n10.0")
+  expect bench.press(" ").ends_with("\n3")
+  expect bench.wait(2s).ends_with("\n1")
+  expect bench.wait(3500ms).ends_with("\n7.5")
+  expect bench.wait(7500ms).ends_with("\nOFF")
+}
+
+test "dodges that don't fit keep a run from starting" {
+  screen = screen_after("d\r++d\r+++  ")
+  expect screen.contains("DON'T FIT") and screen.contains("Not started")
+}
+
+test "a pause keeps its place, and the rest has a lead-in of its own" {
+  var bench = Bench {}
+  _ = bench.press("{portrait}  ")
+  _ = bench.wait(5s)
+  expect bench.press(each("p", escape)).contains("LAMP OFF: paused with 14.0 s to go")
+  expect bench.press(escape).contains("Abandon it?")
+  _ = bench.press("n")
+  _ = bench.wait(1m)
+  expect bench.press(" ").contains("Switch the lamp on in")
+  expect bench.wait(4s).contains("DODGE 5.0 s: face")
+  expect bench.press("{escape}{escape}y").contains("Base 0 16.0")
+}
+
+test "no other key disturbs a countdown" {
+  var bench = Bench {}
+  _ = bench.press("{portrait}  ")
+  _ = bench.wait(4s)
+  _ = bench.press(each(" ", "qy", "\x03y", "\x1a", left, right, "\r", "x"))
+  expect bench.wait(1s).contains("DODGE 6.0 s: face") and not bench.session.has_quit()
+}
+
 const every_key = [
+  " ",
+  "p",
   up,
   "\x1b[B",
   left,
@@ -97,6 +165,10 @@ const every_key = [
 
 test "any keys on a screen of any size draw only in dim red" (keys: List<u8>, size: (u8, u8)) {
   var bench = Bench { session: ui.Session.new((Int(size.0 % 100), Int(size.1 % 30))) }
-  for key in keys { _ = bench.press(every_key[key % every_key.size]) }
+  for key in keys {
+    _ = bench.press(every_key[key % every_key.size])
+    _ = bench.wait(20ms * Int(key))
+  }
+
   expect bench.render().runs().all(row => row.all(run => is_dim(run.style)))
 }

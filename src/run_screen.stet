@@ -1,0 +1,87 @@
+// A run: what to do with the lamp, the countdown, and the dodge that's due.
+import extra/tui { Frame }
+import ./digits
+import ./paint
+import ./run { Run, planned_ms }
+import ./safelight { Ink }
+import ./seconds
+
+const heading_rows = 3
+const dodge_rows = 6
+
+// With fewer rows than this, the dodge gets one line and no digits of its own.
+const min_rows_for_dodge_digits = 16
+
+pub fn draw(edit frame: Frame, run: Run) {
+  is_lit = run.phase is :exposing
+  paint.centered(edit frame, 0, exposure_line(run), :text)
+  paint.centered(edit frame, 1, " {order(run)} ", if is_lit { :marked } else { :text })
+
+  has_dodges = run.exposure == 0 and not run.plan.dodges.is_empty()
+  is_roomy = frame.rows >= min_rows_for_dodge_digits
+  below = if not has_dodges { 0 } else if is_roomy { dodge_rows } else { 1 }
+  top = min(heading_rows, frame.rows - below - 1)
+  draw_countdown(edit frame, top, frame.rows - top - below, run)
+  if has_dodges { draw_dodge(edit frame, frame.rows - below, run, is_roomy) }
+}
+
+fn exposure_line(run: Run) -> Text {
+  if run.is_finished() { return "The print is finished" }
+
+  name = if run.exposure == 0 { "base" } else { "burn {run.plan.burns[run.exposure - 1].name}" }
+  planned = seconds.text(planned_ms(run.plan, run.exposure))
+  prefix = if run.phase is :stopped(_) and run.given_ms == 0 {
+    "Next is exposure"
+  } else {
+    "Exposure"
+  }
+
+  "{prefix} {run.exposure + 1} of {run.exposure_count()}, {planned} s: {name}"
+}
+
+fn order(run: Run) -> Text {
+  match run.phase {
+    :lead_in(_) => "Switch the lamp on in"
+    :exposing => "LAMP ON"
+    _ if run.is_finished() => "LAMP OFF"
+    _ if run.given_ms > 0 => "LAMP OFF: paused with {seconds.text(run.left_ms())} s to go"
+    :stopped(_) => "LAMP OFF: press Space when you're ready"
+    :ready => "Press Space when you're ready"
+  }
+}
+
+// After an exposure the digits say OFF, since the next one's time could pass for a countdown.
+fn draw_countdown(edit frame: Frame, top: Int, rows: Int, run: Run) {
+  if run.is_finished() or run.phase is :stopped(_) {
+    return digits.draw(edit frame, top, rows, "OFF", "OFF", :faint)
+  }
+
+  shown = if run.phase is :lead_in(left) {
+    "{left.ceil_div(1000)}"
+  } else {
+    seconds.text(run.left_ms())
+  }
+
+  widest = seconds.text(planned_ms(run.plan, run.exposure))
+  digits.draw(
+    edit frame,
+    top,
+    rows,
+    shown,
+    widest,
+    if run.phase is :exposing { :text } else { :faint },
+  )
+}
+
+fn draw_dodge(edit frame: Frame, top: Int, run: Run, is_roomy: Bool) {
+  row = if is_roomy { top + 1 } else { top }
+  due = run.shading() else return paint.centered(edit frame, row, "No more dodging", :text)
+
+  ink: Ink = if run.phase is :exposing { :marked } else { :text }
+  left = seconds.text(due.left_ms)
+  next = if run.plan.dodges.get(due.index + 1) is some(dodge) { ", then {dodge.name}" } else { "" }
+  paint.centered(edit frame, row, " DODGE {left} s: {run.plan.dodges[due.index].name}{next} ", ink)
+  if is_roomy {
+    digits.draw(edit frame, row + 1, dodge_rows - 2, left, left, :text)
+  }
+}

@@ -8,7 +8,7 @@ pub type Row = base | dodge(Size) | burn(Size)
 pub type Kind = dodge | burn
 
 pub type Editor {
-  pub readonly plan: Plan = Plan {},
+  pub readonly plan: Plan = Plan.new(),
   pub readonly selected: Size = 0,
   pub readonly increment: Increment = :third,
 }

@@ -15,8 +15,11 @@ test "adjusting changes only the selected row, and can't take a burn to nothing"
   editor.add(:burn, "sky")
   expect editor.adjust(is_longer: false) fails OutOfRange {}
   editor.adjust(is_longer: true)
-  expect editor.plan
-    == Plan { base: Base { twelfths: -4 }, burns: [Area { name: "sky", twelfths: 8 }] }
+  expect editor.plan == Plan {
+    base: Base { start_ms: 10_000, twelfths: -4 },
+    dodges: [],
+    burns: [Area { name: "sky", twelfths: 8 }],
+  }
 }
 
 test "rows can be renamed and removed, but not the base" {

@@ -1,5 +1,6 @@
 // The plan for one print: a base exposure, the dodges that happen inside it, and the burns that
 // follow it. A plan holds stops and not times, so every time follows the base.
+import json { Json }
 import ./stops { Twelfths, max_stops, one_stop, unit }
 
 // A lamp can't be switched by hand for less than the shortest base. The longest keeps the
@@ -14,13 +15,19 @@ pub type Strength = Int where 1 <= it <= max_stops * one_stop
 
 // The time that the printer typed, and the stops that it has been moved by since. They're kept
 // apart so that going up and down again comes back to just the same time.
-pub data Base { start_ms: BaseMs = 10_000, twelfths: Twelfths = 0 }
+pub data Base { start_ms: BaseMs, twelfths: Twelfths = 0 }
   where min_base_ms <= scaled(start_ms, twelfths) <= max_base_ms, "the base time is out of range"
 
 // A part of the print that's dodged or burned.
 pub data Area { name: Text, twelfths: Strength }
 
-pub data Plan { base: Base = Base {}, dodges: List<Area> = [], burns: List<Area> = [] }
+// These have no defaults, so that a file that lacks one is refused.
+pub data Plan { base: Base, dodges: List<Area>, burns: List<Area> }
+pub Plan is Json { is_saved = true }
+
+pub fn Plan.new() -> Plan {
+  Plan { base: Base { start_ms: 10_000 }, dodges: [], burns: [] }
+}
 
 // Returns a time changed by some stops, to the nearest millisecond. A half rounds up, so that two
 // one-stop dodges always fit.

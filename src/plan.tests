@@ -2,6 +2,7 @@ fn dodging(base: BaseMs, strengths: [Strength]) -> Plan {
   Plan {
     base: Base { start_ms: base },
     dodges: strengths.map(twelfths => Area { name: "area", twelfths }),
+    burns: [],
   }
 }
 

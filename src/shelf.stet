@@ -1,0 +1,38 @@
+// Saved plans. Each is a JSON file of its own, so a damaged one can't take the others with it.
+import io
+import json
+import ./plan { Plan }
+
+const extension = ".json"
+
+// A name such as "roll 12/7" has a slash, which a file's can't.
+const escaped_slash = "%2F"
+
+fn file_name(name: Str) -> Text { name.replace("/", escaped_slash) + extension }
+
+fn encode(plan: Plan) -> Text {
+  claim json.means_as_saved(result, plan)
+
+  json.pretty(json.encode(plan)) + "\n"
+}
+
+// Returns the names of the saved plans, in order.
+pub fn names(folder: Path) -> List<Text> {
+  files = io.list_names(folder) catch io.Error { reason: :missing, .. } { [] }
+  files.filter_map(file => (try file.strip_suffix(extension)).replace(escaped_slash, "/"))
+}
+
+// An unknown field is refused, since it may be a misspelled list of dodges or burns.
+pub fn load(folder: Path, name: Str) -> Plan {
+  json.decode_saved<Plan>(io.read("{folder}/{file_name(name)}"))
+}
+
+// Fails with `:exists` if the name is taken, unless `may_replace` is true.
+pub fn save(folder: Path, name: Str, plan: Plan, may_replace: Bool) {
+  claim if not may_replace { io.save never called }
+  claim never uses files except [io.make_folders, io.save, io.save_new]
+
+  io.make_folders(folder)
+  path: Path = "{folder}/{file_name(name)}"
+  if may_replace { io.save(path, encode(plan)) } else { io.save_new(path, encode(plan)) }
+}

@@ -1,0 +1,82 @@
+import sim
+import system { FakeDisk }
+import tasks
+import ./plan { Area, Base }
+
+with Fs, Disk, FileInfo, FileControl = FakeDisk.new()
+
+const portrait = Plan {
+  base: Base { start_ms: 12_500, twelfths: -4 },
+  dodges: [Area { name: "face", twelfths: 6 }],
+  burns: [Area { name: "sky", twelfths: 12 }],
+}
+
+test "any plan comes back as it was saved" (plan: Plan) {
+  save("plans", "print", plan, may_replace: false)
+  expect load("plans", "print") == plan
+}
+
+test "a file in today's layout is read" {
+  io.make_folders("plans")
+  io.save(
+    "plans/portrait.json",
+    """
+      \{
+        "base": \{ "start_ms": 12500, "twelfths": -4 },
+        "dodges": [\{ "name": "face", "twelfths": 6 }],
+        "burns": [\{ "name": "sky", "twelfths": 12 }]
+      }
+      """,
+  )
+  expect load("plans", "portrait") == portrait
+}
+
+test "a name stays inside the folder, and is listed as it was typed" {
+  name = each("roll 12/7", "../up", "..", "100%", "Zoë.json")
+  expect names("plans") == []
+  save("plans", name, portrait, may_replace: false)
+  io.save("plans/notes.txt", "not a plan")
+  expect names("plans") == [name] and load("plans", name) == portrait
+}
+
+test "a file that's damaged or out of range is refused" {
+  io.make_folders("plans")
+  io.save(
+    "plans/bad.json",
+    each(
+      "",
+      "\{}",
+      `{"dodges":[],"burns":[]}`,
+      `{"base":{},"dodges":[],"burns":[]}`,
+      encode(portrait).replace("burns", "bruns"),
+      encode(portrait).replace("12500", "0"),
+      encode(portrait).replace("-4", "120"),
+      encode(portrait).replace("6", "-6"),
+    ),
+  )
+  expect load("plans", "bad") fails json.Error { .. }
+}
+
+test "of two saves under one new name, just one succeeds, and its plan is kept" {
+  plans = [portrait, Plan.new()]
+  were_saved = tasks.map(plans, plan => {
+    save("plans", "print", plan, may_replace: false) catch io.Error { reason: :exists, .. } {
+      return false
+    }
+
+    true
+  })
+
+  expect were_saved.count(was_saved => was_saved) == 1
+  expect load("plans", "print") == plans[were_saved.find(true) else panic("one was saved")]
+}
+
+test "a crash or a failing disk leaves the old plan or the new one" {
+  save("plans", "print", portrait, may_replace: false)
+  simulate(() => sim.with_crashes(() => {
+    save("plans", "print", Plan.new(), may_replace: true) catch _ {}
+  }))
+
+  Disk.restart(Sim.below(9))
+  expect [portrait, Plan.new()].has(load("plans", "print")) and names("plans") == ["print"]
+}

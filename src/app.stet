@@ -1,10 +1,12 @@
 // The state of the interface, and what each key does to it.
+import io
 import unicode
 import extra/tui { Event, Key }
 import ./editor { Editor, Kind }
-import ./plan { BaseMs, max_base_ms, min_base_ms }
+import ./plan { BaseMs, Plan, max_base_ms, min_base_ms }
 import ./run { Run }
 import ./seconds
+import ./shelf
 import ./stops { max_stops }
 
 const fog_reminder = "Test this screen for fogging before you trust it: leave a coin on a scrap of"
@@ -13,17 +15,24 @@ const fog_reminder = "Test this screen for fogging before you trust it: leave a 
 const base_range = "A base is from {min_base_ms / 1000} to {max_base_ms / 1000} seconds"
 
 // What a line that's being typed is for.
-pub type Field = base_seconds | new_area(Kind) | area_name
+pub type Field = base_seconds | new_area(Kind) | area_name | plan_name
 
 pub data Entry { field: Field, text: Text = "" }
 
-pub type Mode = planning | typing(Entry) | running(Run)
+// The names of the saved plans, to choose from.
+pub data Listing { names: List<Text>, selected: Size } where selected < names.size
+
+pub type Mode = planning | typing(Entry) | opening(Listing) | running(Run)
+
+// A plan as it was saved or opened. A new one has no name.
+pub data Original { name: Text = "", plan: Plan = Plan.new() }
 
 // Something that only happens if the next key is y.
-pub type Question = quit | abandon_print
+pub type Question = quit | abandon_print | replace_saved(name: Text) | drop_changes(next: Original)
 
 pub type App {
   pub readonly editor: Editor = Editor.new(),
+  pub readonly original: Original = Original {},
   pub readonly mode: Mode = :planning,
   pub readonly question: Question? = none,
   pub readonly notice: Text = fog_reminder,  // This stays until the next key.
@@ -32,6 +41,8 @@ pub type App {
 }
 
 pub fn App.new() -> App { App {} }
+
+pub fn App.has_changes(self) -> Bool { @editor.plan != @original.plan }
 
 pub fn App.is_counting(self) -> Bool { @mode is :running(run) and run.is_counting() }
 
@@ -42,9 +53,17 @@ pub fn App.tick(edit self, elapsed: Duration) {
   @clock_ms = elapsed.ms()
 }
 
-pub fn App.handle(edit self, event: Event) {
+// `folder` is where plans are saved.
+pub fn App.handle(edit self, event: Event, folder: Path) {
+  // Only y, in answer to the question, replaces a saved plan.
+  claim if not (old @question is some(:replace_saved(_)) and event is :key(:char('y' | 'Y'), _)) {
+    io.save never called
+  }
+
+  claim never uses files except [files.read, shelf.save]
+
   match event {
-    :key(key, :plain | :shift) => @press(key)
+    :key(key, :plain | :shift) => @press(key, folder)
     :key(:char('c'), :ctrl) => @ask_to_quit()
 
     // A paste is only ever text, so it can't press keys.
@@ -55,18 +74,19 @@ pub fn App.handle(edit self, event: Event) {
   }
 }
 
-fn App.press(edit self, key: Key) {
+fn App.press(edit self, key: Key, folder: Path) {
   @notice.clear()
   if @question.take() is some(question) {
-    if key is :char('y' | 'Y') { @confirm(question) }
+    if key is :char('y' | 'Y') { @confirm(question, folder) }
     return
   }
 
   // Caps Lock is hard to notice in the dark.
   command: Key = if key is :char(char) { :char(char.lower_ascii()) } else { key }
   match @mode {
-    :planning => @press_planning(command)
-    :typing(_) => @press_typing(key)
+    :planning => @press_planning(command, folder)
+    :typing(_) => @press_typing(key, folder)
+    :opening(_) => @press_opening(command, folder)
     :running(_) => @press_running(command)
   }
 }
@@ -76,14 +96,16 @@ fn App.ask_to_quit(edit self) {
   if @is_counting() { @notice = "Pause before you quit." } else { @question = :quit }
 }
 
-fn App.confirm(edit self, question: Question) {
+fn App.confirm(edit self, question: Question, folder: Path) {
   match question {
     :quit => @has_quit = true
     :abandon_print => @mode = :planning
+    :replace_saved(name) => @save(name, folder, may_replace: true)
+    :drop_changes(next) => @switch_to(next)
   }
 }
 
-fn App.press_planning(edit self, key: Key) {
+fn App.press_planning(edit self, key: Key, folder: Path) {
   match key {
     :up => @editor.select_previous()
     :down => @editor.select_next()
@@ -98,6 +120,9 @@ fn App.press_planning(edit self, key: Key) {
     }
     :char('x') | :delete => @editor.remove()
     :char(' ') => @begin_run()
+    :char('s') => @mode = :typing(Entry { field: :plan_name, text: @original.name })
+    :char('o') => @list_saved(folder)
+    :char('c') => @ask_to_switch(Original {})
     :char('q') => @ask_to_quit()
     else => {}
   }
@@ -136,19 +161,19 @@ fn App.press_running(edit self, key: Key) {
   }
 }
 
-fn App.press_typing(edit self, key: Key) {
+fn App.press_typing(edit self, key: Key, folder: Path) {
   :typing(entry) = edit @mode else return
   match key {
     :char(char) => entry.text.push_char(char)
     :backspace => _ = entry.text.pop()
     :escape => @mode = :planning
-    :enter => @submit(copy entry)
+    :enter => @submit(copy entry, folder)
     else => {}
   }
 }
 
 // An entry that's refused stays open, to be corrected.
-fn App.submit(edit self, entry: Entry) {
+fn App.submit(edit self, entry: Entry, folder: Path) {
   text = unicode.trim(entry.text)
   match entry.field {
     :base_seconds => {
@@ -157,6 +182,8 @@ fn App.submit(edit self, entry: Entry) {
     }
     :new_area(kind) => @editor.add(kind, if text.is_empty() { @spare_name() } else { text })
     :area_name => if not text.is_empty() { @editor.rename(text) }
+    :plan_name if text.is_empty() => return @notice.add("A saved plan needs a name.")
+    :plan_name => return @save(text, folder, may_replace: false)
   }
 
   @mode = :planning
@@ -168,4 +195,54 @@ fn App.spare_name(self) -> Text {
   var number = 1
   while areas.any(area => area.name == "area {number}") { number += 1 }
   "area {number}"
+}
+
+fn App.save(edit self, name: Str, folder: Path, may_replace: Bool) {
+  shelf.save(folder, name, @editor.plan, may_replace) catch e {
+    match e {
+      shelf.NameTaken(_) => @question = :replace_saved(name)
+      io.Error(problem) => @notice = "Not saved: {problem}"
+    }
+
+    return
+  }
+
+  @original = Original { name, plan: @editor.plan }
+  @mode = :planning
+  @notice = "Saved {name}."
+}
+
+fn App.list_saved(edit self, folder: Path) {
+  names = shelf.names(folder) catch e { return @notice.add("Can't list the saved plans: {e}") }
+  if names.is_empty() { return @notice.add("No plans have been saved yet.") }
+
+  selected = names.find(@original.name) else 0
+  @mode = :opening(Listing { names, selected })
+}
+
+fn App.press_opening(edit self, key: Key, folder: Path) {
+  :opening(listing) = edit @mode else return
+  match key {
+    :up => if listing.selected > 0 { listing.selected -= 1 }
+    :down => if listing.selected + 1 < listing.names.size { listing.selected += 1 }
+    :enter | :char(' ') => @open(copy listing.names[listing.selected], folder)
+    :escape => @mode = :planning
+    :char('q') => @ask_to_quit()
+    else => {}
+  }
+}
+
+fn App.open(edit self, name: Str, folder: Path) {
+  plan = shelf.load(folder, name) catch e { return @notice.add("Can't open {name}: {e}") }
+  @ask_to_switch(Original { name, plan })
+}
+
+fn App.ask_to_switch(edit self, next: Original) {
+  if @has_changes() { @question = :drop_changes(next) } else { @switch_to(next) }
+}
+
+fn App.switch_to(edit self, next: Original) {
+  @editor.replace_plan(next.plan)
+  @original = next
+  @mode = :planning
 }

@@ -1,8 +1,9 @@
-// darkroom
+// darkroom [FOLDER]
 //
 // An enlarger timer that plans exposures in fractions of a stop, in dim red on black.
 import cli
 import screen_io { ScreenIo }
+import settings
 import terminal
 import unix { Stderr }
 import extra/term_ui as ui
@@ -11,7 +12,11 @@ import ./safelight
 import ./view
 
 // Plans base, dodge and burn exposures in fractions of a stop, and counts them down in dim red.
-data Options is cli.Cli {}
+data Options {
+  folder: cli.File?,  // where plans are saved, in place of ~/.local/share/darkroom
+}
+
+Options is cli.Cli { folder as "FOLDER" }
 
 // How long the program has to finish after a signal such as SIGTERM.
 const time_to_stop = 5s
@@ -37,8 +42,15 @@ fn write_now(text: Str) {
   _ = Stdout.flush()
 }
 
+fn plans_folder(options: Options) -> Path {
+  if options.folder is some(folder) { return folder.path() }
+  settings.path("XDG_DATA_HOME/darkroom")
+    else settings.path("HOME/.local/share/darkroom")
+    else fail settings.invalid("HOME", "it isn't set, so name a folder for the plans")
+}
+
 // Takes over the terminal, and runs the view until it ends.
-fn run_on_screen(edit app: App) -> ui.Ending {
+fn run_on_screen(edit app: App, folder: Path) -> ui.Ending {
   // The shell's screen is blacked out too, since it comes back however the program ends.
   write_now(safelight.lights_out())
   (ending, received) = terminal.full_screen(time_to_stop, screen => with ScreenIo = screen.io() {
@@ -46,7 +58,7 @@ fn run_on_screen(edit app: App) -> ui.Ending {
     with ScreenIo = safelight.Filtered {} {
       options = ui.Options { uses_mouse: false, uses_alt: false }
       ui.run(edit app, options, (edit draft, edit provider) => with ui.View = edit provider {
-        view.show(edit draft)
+        view.show(edit draft, folder)
       })
     }
   })
@@ -62,7 +74,7 @@ fn leave_dark(message: Str) -> u8 {
 }
 
 fn main() -> u8 {
-  _ = cli.read<Options>("darkroom", prints_help: false) catch e {
+  options = cli.read<Options>("darkroom", prints_help: false) catch e {
     if e.reason is not :help { return report(2, "darkroom: {e}") }
     Stdout.write(printable(e.help.map(line => "{line}").join("\n"), :output))
     return 0
@@ -72,8 +84,9 @@ fn main() -> u8 {
     return report(1, "darkroom: its input and output have to be a terminal")
   }
 
+  folder = plans_folder(options) catch e { return report(2, "darkroom: {e}") }
   var app = App.new()
-  ending = run_on_screen(edit app) catch e {
+  ending = run_on_screen(edit app, folder) catch e {
     return leave_dark("darkroom: can't use the terminal: {e}")
   }
 

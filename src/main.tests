@@ -1,4 +1,5 @@
 // These tests run the real main on a simulated machine, where waiting takes no time.
+import tasks
 import server/scenarios { HostProcess, becomes_true, start_command }
 import ./emulator { is_dark, is_dim, play }
 
@@ -11,7 +12,7 @@ fn press(process: HostProcess, keys: Str, expected: Str) {
   expect is_dark(play(process.terminal_output()))
 }
 
-fn start(arguments: Str = "") -> HostProcess {
+fn start(arguments: Str = "plans") -> HostProcess {
   process = start_command(arguments, has_terminal: true)
   press(process, "", "Base")
   process
@@ -24,6 +25,19 @@ test "quitting gives the terminal its colors back" with scenarios {
     process.type_text("y")
     expect process.wait_for_exit(1s) == 0
     expect process.terminal_output().ends_with(safelight.lights_on())
+  })
+}
+
+test "a plan is saved, and another copy makes a print from it" with scenarios {
+  scenarios.run(main, autostart: false, () => {
+    (first, second) = (start(), start())
+    press(first, "t2\rbsky\r++sabbey\r", "Saved abbey.")
+    press(second, "sabbey\r", "There's already a plan called abbey.")
+    press(second, "n\x1bo\r  ", "Switch the lamp on in")
+    _ = tasks.sleep(3s)
+    press(second, "\x1a", "LAMP ON")
+    _ = tasks.sleep(2s)
+    press(second, "", "Next is exposure 2 of 2, 2.0 s: burn sky")
   })
 }
 

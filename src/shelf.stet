@@ -27,12 +27,15 @@ pub fn load(folder: Path, name: Str) -> Plan {
   json.decode_saved<Plan>(io.read("{folder}/{file_name(name)}"))
 }
 
-// Fails with `:exists` if the name is taken, unless `may_replace` is true.
+pub data NameTaken {}
+
+// Fails with NameTaken if there's a plan of that name, unless `may_replace` is true.
 pub fn save(folder: Path, name: Str, plan: Plan, may_replace: Bool) {
   claim if not may_replace { io.save never called }
   claim never uses files except [io.make_folders, io.save, io.save_new]
 
   io.make_folders(folder)
   path: Path = "{folder}/{file_name(name)}"
-  if may_replace { io.save(path, encode(plan)) } else { io.save_new(path, encode(plan)) }
+  if may_replace { return io.save(path, encode(plan)) }
+  io.save_new(path, encode(plan)) catch io.Error { reason: :exists, .. } { fail NameTaken {} }
 }

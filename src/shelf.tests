@@ -60,9 +60,7 @@ test "a file that's damaged or out of range is refused" {
 test "of two saves under one new name, just one succeeds, and its plan is kept" {
   plans = [portrait, Plan.new()]
   were_saved = tasks.map(plans, plan => {
-    save("plans", "print", plan, may_replace: false) catch io.Error { reason: :exists, .. } {
-      return false
-    }
+    save("plans", "print", plan, may_replace: false) catch NameTaken(_) { return false }
 
     true
   })

@@ -1,4 +1,5 @@
-// The whole screen: the plan or the run above, and any messages and the keys below.
+// The whole screen: the plan, the saved plans or the run above, and any messages and the keys
+// below.
 import extra/term_ui as ui
 import extra/tui { Frame }
 import ./app { App, Entry, Question }
@@ -6,6 +7,7 @@ import ./paint
 import ./plan_screen
 import ./run_screen
 import ./safelight { Ink }
+import ./shelf_screen
 
 // How late a countdown's digits can be.
 const tick = 20ms
@@ -23,17 +25,20 @@ const planning_keys = [
   "b add burn",
   "n rename",
   "x remove",
+  "s save",
+  "o open",
+  "c clear",
   "q quit",
 ]
 
 data Line { text: Text, ink: Ink }
 
-pub fn show(edit app: App) {
+pub fn show(edit app: App, folder: Path) {
   // Every key but Ctrl-L is taken, since the library would show the shell at Ctrl-C or Ctrl-Z.
   ui.intercept_keys(event => {
     if event is :key(:char('l'), :ctrl) { return false }
     app.tick(ui.elapsed())
-    app.handle(event)
+    app.handle(event, folder)
     if app.has_quit { ui.quit() }
     true
   })
@@ -48,7 +53,8 @@ fn draw(edit frame: Frame, app: App) {
   var body = Frame.new((frame.columns, frame.rows - footer.size))
   paint.black(edit body)
   match app.mode {
-    :planning | :typing(_) => plan_screen.draw(edit body, app.editor, "Darkroom timer")
+    :planning | :typing(_) => plan_screen.draw(edit body, app.editor, title(app))
+    :opening(listing) => shelf_screen.draw(edit body, listing.names, listing.selected)
     :running(run) => run_screen.draw(edit body, run)
   }
 
@@ -58,11 +64,17 @@ fn draw(edit frame: Frame, app: App) {
   }
 }
 
+fn title(app: App) -> Text {
+  name = if app.original.name.is_empty() { "New plan" } else { app.original.name }
+  if app.has_changes() { "{name} (not saved)" } else { name }
+}
+
 fn footer_lines(app: App, columns: Size, rows: Size) -> List<Line> {
   var lines = paragraph(plan_screen.warning(app.editor.plan) else "", columns, :marked)
   lines += paragraph(app.notice, columns, :text)
   if app.question is some(question) {
-    return lines + paragraph("{question_text(question)} y yes, any other key no", columns, :marked)
+    return lines
+      + paragraph("{question_text(question, app)} y yes, any other key no", columns, :marked)
   }
 
   if app.mode is :typing(entry) {
@@ -77,10 +89,14 @@ fn paragraph(text: Str, columns: Size, ink: Ink) -> List<Line> {
   paint.wrapped(text, columns).map(row => Line { text: row, ink })
 }
 
-fn question_text(question: Question) -> Text {
+fn question_text(question: Question, app: App) -> Text {
   match question {
+    :quit if app.has_changes() =>
+      "Put your paper away: the terminal will be bright again. Quit without saving this plan?"
     :quit => "Put your paper away: the terminal will be bright again. Quit?"
     :abandon_print => "This print isn't finished. Abandon it?"
+    :replace_saved(name) => "There's already a plan called {name}. Replace it?"
+    :drop_changes(_) => "This plan isn't saved. Drop the changes?"
   }
 }
 
@@ -90,6 +106,7 @@ fn entry_line(entry: Entry, columns: Size) -> Text {
     :base_seconds => "Base time in seconds"
     :new_area(kind) => "Area to {kind.name}"
     :area_name => "New name"
+    :plan_name => "Save as"
   }
 
   line = "{label}: {entry.text}█".char_list()
@@ -106,6 +123,7 @@ fn key_help(app: App) -> List<Str> {
   match app.mode {
     :planning => copy planning_keys[..]
     :typing(_) => ["enter accept", "esc cancel"]
+    :opening(_) => ["up/down select", "enter open", "esc cancel"]
     :running(run) if run.is_counting() => ["p or esc pause"]
     :running(run) if run.is_finished() => ["space back to the plan", "left go back", "q quit"]
     :running(_) => ["space start", "left go back", "right skip", "esc back to the plan", "q quit"]

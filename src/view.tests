@@ -1,5 +1,8 @@
 // A Session runs the view with no terminal.
+import system { FakeDisk }
 import ./emulator { is_dim }
+
+with Fs, Disk, FileInfo, FileControl = FakeDisk.new()
 
 const up = "\x1b[A"
 const right = "\x1b[C"
@@ -9,7 +12,7 @@ const escape = "\x1b"
 type Bench { app: App = App.new(), session: ui.Session = ui.Session.new((80, 24)) }
 
 fn Bench.render(edit self) -> Frame {
-  @session.render((edit provider) => with ui.View = edit provider { show(edit @app) })
+  @session.render((edit provider) => with ui.View = edit provider { show(edit @app, "plans") })
 }
 
 // Types the keys, and returns the screen with single spaces between its words.
@@ -142,7 +145,49 @@ test "no other key disturbs a countdown" {
   expect bench.wait(1s).contains("DODGE 6.0 s: face") and not bench.session.has_quit()
 }
 
+test "a saved plan can be opened for a reprint" {
+  expect screen_after("o").contains("No plans have been saved yet.")
+  expect screen_after("s\r").contains("A saved plan needs a name.")
+  expect screen_after("sabbey\r").contains("Saved abbey.")
+  expect screen_after("{portrait}sZoë 12/7\r").starts_with("Zoë 12/7 steps")
+  expect screen_after("o").contains("Zoë 12/7\nabbey")
+  expect screen_after("o\r")
+    .contains("Base 0 16.0\nDodge face -1 8.0\nDodge hands -1/3 3.3\nBurn sky +2 48.0")
+  expect screen_after("o\x1b[B\r").starts_with("abbey steps")
+}
+
+test "a saved plan is replaced only after y" {
+  _ = screen_after("t20\rsabbey\r")
+  expect screen_after("t30\rsabbey\r").contains("There's already a plan called abbey.")
+  expect screen_after("t30\rsabbey\rn").contains("Save as: abbey")
+  expect screen_after("o\r").contains("Base 0 20.0")
+  _ = screen_after("o\rt30\rs\ry")
+  expect screen_after("o\r").contains("Base 0 30.0")
+}
+
+test "changes are dropped only after y" {
+  _ = screen_after("sabbey\r")
+  keys = each("c", "o\r")
+  expect screen_after("t20\r{keys}n{escape}").contains("Base 0 20.0")
+  expect screen_after("t20\r{keys}y").contains("Base 0 10.0")
+  expect screen_after("t20\rq").contains("Quit without saving")
+}
+
+test "a full disk or a damaged file is reported, and the plan is kept" {
+  Fs.files["plans/torn.json"] = copy "\{".bytes
+  Fs.free_bytes = 0
+  var bench = Bench {}
+  expect bench.press("t20\rsabbey\r").contains("Not saved: ")
+  expect bench.press("{escape}o\r").contains("Can't open torn: ")
+  screen = bench.press(escape)
+  expect screen.starts_with("New plan (not saved)") and screen.contains("Base 0 20.0")
+}
+
 const every_key = [
+  "s",
+  "o",
+  "c",
+  "y",
   " ",
   "p",
   up,

@@ -1,0 +1,124 @@
+#!/usr/bin/env python3
+"""Runs the built program on a real terminal device, and checks every byte that it writes.
+
+The checker shares nothing with the program's filter. It takes the terminal's own colors to be
+bright, and refuses any sequence that it doesn't know.
+"""
+import fcntl, json, os, pty, re, select, signal, struct, termios, time
+
+TOKEN = re.compile(r"\x1b\[([0-?]*)([@-~])|\x1b\](.*?)\x1b\\|(.)", re.S)
+DIM = re.compile(r"0;31;40;38;5;(16|52|88);48;5;(16|52|88)")
+MODES = {"?7", "?2004", "?2026", "?1049"}
+
+# What std/terminal writes as it leaves the full screen, none of which draws anything.
+LEAVING = re.compile(r"\x1b\[>4m(\x1b\[\?\d+l)*\x1b\[0m\x1b\[\?7h\x1b\[\?25h\x1b\[=0;1u")
+
+
+def check_dark(output):
+    is_dim, has_cursor = False, True
+    for token in TOKEN.finditer(output):
+        parameters, command, setting, char = token.groups()
+        where = repr(output[max(token.start() - 60, 0) : token.end()])
+        if setting is not None:
+            assert re.fullmatch(r"1[012];#(00|5f|87)0000", setting), where
+        elif command == "m":
+            is_dim = DIM.fullmatch(parameters) is not None
+        elif command in ("h", "l") and parameters == "?25":
+            has_cursor = command == "h"
+        elif command in ("h", "l"):
+            assert parameters in MODES, where
+        else:
+            assert is_dim and not has_cursor, where
+            assert command in "HJK@" if command else char in "\r\n█▀▄…" or " " <= char <= "~", where
+
+
+class Darkroom:
+    def __init__(self, **environment):
+        self.output = b""
+        self.pid, self.terminal = pty.fork()
+        if self.pid == 0:
+            os.execve(os.environ["PROGRAM"], ["darkroom", "plans"], environment)
+        self.press("", "Base")
+
+    def read(self):
+        assert select.select([self.terminal], [], [], 20)[0], self.output[-2000:]
+        try:
+            chunk = os.read(self.terminal, 1 << 16)
+        except OSError:
+            chunk = b""
+        self.output += chunk
+        return chunk
+
+    def press(self, keys, expected):
+        """Types the keys, and returns the time at which the text was drawn.
+
+        Only changed cells are sent, so each key is followed by Ctrl-L, which redraws them all.
+        """
+        start = len(self.output)
+        os.write(self.terminal, (keys and keys + "\x0c").encode())
+        while expected.encode() not in self.output[start:]:
+            assert self.read(), self.output[-2000:]
+        return time.monotonic()
+
+    def resize(self, columns, rows):
+        fcntl.ioctl(self.terminal, termios.TIOCSWINSZ, struct.pack("HHHH", rows, columns, 0, 0))
+
+    def finish(self):
+        while self.read():
+            pass
+        return os.waitstatus_to_exitcode(os.waitpid(self.pid, 0)[1]), self.output.decode()
+
+    def quit(self):
+        self.press("\x03", "Put your paper away")
+        os.write(self.terminal, b"y")
+        code, output = self.finish()
+        assert code == 0
+        check_dark(output[: LEAVING.search(output).start()])
+
+
+def write_plan(name, contents):
+    with open(f"plans/{name}.json", "w") as file:
+        file.write(contents)
+
+
+def a_print_in_real_time():
+    darkroom = Darkroom(TERM="xterm", NO_COLOR="1")
+    darkroom.press("t2\rdface🌞\r++sabbey\r", "Saved")
+    pressed = time.monotonic()
+    lamp_on = darkroom.press("  ", "LAMP ON")
+    darkroom.resize(200, 60)
+    lamp_off = darkroom.press("\x1a\x1c", "OFF")
+
+    # A busy machine can only make these late. The simulated tests check the exact times.
+    assert 2.99 <= lamp_on - pressed < 4 and 4.99 <= lamp_off - pressed < 6
+    darkroom.quit()
+
+
+def errors_and_the_largest_plan():
+    write_plan("a damaged one", '{"\\u001b[0m\\u0007🌞": 1}')
+    areas = [{"name": "🌞\x1b[0m" + "n" * 200, "twelfths": 120}] * 5000
+    write_plan("huge", json.dumps({"base": {"start_ms": 9_999_000}, "dodges": areas, "burns": areas}))
+    darkroom = Darkroom(TERM="xterm-256color", COLORTERM="truecolor")
+    darkroom.press("o\r", "Can't open")
+    darkroom.press("\x1b[B\x1b[B\r ", "Not started")
+    darkroom.quit()
+
+    write_plan("huge", json.dumps({"base": {"start_ms": 9_999_000}, "dodges": [], "burns": areas}))
+    darkroom = Darkroom(TERM="linux")
+    darkroom.press("o\x1b[B\x1b[B\r \x1b[C ", "10228977.0 s")
+    darkroom.press("p", "Press Space")
+    darkroom.quit()
+
+
+def a_signal():
+    darkroom = Darkroom(TERM="xterm")
+    os.kill(darkroom.pid, signal.SIGTERM)
+    code, output = darkroom.finish()
+    assert code == -signal.SIGTERM and "left the terminal dark" in output
+    check_dark(output[: LEAVING.search(output).start()])
+    check_dark(output[LEAVING.search(output).end() :])
+
+
+a_print_in_real_time()
+errors_and_the_largest_plan()
+a_signal()

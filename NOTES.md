@@ -14,3 +14,24 @@
 4. Each exposure counts down for just the time that was planned, and none starts until I press
    Space.
 5. A saved plan comes back as I saved it, and is never replaced unless I say so.
+
+## Other rules
+- A dodge of n stops shades its area for base × (1 − 2^−n), and a burn adds base × (2^n − 1). Each
+  is measured from the base alone, even if two burns cover the same area.
+- Dodges that take exactly the whole base fit.
+- A base is from 1 to 9,999 seconds, and within 10 stops of the time that was typed. A dodge or a
+  burn is from 1/12 to 10 stops. A key that would go outside those is refused, with a message.
+- A new plan has a base of 10 seconds. A new dodge or burn is one step size strong, and is called
+  "area 1" and so on if it isn't given a name.
+- Times are kept to the millisecond, and shown to the nearest tenth of a second.
+- During a lead-in or a countdown, only the keys that pause it have any effect on it. Space is also
+  ignored for half a second after a countdown, so that OFF is always seen.
+- It asks before it quits, replaces a saved plan, drops unsaved changes or abandons a print that's
+  under way. Any key but `y` means no.
+- Ctrl-C is the same as `q`, and Ctrl-Z does nothing. After a signal, the terminal stays dark until
+  the program is started again and quit, and unsaved changes are lost.
+- Starting the program erases what the shell had on the screen. NO_COLOR is ignored.
+- There's no sound, since a terminal's bell may be a flash.
+- Emoji, and other symbols that might have colors of their own, are shown as ? but saved as typed.
+- A plan is saved as NAME.json, with %2F for a slash. One whose dodges don't fit can be saved. A
+  file that's damaged, out of range or has an unknown field is refused, and left alone.

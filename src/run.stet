@@ -23,7 +23,7 @@ pub type Run {
   pub readonly phase: Phase = :ready,
 }
   // No print is ever started with dodges that don't fit.
-  claim @plan.overrun_ms() is none
+  claim dodging_ms(@plan, @plan.dodges.size) <= @plan.base.ms()
 
   // The paper never gets more than was planned.
   claim if @exposure <= @plan.burns.size {
@@ -42,7 +42,7 @@ pub fn planned_ms(plan: Plan, exposure: Size) -> Size {
 }
 
 pub fn Run.new(plan: Plan) -> Run {
-  claim fails == (plan.overrun_ms() is not none)
+  claim fails == (dodging_ms(plan, plan.dodges.size) > plan.base.ms())
   claim if succeeds {
     result.plan == plan and result.exposure == 0 and result.given_ms == 0
   }
@@ -170,6 +170,9 @@ pub fn Run.shading(self) -> Shading? {
       and due.left_ms == dodging_ms(@plan, due.index + 1) - @given_ms
       and due.left_ms > 0
   }
+
+  // The lamp never goes off in the middle of a dodge.
+  claim if result is some(due) { due.left_ms <= @left_ms() }
 
   if @exposure > 0 { return none }
   var end_ms = 0

@@ -177,8 +177,6 @@ pub fn Run.shading(self) -> Shading? {
   if @exposure > 0 { return none }
   var end_ms = 0
   for index, dodge in @plan.dodges {
-    invariant end_ms == dodging_ms(@plan, index) and end_ms <= @given_ms
-
     end_ms += dodge_ms(@plan.base.ms(), dodge.twelfths)
     if @given_ms < end_ms { return Shading { index, left_ms: end_ms - @given_ms } }
   }

@@ -10,7 +10,8 @@ huge, dim red digits while you switch the enlarger's lamp by hand.
 **Test your screen for fogging first.** Leave a coin on a scrap of paper beside it for five minutes,
 and develop the scrap. If the coin shows, turn the screen down or cover it with red gel. Use a
 full-screen terminal with 256 colors, and turn off notifications, the screen saver and any
-"minimum contrast" setting. The program can't dim those, or a backlight.
+"minimum contrast" setting. The program can't dim those, or a backlight. With paper out, use `-h`
+and not `--help`, for which Stet's runtime first prints a line in the terminal's own colors.
 
 ## Keys
 

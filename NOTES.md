@@ -26,8 +26,8 @@
 - A new plan has a base of 10 seconds. A new dodge or burn is one step size strong, and is called
   "area 1" and so on if it isn't given a name.
 - Times are kept to the millisecond, and shown to the nearest tenth of a second.
-- During a lead-in or a countdown, only the keys that pause it have any effect on it. Space is also
-  ignored for half a second after a countdown, so that OFF is always seen.
+- During a lead-in or a countdown, only the keys that pause it have any effect on it. Every key is
+  ignored for half a second after a countdown ends or is paused, so that OFF is always seen.
 - It asks before it quits, replaces a saved plan, drops unsaved changes or abandons a print that's
   under way. Any key but `y` means no.
 - Ctrl-C is the same as `q`, and Ctrl-Z does nothing. After a signal, the terminal stays dark until

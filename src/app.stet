@@ -62,6 +62,12 @@ pub fn App.handle(edit self, event: Event, folder: Path) {
 
   claim never uses files except [files.read, shelf.save]
 
+  // No key changes anything while OFF is being held on the screen.
+  claim if old @mode is :running(run) and run.phase is :stopped(left) and left > 0 {
+    self == old self
+  }
+
+  if @mode is :running(run) and run.is_settling() { return }
   match event {
     :key(key, :plain | :shift) => @press(key, folder)
     :key(:char('c'), :ctrl) => @ask_to_quit()

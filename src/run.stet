@@ -4,7 +4,7 @@ import ./plan { Plan, burn_ms, dodge_ms }
 
 pub const lead_in_ms = 3_000
 
-// Space does nothing for this long after a countdown stops. Otherwise a key that's held, or hit by
+// No key does anything for this long after a countdown stops. Otherwise one that's held, or hit by
 // reflex, could replace the order to switch off before it had been seen.
 pub const settle_ms = 500
 
@@ -58,6 +58,13 @@ pub fn Run.is_finished(self) -> Bool { @exposure == @exposure_count() }
 pub fn Run.is_counting(self) -> Bool { @phase is :lead_in(_) | :exposing }
 pub fn Run.is_settling(self) -> Bool { @phase is :stopped(settling) and settling > 0 }
 
+// Returns whether the lamp is off, and the printer has had time to see that it should be.
+pub fn Run.is_waiting(self) -> Bool {
+  claim result == (@phase is :ready | :stopped(0))
+
+  not @is_counting() and not @is_settling()
+}
+
 // Returns whether the paper has had some of its light, but not all.
 pub fn Run.is_under_way(self) -> Bool { (@exposure > 0 or @given_ms > 0) and not @is_finished() }
 
@@ -75,7 +82,7 @@ pub fn Run.start(edit self) {
     @phase == :lead_in(lead_in_ms)
   }
 
-  if @is_counting() or @is_finished() or @is_settling() { return }
+  if not @is_waiting() or @is_finished() { return }
   @phase = :lead_in(lead_in_ms)
 }
 
@@ -83,6 +90,8 @@ pub fn Run.start(edit self) {
 pub fn Run.pause(edit self) {
   claim @plan == old @plan and @exposure == old @exposure and @given_ms == old @given_ms
   claim not @is_counting()
+  claim if old @phase is :exposing { @phase == :stopped(settle_ms) }
+  claim if not old @is_counting() { self == old self }
 
   match @phase {
     :lead_in(_) => @phase = :ready
@@ -142,14 +151,30 @@ pub fn Run.advance(edit self, ms: Size) {
 
 // Goes back to the beginning of this exposure, or to the one before if it hasn't begun.
 pub fn Run.go_back(edit self) {
-  if @is_counting() { return }
+  // It leaves a countdown alone, and the OFF that follows one.
+  claim if not old @is_waiting() { self == old self }
+  claim if old @is_waiting() {
+    @plan == old @plan
+      and @exposure == (if old @given_ms > 0 { old @exposure } else { max(old @exposure - 1, 0) })
+      and @given_ms == 0
+      and @phase is :ready
+  }
+
+  if not @is_waiting() { return }
   if @given_ms == 0 and @exposure > 0 { @exposure -= 1 }
   (@given_ms, @phase) = (0, :ready)
 }
 
 // Leaves out what's left of this exposure.
 pub fn Run.skip(edit self) {
-  if @is_counting() or @is_finished() { return }
+  // It leaves a countdown alone, and the OFF that follows one.
+  claim if not old @is_waiting() or old @is_finished() {
+    self == old self
+  } else {
+    @plan == old @plan and @exposure == old @exposure + 1 and @given_ms == 0 and @phase is :ready
+  }
+
+  if not @is_waiting() or @is_finished() { return }
   (@exposure, @given_ms, @phase) = (@exposure + 1, 0, :ready)
 }
 

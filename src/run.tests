@@ -48,6 +48,9 @@ test "going back restarts a paused exposure, and then goes to the one before" {
   expect run.exposure == 1 and run.left_ms() == 7_000
   run.pause()
   run.go_back()
+  expect run.exposure == 1 and run.left_ms() == 7_000
+  run.advance(500)
+  run.go_back()
   expect run.exposure == 1 and run.left_ms() == 8_000
   run.go_back()
   run.go_back()

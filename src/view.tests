@@ -129,12 +129,15 @@ test "a pause keeps its place, and the rest has a lead-in of its own" {
   _ = bench.press("{portrait}  ")
   _ = bench.wait(5s)
   expect bench.press(each("p", escape)).contains("LAMP OFF: paused with 14.0 s to go")
+  _ = bench.wait(500ms)
   expect bench.press(escape).contains("Abandon it?")
   _ = bench.press("n")
   _ = bench.wait(1m)
   expect bench.press(" ").contains("Switch the lamp on in")
   expect bench.wait(4s).contains("DODGE 5.0 s: face")
-  expect bench.press("{escape}{escape}y").contains("Base 0 16.0")
+  _ = bench.press(escape)
+  _ = bench.wait(500ms)
+  expect bench.press("{escape}y").contains("Base 0 16.0")
 }
 
 test "no other key disturbs a countdown" {
@@ -143,6 +146,32 @@ test "no other key disturbs a countdown" {
   _ = bench.wait(4s)
   _ = bench.press(each(" ", "qy", "\x03y", "\x1a", left, right, "\r", "x"))
   expect bench.wait(1s).contains("DODGE 6.0 s: face") and not bench.session.has_quit()
+}
+
+test "no key wipes OFF in the half second after a countdown stops" {
+  // The countdown ends with a burn to come, ends the print, or is paused.
+  (steps, time, stop) = each(("b\r", 13s, ""), ("", 13s, ""), ("", 5s, "p"))
+  keys = each(" ", left, right, escape, "{escape}y", "qy", "\x03y")
+  var bench = Bench {}
+  _ = bench.press("{steps}  ")
+  _ = bench.wait(time)
+  off = bench.press(stop)
+  expect off.contains("LAMP OFF") and bench.press(keys) == off
+  _ = bench.wait(499ms)
+  expect bench.press(keys) == off and not bench.session.has_quit()
+  _ = bench.wait(1ms)
+
+  // Then the keys work again, though a finished print has nothing to skip.
+  has_effect = bench.press(keys) != off or bench.session.has_quit()
+  expect has_effect == not (keys == right and off.contains("finished"))
+}
+
+test "a pause that comes after the end, but before OFF is drawn, leaves OFF up" {
+  var bench = Bench {}
+  _ = bench.press("  ")
+  expect bench.wait(12_990ms).contains("LAMP ON")
+  bench.session.advance(each(10ms, 2s))
+  expect bench.press(escape).contains("The print is finished\nLAMP OFF")
 }
 
 test "a saved plan can be opened for a reprint" {

@@ -35,7 +35,13 @@ fn scaled(ms: BaseMs, twelfths: Twelfths) -> Size {
   (ms * stops.factor(twelfths) + unit / 2) / unit
 }
 
+// Whether `changed` is `ms` times the factor for some stops, to within half a millisecond.
+spec fn is_scaled(changed: Int, ms: Int, twelfths: Twelfths) -> Bool {
+  -unit <= 2 * (changed * unit - ms * stops.factor(twelfths)) <= unit
+}
+
 pub fn Base.ms(self) -> BaseMs {
+  claim is_scaled(result, @start_ms, @twelfths)
   claim if @twelfths == 0 { result == @start_ms }
   claim if @twelfths == one_stop { result == 2 * @start_ms }
 
@@ -51,6 +57,7 @@ pub fn Base.moved(self, change: Twelfths) -> Base? {
 
 // Returns how long an area is shaded, so that it gets that many stops less than the base.
 pub fn dodge_ms(base: BaseMs, strength: Strength) -> Size {
+  claim is_scaled(base - result, base, -strength)
   claim if strength == one_stop { result == base / 2 }
 
   // No dodge is too short to happen, or longer than the exposure that it's part of.
@@ -61,8 +68,12 @@ pub fn dodge_ms(base: BaseMs, strength: Strength) -> Size {
 
 // Returns how long an area is exposed after the base, so that it gets that many stops more.
 pub fn burn_ms(base: BaseMs, strength: Strength) -> Size {
+  claim is_scaled(base + result, base, strength)
   claim if strength == one_stop { result == base }
   claim result > 0
+
+  // Each whole stop doubles the light that the area gets in all.
+  claim if strength % 12 == 0 { base + result == base << (strength / 12) }
 
   scaled(base, strength) - base
 }

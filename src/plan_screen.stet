@@ -69,6 +69,9 @@ fn line(kind: Str, name: Str, stops_text: Str, seconds_text: Str, columns: Size)
 
 // Returns the warning for a plan whose dodges don't fit.
 pub fn warning(plan: Plan) -> Text? {
+  claim (result is none)
+    == (plan.dodges.sum(dodge => dodge_ms(plan.base.ms(), dodge.twelfths)) <= plan.base.ms())
+
   overrun = try plan.overrun_ms()
 
   // This rounds up, since "0.0 s too long" would make no sense.

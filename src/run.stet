@@ -37,6 +37,20 @@ pub data DodgesDontFit {}
 pub fn planned_ms(plan: Plan, exposure: Size) -> Size {
   require exposure <= plan.burns.size
 
+  // The base comes first, and then each burn, in the plan's order and for its own time.
+  claim if exposure == 0 { result == plan.base.ms() }
+  claim every index, burn in plan.burns {
+    if exposure == index + 1 { result == burn_ms(plan.base.ms(), burn.twelfths) }
+  }
+
+  // An area that's burned by one stop ends up with twice the base's light, by two with four times,
+  // and so on, whatever else is in the plan.
+  claim every index, burn in plan.burns {
+    if exposure == index + 1 and burn.twelfths % 12 == 0 {
+      plan.base.ms() + result == plan.base.ms() << (burn.twelfths / 12)
+    }
+  }
+
   base = plan.base.ms()
   if exposure == 0 { base } else { burn_ms(base, plan.burns[exposure - 1].twelfths) }
 }
@@ -54,8 +68,19 @@ pub fn Run.new(plan: Plan) -> Run {
 }
 
 pub fn Run.exposure_count(self) -> Size { @plan.burns.size + 1 }
-pub fn Run.is_finished(self) -> Bool { @exposure == @exposure_count() }
-pub fn Run.is_counting(self) -> Bool { @phase is :lead_in(_) | :exposing }
+
+pub fn Run.is_finished(self) -> Bool {
+  claim result == (@exposure > @plan.burns.size)
+
+  @exposure == @exposure_count()
+}
+
+pub fn Run.is_counting(self) -> Bool {
+  claim result == not (@phase is :ready | :stopped(_))
+
+  @phase is :lead_in(_) | :exposing
+}
+
 pub fn Run.is_settling(self) -> Bool { @phase is :stopped(settling) and settling > 0 }
 
 // Returns whether the lamp is off, and the printer has had time to see that it should be.
@@ -70,6 +95,12 @@ pub fn Run.is_under_way(self) -> Bool { (@exposure > 0 or @given_ms > 0) and not
 
 // Returns how much of the current exposure is still to be given.
 pub fn Run.left_ms(self) -> Size {
+  claim if @exposure <= @plan.burns.size {
+    @given_ms + result == planned_ms(@plan, @exposure)
+  } else {
+    result == 0
+  }
+
   if @is_finished() { 0 } else { planned_ms(@plan, @exposure) - @given_ms }
 }
 

@@ -34,6 +34,7 @@ pub fn factor(twelfths: Twelfths) -> Int {
   claim (result > unit) == (twelfths > 0) and (result < unit) == (twelfths < 0)
   claim if twelfths == one_stop { result == 2 * unit }
   claim if twelfths == -one_stop { 2 * result == unit }
+  claim if twelfths >= 0 and twelfths % 12 == 0 { result == unit << (twelfths / 12) }
 
   // This counts up from the lowest stop, so that nothing is negative.
   steps = twelfths + max_twelfths

@@ -109,6 +109,24 @@ test "a print is counted down, one exposure for each press of Space" {
   expect bench.press(" ").contains("Burn sky +2 48.0")
 }
 
+test "each burn is counted down under its own name, for the time that the plan showed" {
+  var bench = Bench {}
+  expect bench.press("t8\rbsky\r+++++bedge\rbroad\r++")
+    .contains("Base 0 8.0\nBurn sky +2 24.0\nBurn edge +1/3 2.1\nBurn road +1 8.0")
+  _ = bench.press(" ")
+  for (heading, time) in [
+    ("1 of 4, 8.0 s: base", 8s),
+    ("2 of 4, 24.0 s: burn sky", 24s),
+    ("3 of 4, 2.1 s: burn edge", 2_079ms),
+    ("4 of 4, 8.0 s: burn road", 8s),
+  ] {
+    _ = bench.press(" ")
+    expect bench.wait(3s + time - 1ms).contains("{heading}\nLAMP ON")
+    expect bench.wait(20ms).contains("LAMP OFF")
+    _ = bench.wait(1m)
+  }
+}
+
 test "the big digits show the lead-in, the time that's left and then OFF" {
   // These are too few rows for segments, so the digits are plain text.
   var bench = Bench { session: ui.Session.new((40, 4)) }

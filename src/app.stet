@@ -39,18 +39,46 @@ pub type App {
   pub readonly has_quit: Bool = false,
   clock_ms: Int = 0,
 }
+  // No question can swallow the key that pauses a countdown.
+  claim if @mode is :running(run) and run.is_counting() { @question is none }
 
 pub fn App.new() -> App { App {} }
 
 pub fn App.has_changes(self) -> Bool { @editor.plan != @original.plan }
 
-pub fn App.is_counting(self) -> Bool { @mode is :running(run) and run.is_counting() }
+pub fn App.is_counting(self) -> Bool {
+  claim result == (@mode is :running(run) and run.phase is :lead_in(_) | :exposing)
+
+  @mode is :running(run) and run.is_counting()
+}
+
+// Returns the run as it would be after some time. A claim can't call `advance`, since that edits.
+fn advanced(run: Run, ms: Size) -> Run {
+  var later = run
+  later.advance(ms)
+  later
+}
 
 // Brings a run up to the present. `elapsed` is from a clock that never goes back. A countdown
 // follows that clock and not the number of calls, so a slow terminal can't stretch it.
 pub fn App.tick(edit self, elapsed: Duration) {
+  // A run gets all of the time since the last tick, and gets it once.
+  claim if old @mode is :running(run) {
+    @mode == :running(advanced(run, elapsed.ms() - old @clock_ms))
+  } else {
+    @mode == old @mode
+  }
+
+  claim @clock_ms == elapsed.ms()
+  claim @editor == old @editor and @question == old @question and @has_quit == old @has_quit
+
   if edit @mode is :running(run) { run.advance(elapsed.ms() - @clock_ms) }
   @clock_ms = elapsed.ms()
+}
+
+// Whether two runs are just as far through the same plan.
+spec fn is_same_place(a: Run, b: Run) -> Bool {
+  a.plan == b.plan and a.exposure == b.exposure and a.given_ms == b.given_ms
 }
 
 // `folder` is where plans are saved.
@@ -65,6 +93,49 @@ pub fn App.handle(edit self, event: Event, folder: Path) {
   // No key changes anything while OFF is being held on the screen.
   claim if old @mode is :running(run) and run.phase is :stopped(left) and left > 0 {
     self == old self
+  }
+
+  // Only Space starts an exposure. It's the one that was waiting, and it gets a whole lead-in.
+  claim if @is_counting() and not old @is_counting() {
+    event is :key(:char(' '), _)
+      and old @mode is :running(was)
+      and @mode is :running(run)
+      and is_same_place(was, run)
+      and run.phase == :lead_in(3_000)
+  }
+
+  // Space does start one that's waiting, unless it's the answer to a question.
+  claim if old @mode is :running(was) and was.is_waiting() and not was.is_finished() {
+    if event is :key(:char(' '), :plain) and old @question is none { @is_counting() }
+  }
+
+  // In a countdown, p and Esc pause it and keep its place, and no other key disturbs it.
+  claim if old @mode is :running(was) and was.is_counting() {
+    if event is :key(:char('p' | 'P') | :escape, :plain | :shift) {
+      @mode is :running(run) and is_same_place(was, run) and not run.is_counting()
+    } else {
+      @mode == old @mode
+    }
+  }
+
+  // However the lamp's time is cut short, OFF is then held for half a second.
+  claim if old @mode is :running(was) and was.phase is :exposing {
+    @mode is :running(run) and run.phase is :exposing | :stopped(500)
+  }
+
+  // A print is made from the plan that was on the screen, and begins at its beginning.
+  claim if old @mode is not :running(_) and @mode is :running(run) {
+    run.plan == old @editor.plan and run.exposure == 0 and run.given_ms == 0
+  }
+
+  claim if old @mode is :running(was) and @mode is :running(run) { run.plan == was.plan }
+
+  // A key can't make the next tick lose or gain time.
+  claim @clock_ms == old @clock_ms
+
+  // Only y, in answer to the question, ends the program and so brings the bright shell back.
+  claim if @has_quit and not old @has_quit {
+    old @question is some(:quit) and event is :key(:char('y' | 'Y'), _)
   }
 
   if @mode is :running(run) and run.is_settling() { return }
@@ -103,6 +174,8 @@ fn App.ask_to_quit(edit self) {
 }
 
 fn App.confirm(edit self, question: Question, folder: Path) {
+  proved require not @is_counting()
+
   match question {
     :quit => @has_quit = true
     :abandon_print => @mode = :planning
@@ -112,6 +185,8 @@ fn App.confirm(edit self, question: Question, folder: Path) {
 }
 
 fn App.press_planning(edit self, key: Key, folder: Path) {
+  proved require not @is_counting()
+
   match key {
     :up => @editor.select_previous()
     :down => @editor.select_next()
@@ -153,9 +228,11 @@ fn App.begin_run(edit self) {
 }
 
 fn App.press_running(edit self, key: Key) {
+  proved require @question is none
+
   :running(run) = edit @mode else return
   match key {
-    :char(' ') if run.is_finished() => if not run.is_settling() { @mode = :planning }
+    :char(' ') if run.is_finished() => @mode = :planning
     :char(' ') => run.start()
     :char('p') | :escape if run.is_counting() => run.pause()
     :escape if run.is_under_way() => @question = :abandon_print
@@ -180,6 +257,8 @@ fn App.press_typing(edit self, key: Key, folder: Path) {
 
 // An entry that's refused stays open, to be corrected.
 fn App.submit(edit self, entry: Entry, folder: Path) {
+  proved require not @is_counting()
+
   text = unicode.trim(entry.text)
   match entry.field {
     :base_seconds => {
@@ -204,6 +283,8 @@ fn App.spare_name(self) -> Text {
 }
 
 fn App.save(edit self, name: Str, folder: Path, may_replace: Bool) {
+  proved require not @is_counting()
+
   shelf.save(folder, name, @editor.plan, may_replace) catch e {
     match e {
       shelf.NameTaken(_) => @question = :replace_saved(name)
@@ -239,11 +320,15 @@ fn App.press_opening(edit self, key: Key, folder: Path) {
 }
 
 fn App.open(edit self, name: Str, folder: Path) {
+  proved require not @is_counting()
+
   plan = shelf.load(folder, name) catch e { return @notice.add("Can't open {name}: {e}") }
   @ask_to_switch(Original { name, plan })
 }
 
 fn App.ask_to_switch(edit self, next: Original) {
+  proved require not @is_counting()
+
   if @has_changes() { @question = :drop_changes(next) } else { @switch_to(next) }
 }
 

@@ -41,6 +41,26 @@ test "a plan is saved, and another copy makes a print from it" with scenarios {
   })
 }
 
+test "a countdown follows the clock, however long it waited and whatever is pressed"
+    with scenarios {
+  scenarios.run(main, autostart: false, () => {
+    process = start()
+    press(process, "t2\r ", "Press Space")
+    _ = tasks.sleep(1h)
+    process.type_text(" ")
+    for (time, expected) in [
+      (2_950ms, "Switch the lamp on in"),
+      (100ms, "LAMP ON"),
+      (1_900ms, "LAMP ON"),
+      (100ms, "LAMP OFF"),
+    ] {
+      _ = tasks.sleep(time)
+      expect screen(process).contains(expected)
+      process.type_text("x \x1b[C")
+    }
+  })
+}
+
 test "a signal leaves the terminal dark" with scenarios {
   scenarios.run(main, autostart: false, () => {
     process = start()

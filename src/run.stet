@@ -159,6 +159,11 @@ pub fn Run.advance(edit self, ms: Size) {
     @exposure == old @exposure + 1 and @given_ms == 0 and @phase == :stopped(settle_ms)
   }
 
+  // OFF stays up, and only the time that has passed counts toward its hold.
+  claim if old @phase is :stopped(settling) {
+    @phase is :stopped(left) and left == max(settling - ms, 0)
+  }
+
   lit_ms = match @phase {
     :ready => return
     :stopped(settling) => {

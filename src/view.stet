@@ -34,6 +34,13 @@ const planning_keys = [
 data Line { text: Text, ink: Ink }
 
 pub fn show(edit app: App, folder: Path) {
+  // The app is told the clock's time, and is brought up to it before it gets a key.
+  claim before App.tick(_, elapsed) { last ui.elapsed returned now and now == elapsed }
+  claim before App.handle(_, _, _) { App.tick.calls.size > App.handle.calls.size }
+
+  // Quitting uncovers the shell, so only the printer's answer may do it.
+  claim if not app.has_quit { ui.quit never called }
+
   // Every key but Ctrl-L is taken, since the library would show the shell at Ctrl-C or Ctrl-Z.
   ui.intercept_keys(event => {
     if event is :key(:char('l'), :ctrl) { return false }

@@ -15,7 +15,8 @@
 3. If my dodges can't fit one after another inside the base, I'm told before I start.
 4. Each exposure counts down for just the time that was planned, and none starts until I press
    Space.
-5. A saved plan comes back as I saved it, and is never replaced unless I say so.
+5. A saved plan comes back as I saved it, and is never replaced unless I say so. Two names never
+   share one.
 
 ## Other rules
 - A dodge of n stops shades its area for base × (1 − 2^−n), and a burn adds base × (2^n − 1). Each
@@ -35,5 +36,7 @@
 - Starting the program erases what the shell had on the screen. NO_COLOR is ignored.
 - There's no sound, since a terminal's bell may be a flash.
 - Emoji, and other symbols that might have colors of their own, are shown as ? but saved as typed.
-- A plan is saved as NAME.json, with %2F for a slash. One whose dodges don't fit can be saved. A
-  file that's damaged, out of range or has an unknown field is refused, and left alone.
+- A plan is saved as NAME.json, with %2F for a slash, %252F for a typed %2F, %25252F for that, and
+  so on. Any other % is kept as it is.
+- A plan whose dodges don't fit can be saved. A file that's damaged, out of range or has an unknown
+  field is refused, and left alone.

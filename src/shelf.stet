@@ -1,14 +1,10 @@
 // Saved plans. Each is a JSON file of its own, so a damaged one can't take the others with it.
 import io
 import json
+import ./file_names
 import ./plan { Plan }
 
-const extension = ".json"
-
-// A name such as "roll 12/7" has a slash, which a file's can't.
-const escaped_slash = "%2F"
-
-fn file_name(name: Str) -> Text { name.replace("/", escaped_slash) + extension }
+fn path_of(folder: Path, name: Str) -> Path { "{folder}/{file_names.for_plan(name)}" }
 
 fn encode(plan: Plan) -> Text {
   claim json.means_as_saved(result, plan)
@@ -19,12 +15,12 @@ fn encode(plan: Plan) -> Text {
 // Returns the names of the saved plans, in order.
 pub fn names(folder: Path) -> List<Text> {
   files = io.list_names(folder) catch io.Error { reason: :missing, .. } { [] }
-  files.filter_map(file => (try file.strip_suffix(extension)).replace(escaped_slash, "/"))
+  files.filter_map(file => file_names.plan_in(file))
 }
 
 // An unknown field is refused, since it may be a misspelled list of dodges or burns.
 pub fn load(folder: Path, name: Str) -> Plan {
-  json.decode_saved<Plan>(io.read("{folder}/{file_name(name)}"))
+  json.decode_saved<Plan>(io.read(path_of(folder, name)))
 }
 
 pub data NameTaken {}
@@ -35,7 +31,7 @@ pub fn save(folder: Path, name: Str, plan: Plan, may_replace: Bool) {
   claim never uses files except [io.make_folders, io.save, io.save_new]
 
   io.make_folders(folder)
-  path: Path = "{folder}/{file_name(name)}"
+  path = path_of(folder, name)
   if may_replace { return io.save(path, encode(plan)) }
   io.save_new(path, encode(plan)) catch io.Error { reason: :exists, .. } { fail NameTaken {} }
 }

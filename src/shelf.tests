@@ -39,6 +39,15 @@ test "a name stays inside the folder, and is listed as it was typed" {
   expect names("plans") == [name] and load("plans", name) == portrait
 }
 
+test "names that look alike each have a plan of their own" {
+  alike = ["a/b", "a%2Fb", "a%2fb", "a%252Fb", "a%25252Fb", "a%/b", "a%25/b", "a\\b", "a/b.json"]
+  plans =
+    List.filled_by(alike.size, index => Plan { ..portrait, base: Base { start_ms: 1_000 + index } })
+  for index, name in alike { save("plans", name, plans[index], may_replace: false) }
+  expect names("plans").sorted() == alike.map(name => Text(name)).sorted()
+  expect alike.map(name => load("plans", name)) == plans
+}
+
 test "a file that's damaged or out of range is refused" {
   io.make_folders("plans")
   io.save(

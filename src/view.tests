@@ -212,6 +212,14 @@ test "a saved plan is replaced only after y" {
   expect screen_after("o\r").contains("Base 0 30.0")
 }
 
+test "a name with %2F in it isn't taken for one with a slash" {
+  expect screen_after("t20\rsa/b\r").contains("Saved a/b.")
+  expect screen_after("t30\rsa%2Fb\r").contains("Saved a%2Fb.")
+  expect screen_after("o").contains("a%2Fb\na/b")
+  expect screen_after("o\r").contains("Base 0 30.0")
+  expect screen_after("o\x1b[B\r").contains("Base 0 20.0")
+}
+
 test "changes are dropped only after y" {
   _ = screen_after("sabbey\r")
   keys = each("c", "o\r")

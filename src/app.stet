@@ -90,6 +90,12 @@ pub fn App.handle(edit self, event: Event, folder: Path) {
 
   claim never uses files except [files.read, shelf.save]
 
+  // What's saved is the plan on the screen, and what's replaced is the one that the question named.
+  claim before shelf.save(_, name, plan, may_replace) {
+    plan == old @editor.plan
+      and (not may_replace or old @question is some(:replace_saved(asked)) and asked == name)
+  }
+
   // No key changes anything while OFF is being held on the screen.
   claim if old @mode is :running(run) and run.phase is :stopped(left) and left > 0 {
     self == old self

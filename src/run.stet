@@ -107,7 +107,7 @@ pub fn Run.left_ms(self) -> Size {
 // Starts the lead-in to the current exposure, or to the rest of it after a pause.
 pub fn Run.start(edit self) {
   claim @plan == old @plan and @exposure == old @exposure and @given_ms == old @given_ms
-  claim if old @is_counting() or old @is_finished() or old @is_settling() {
+  claim if not old @is_waiting() or old @is_finished() {
     @phase == old @phase
   } else {
     @phase == :lead_in(lead_in_ms)

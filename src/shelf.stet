@@ -20,6 +20,8 @@ pub fn names(folder: Path) -> List<Text> {
 
 // An unknown field is refused, since it may be a misspelled list of dodges or burns.
 pub fn load(folder: Path, name: Str) -> Plan {
+  claim before io.read(path, _) { path == path_of(folder, name) }
+
   json.decode_saved<Plan>(io.read(path_of(folder, name)))
 }
 
@@ -29,6 +31,18 @@ pub data NameTaken {}
 pub fn save(folder: Path, name: Str, plan: Plan, may_replace: Bool) {
   claim if not may_replace { io.save never called }
   claim never uses files except [io.make_folders, io.save, io.save_new]
+
+  // It writes only this plan, and only to this name's file.
+  claim before io.save(path, text, _) {
+    path == path_of(folder, name) and json.means_as_saved(text, plan)
+  }
+
+  claim before io.save_new(path, text, _) {
+    path == path_of(folder, name) and json.means_as_saved(text, plan)
+  }
+
+  // It doesn't succeed unless the write did.
+  claim if succeeds { io.save returned _ or io.save_new returned _ }
 
   io.make_folders(folder)
   path = path_of(folder, name)

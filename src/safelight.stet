@@ -6,6 +6,7 @@
 import colors
 import screen_io { ScreenIo }
 import extra/tui { Style }
+import ./darkness { is_dim }
 
 // These are from the fixed part of the 256 colors, which themes leave alone, and which more
 // terminals know than know 24-bit color.
@@ -25,7 +26,11 @@ pub fn Ink.style(self) -> Style {
 }
 
 // Plain red on black comes first, for a terminal that ignores the numbered colors.
-fn Ink.sequence(self) -> Text { "\x1b[0;31;40;38;5;{@color};48;5;{@background}m" }
+fn Ink.sequence(self) -> Text {
+  claim is_dim(result)
+
+  "\x1b[0;31;40;38;5;{@color};48;5;{@background}m"
+}
 
 // Returns whether a character is sure to be drawn in the ink's color. A control may ring a bell
 // that flashes, and an emoji has colors of its own, so only blocks that have neither are listed.
@@ -42,8 +47,18 @@ table takes_ink(char: Char) -> Bool {
 }
 
 fn add_dimmable(edit out: Text, text: Str) {
+  claim if is_dim(old out) { is_dim(out) }
+
   for char in text.chars {
-    out.push_char(if takes_ink(char) { char } else { '?' })
+    invariant if is_dim(old out) { is_dim(out) }
+
+    shown = if takes_ink(char) { char } else { '?' }
+    prove if is_dim(out) { is_dim(out + "{shown}") } by {
+      darkness.plain_char(shown)
+      darkness.joined(out, "{shown}")
+    }
+
+    out.push_char(shown)
   }
 }
 
@@ -64,6 +79,8 @@ const parameter_bytes = ascii_set_where(byte => byte is '0'..='?')
 
 // Returns what to send in place of a command, which is given without its "ESC [".
 fn safe_command(command: Str) -> Text {
+  claim is_dim(result)
+
   last = command.bytes.last() else return ""
   parameters = command.bytes[..command.size - 1]
   if last == 'm' {
@@ -78,12 +95,19 @@ fn safe_command(command: Str) -> Text {
 // Returns the output with every style turned into an Ink, and without anything else that could give
 // off light. The terminal has to be using an Ink already, as it is after `lights_out`.
 pub fn filter(output: Str) -> Text {
+  // Whatever it's given, nothing bright gets through.
+  claim is_dim(result)
+
   var out = "", is_after_escape = false
   for piece in output.split('\x1b') {
+    invariant is_dim(out)
+
     var text = piece
     if is_after_escape and piece.strip_prefix("[") is some(rest) {
       command = rest.first_bytes(rest.skip(0, parameter_bytes) + 1)
-      out.add(safe_command(command))
+      safe = safe_command(command)
+      proof darkness.joined(out, safe)
+      out.add(safe)
       text = rest[command.size..]
     }
 

@@ -16,7 +16,7 @@ pub spec fn is_dim(output: [u8]) -> Bool {
 
 // Whether this is dim even on a terminal that's in its own colors, since it sets an ink first.
 pub spec fn is_dim_anywhere(output: [u8]) -> Bool {
-  is_dim(output) and (output.is_empty() or output.starts_with("\x1b[0;31;40;38;5;88;48;5;16m"))
+  is_dim(output) and output.starts_with("\x1b[0;31;40;38;5;88;48;5;16m")
 }
 
 // A control can flash the screen or begin a sequence. The rest cover Unicode's emoji and the marks

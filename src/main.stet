@@ -2,12 +2,14 @@
 //
 // An enlarger timer that plans exposures in fractions of a stop, in dim red on black.
 import cli
+import io
 import screen_io { ScreenIo }
 import settings
 import terminal
 import unix { Stderr }
 import extra/term_ui as ui
 import ./app { App }
+import ./darkness { is_dim_anywhere }
 import ./safelight
 import ./view
 
@@ -28,7 +30,18 @@ const left_dark_message = """
 
 // There may be paper out even before the screen is up, so help and errors are dim on a terminal.
 fn printable(message: Str, stream: unix.Stream) -> Text {
+  claim Terminal.is_terminal(stream) returned false
+    or result.strip_suffix("\x1b[0m") is some(drawn) and is_dim_anywhere(drawn)
+
   if Terminal.is_terminal(stream) { "{safelight.in_ink(message)}\x1b[0m" } else { "{message}\n" }
+}
+
+fn print_help(help: Str) {
+  claim before Stdout.write(text) {
+    last printable(_, :output) returned printed and printed == text
+  }
+
+  Stdout.write(printable(help, :output))
 }
 
 fn report(code: u8, message: Str) -> u8 {
@@ -51,6 +64,9 @@ fn plans_folder(options: Options) -> Path {
 
 // Takes over the terminal, and runs the view until it ends.
 fn run_on_screen(edit app: App, folder: Path) -> ui.Ending {
+  claim before terminal.full_screen(_, _) { write_now(safelight.lights_out()) called }
+  claim before terminal.Screen.set_exit_sequence(_, text) { is_dim_anywhere(text) }
+
   // The shell's screen is blacked out too, since it comes back however the program ends.
   write_now(safelight.lights_out())
   (ending, received) = terminal.full_screen(time_to_stop, screen => with ScreenIo = screen.io() {
@@ -69,14 +85,26 @@ fn run_on_screen(edit app: App, folder: Path) -> ui.Ending {
 }
 
 fn leave_dark(message: Str) -> u8 {
-  write_now(safelight.lights_out() + safelight.in_ink(message))
+  write_now(safelight.lights_out())
+  write_now(safelight.in_ink(message))
   1
 }
 
 fn main() -> u8 {
+  // The terminal only gets its colors back once the printer has quit.
+  claim before write_now(text) { is_dim_anywhere(text) or run_on_screen returned :quit }
+
+  // Help and errors are the only other things that are printed.
+  claim never uses Stdout except [write_now, print_help, cli.read, terminal.full_screen, ScreenIo]
+  claim never uses Log except [report, io.save_new, ui.run]
+  claim Console.line never called
+  claim before Stderr.write(text) {
+    last printable(_, :error) returned printed and printed == text
+  }
+
   options = cli.read<Options>("darkroom", prints_help: false) catch e {
     if e.reason is not :help { return report(2, "darkroom: {e}") }
-    Stdout.write(printable(e.help.map(line => "{line}").join("\n"), :output))
+    print_help(e.help.map(line => "{line}").join("\n"))
     return 0
   }
 

@@ -6,7 +6,7 @@
 import colors
 import screen_io { ScreenIo }
 import extra/tui { Style }
-import ./darkness { is_dim }
+import ./darkness { is_dim, is_dim_anywhere }
 
 // These are from the fixed part of the 256 colors, which themes leave alone, and which more
 // terminals know than know 24-bit color.
@@ -46,14 +46,25 @@ table takes_ink(char: Char) -> Bool {
   else                    => false
 }
 
+fn add_dim(edit out: Text, more: Str) {
+  proved require is_dim(out) and is_dim(more)
+
+  claim is_dim(out) and out == old out + more
+
+  proof darkness.joined(out, more)
+  out.add(more)
+}
+
 fn add_dimmable(edit out: Text, text: Str) {
-  claim if is_dim(old out) { is_dim(out) }
+  proved require is_dim(out)
+
+  claim is_dim(out)
 
   for char in text.chars {
-    invariant if is_dim(old out) { is_dim(out) }
+    invariant is_dim(out)
 
     shown = if takes_ink(char) { char } else { '?' }
-    prove if is_dim(out) { is_dim(out + "{shown}") } by {
+    prove is_dim(out + "{shown}") by {
       darkness.plain_char(shown)
       darkness.joined(out, "{shown}")
     }
@@ -64,6 +75,8 @@ fn add_dimmable(edit out: Text, text: Str) {
 
 // Returns the text with a ? for each character that could be bright.
 pub fn dimmable(text: Str) -> Text {
+  claim is_dim(result)
+
   var out = ""
   add_dimmable(edit out, text)
   out
@@ -105,9 +118,7 @@ pub fn filter(output: Str) -> Text {
     var text = piece
     if is_after_escape and piece.strip_prefix("[") is some(rest) {
       command = rest.first_bytes(rest.skip(0, parameter_bytes) + 1)
-      safe = safe_command(command)
-      proof darkness.joined(out, safe)
-      out.add(safe)
+      add_dim(edit out, safe_command(command))
       text = rest[command.size..]
     }
 
@@ -121,8 +132,19 @@ pub fn filter(output: Str) -> Text {
 // Returns what to write to black out the terminal and hide its cursor. This also changes the
 // terminal's default colors, since those fill the window's margins and any room that a resize adds.
 pub fn lights_out() -> Text {
-  defaults = "\x1b]10;#870000\x1b\\\x1b]11;#000000\x1b\\\x1b]12;#5f0000\x1b\\"
-  "{defaults}{Ink.text.sequence()}\x1b[?25l\x1b[H\x1b[2J"
+  claim is_dim_anywhere(result)
+
+  // It ends with the cursor hidden and the whole screen erased.
+  claim result.ends_with("\x1b[?25l\x1b[H\x1b[2J")
+
+  var out = Ink.text.sequence()
+  add_dim(edit out, "\x1b]10;#870000\x1b\\")
+  add_dim(edit out, "\x1b]11;#000000\x1b\\")
+  add_dim(edit out, "\x1b]12;#5f0000\x1b\\")
+  add_dim(edit out, "\x1b[?25l")
+  add_dim(edit out, "\x1b[H")
+  add_dim(edit out, "\x1b[2J")
+  out
 }
 
 // Returns what to write to give the terminal its own colors and its cursor back. It erases only
@@ -133,15 +155,38 @@ pub fn lights_on() -> Text {
 
 // Returns a message in dim red on black, to print outside the full screen. The ink is left on.
 pub fn in_ink(message: Str) -> Text {
-  message.lines().map(line => "{Ink.text.sequence()}{dimmable(line)}\x1b[K\r\n").join("")
+  claim is_dim_anywhere(result)
+
+  var out = Ink.text.sequence()
+  for line in message.lines() {
+    invariant is_dim_anywhere(out)
+
+    add_dim(edit out, dimmable(line))
+    add_dim(edit out, "\x1b[K")
+    add_dim(edit out, "\r")
+    add_dim(edit out, "\n")
+  }
+
+  out
 }
 
 // Stands between the interface library and the real screen.
 pub data Filtered {}
 
 pub Filtered is ScreenIo {
-  fn draw(self, text: Str) -> ScreenIo.draw { ScreenIo.draw(filter(text)) }
-  fn write(self, text: Str) { ScreenIo.write(filter(text)) }
+  fn draw(self, text: Str) -> ScreenIo.draw {
+    claim before ScreenIo.draw(sent) { is_dim(sent) }
+    claim ScreenIo.write never called
+
+    ScreenIo.draw(filter(text))
+  }
+
+  fn write(self, text: Str) {
+    claim before ScreenIo.write(sent) { is_dim(sent) }
+    claim ScreenIo.draw never called
+
+    ScreenIo.write(filter(text))
+  }
 
   // NO_COLOR isn't respected, since text without a color is white.
   fn palette(self) -> colors.ColorSupport { :ansi256 }

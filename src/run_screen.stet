@@ -40,6 +40,9 @@ fn exposure_line(run: Run) -> Text {
 }
 
 fn order(run: Run) -> Text {
+  claim (result == "LAMP ON") == (run.phase is :exposing)
+  claim if run.phase is :stopped(_) { result.starts_with("LAMP OFF") }
+
   match run.phase {
     :lead_in(_) => "Switch the lamp on in"
     :exposing => "LAMP ON"
@@ -52,6 +55,15 @@ fn order(run: Run) -> Text {
 
 // After an exposure the digits say OFF, since the next one's time could pass for a countdown.
 fn draw_countdown(edit frame: Frame, top: Int, rows: Int, run: Run) {
+  claim digits.draw.calls.size == 1
+  claim before digits.draw(text: drawn) {
+    match run.phase {
+      :stopped(_) => drawn == "OFF"
+      :exposing => drawn == seconds.text(run.left_ms())
+      :ready | :lead_in(_) => true
+    }
+  }
+
   if run.is_finished() or run.phase is :stopped(_) {
     return digits.draw(edit frame, top, rows, "OFF", "OFF", :faint)
   }

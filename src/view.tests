@@ -137,6 +137,13 @@ test "the big digits show the lead-in, the time that's left and then OFF" {
   expect bench.wait(7500ms).ends_with("\nOFF")
 }
 
+test "a short screen still says which dodge is due, and when to switch off" {
+  var bench = Bench { session: ui.Session.new((40, each(2..=18))) }
+  _ = bench.press("{portrait}  ")
+  expect bench.wait(4s).contains("DODGE 7.0 s: face, then hands")
+  expect bench.wait(15s).contains("OFF")
+}
+
 test "dodges that don't fit keep a run from starting" {
   screen = screen_after("d\r++d\r+++  ")
   expect screen.contains("DON'T FIT") and screen.contains("Not started")

@@ -57,6 +57,16 @@ test "a base that's refused can be corrected or canceled" {
   expect screen_after("t12{escape}").contains("Base 0 10.0")
 }
 
+test "a key that would go out of range changes nothing, and says why" {
+  (keys, row, reason) = each(
+    ("t1\r-", "Base 0 1.0", "A base is from 1 to 9999"),
+    ("t9999\r+", "Base 0 9999.0", "A base is from 1 to 9999"),
+    ("d\r-", "Dodge area 1 -1/3", "from 1/12 to 10 stops"),
+  )
+  screen = screen_after(keys)
+  expect screen.contains(row) and screen.contains(reason)
+}
+
 test "areas can be named, left unnamed, renamed and removed, with Caps Lock on or off" {
   expect screen_after("D\rb\r").contains("Dodge area 1 -1/3 2.1\nBurn area 2 +1/3 2.6")
   expect screen_after("bSky\rn line\r").contains("Burn Sky line +1/3")
@@ -165,6 +175,16 @@ test "a pause keeps its place, and the rest has a lead-in of its own" {
   expect bench.press("{escape}y").contains("Base 0 16.0")
 }
 
+test "a print that's between exposures is abandoned only after y" {
+  var bench = Bench {}
+  _ = bench.press("{portrait}  ")
+  _ = bench.wait(19s)
+  _ = bench.wait(1s)
+  expect bench.press(escape).contains("Abandon it?")
+  expect bench.press(each("n", " ", escape)).contains("burn sky\nLAMP OFF")
+  expect bench.press("{escape}y").contains("Base 0 16.0")
+}
+
 test "no other key disturbs a countdown" {
   var bench = Bench {}
   _ = bench.press("{portrait}  ")
@@ -208,6 +228,7 @@ test "a saved plan can be opened for a reprint" {
   expect screen_after("o\r")
     .contains("Base 0 16.0\nDodge face -1 8.0\nDodge hands -1/3 3.3\nBurn sky +2 48.0")
   expect screen_after("o\x1b[B\r").starts_with("abbey steps")
+  expect screen_after("o\x1b[B\x1b[B{up}\r").starts_with("Zoë 12/7 steps")
 }
 
 test "a saved plan is replaced only after y" {
@@ -243,6 +264,11 @@ test "a full disk or a damaged file is reported, and the plan is kept" {
   expect bench.press("{escape}o\r").contains("Can't open torn: ")
   screen = bench.press(escape)
   expect screen.starts_with("New plan (not saved)") and screen.contains("Base 0 20.0")
+}
+
+test "a folder that can't be read isn't taken for an empty one" {
+  Fs.files["plans"] = []
+  expect screen_after("o").contains("Can't list the saved plans: ")
 }
 
 const every_key = [

@@ -33,12 +33,12 @@ def check_dark(output):
 
 
 class Darkroom:
-    def __init__(self, **environment):
+    def __init__(self, arguments=("plans",), expected="Base", **environment):
         self.output = b""
         self.pid, self.terminal = pty.fork()
         if self.pid == 0:
-            os.execve(os.environ["PROGRAM"], ["darkroom", "plans"], environment)
-        self.press("", "Base")
+            os.execve(os.environ["PROGRAM"], ["darkroom", *arguments], environment)
+        self.press("", expected)
 
     def read(self):
         assert select.select([self.terminal], [], [], 20)[0], self.output[-2000:]
@@ -91,6 +91,8 @@ def a_print_in_real_time():
 
     # A busy machine can only make these late. The simulated tests check the exact times.
     assert 2.99 <= lamp_on - pressed < 4 and 4.99 <= lamp_off - pressed < 6
+
+    time.sleep(0.6)  # No key works while OFF is held.
     darkroom.quit()
 
 
@@ -119,6 +121,33 @@ def a_signal():
     check_dark(output[LEAVING.search(output).end() :])
 
 
+def help_and_errors_at_the_start():
+    """The runtime can print before main does, which a simulated run wouldn't show."""
+    for arguments, expected, expected_code in [
+        (["-h"], "fractions of a stop", 0),
+        (["--what\x1b[0m\x07🌞"], "--what", 2),
+        ([""], "the path is empty", 2),
+        ([], "HOME", 2),
+    ]:
+        code, output = Darkroom(arguments, expected, TERM="xterm").finish()
+        assert code == expected_code
+
+        # The cursor is still the shell's here, so it isn't counted.
+        check_dark("\x1b[?25l" + output)
+
+
+def the_usual_folder():
+    for variable, folder in [("HOME", ".local/share/darkroom"), ("XDG_DATA_HOME", "darkroom")]:
+        environment = {"HOME": os.path.abspath("HOME"), variable: os.path.abspath(variable)}
+        darkroom = Darkroom([], TERM="xterm", **environment)
+        darkroom.press("sa/b\r", "Saved a/b.")
+        darkroom.press("csa%2Fb\r", "Saved a%2Fb.")
+        darkroom.quit()
+        assert sorted(os.listdir(f"{variable}/{folder}")) == ["a%252Fb.json", "a%2Fb.json"]
+
+
 a_print_in_real_time()
 errors_and_the_largest_plan()
 a_signal()
+help_and_errors_at_the_start()
+the_usual_folder()

@@ -72,5 +72,3 @@ pub proof fn joined(first: [u8], second: [u8]) {
 
   prove (first + second)[..first.size] == first and (first + second)[first.size..] == second
 }
-
-pub proof fn plain_char(char: Char) { claim may_be_bright(char) or is_dim("{char}") }

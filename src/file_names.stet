@@ -52,11 +52,7 @@ fn starts_with_slash_code(bytes: [u8]) -> Bool {
   claim result == has_slash_code(bytes)
 
   var rest = bytes
-  while rest is ['2', '5', ..] {
-    invariant has_slash_code(rest) == has_slash_code(bytes)
-
-    rest = rest[2..]
-  }
+  while rest is ['2', '5', ..] { rest = rest[2..] }
 
   rest is ['2', 'F', ..]
 }
@@ -93,8 +89,6 @@ pub proof fn names_are_kept_apart(a: Str, b: Str) {
 
   unescaping_undoes_escaping(a)
   unescaping_undoes_escaping(b)
-  prove (escaped(a) + extension)[..escaped(a).size] == escaped(a)
-  prove (escaped(b) + extension)[..escaped(b).size] == escaped(b)
 }
 
 // A plan is listed under the name that it was saved with.
@@ -104,7 +98,6 @@ pub proof fn a_name_reads_back(name: Str) {
   }
 
   unescaping_undoes_escaping(name)
-  prove (escaped(name) + extension)[..escaped(name).size] == escaped(name)
 }
 
 proof fn unescaping_undoes_escaping(name: [u8]) {

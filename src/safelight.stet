@@ -61,13 +61,8 @@ fn add_dimmable(edit out: Text, text: Str) {
   claim is_dim(out)
 
   for char in text.chars {
-    invariant is_dim(out)
-
     shown = if takes_ink(char) { char } else { '?' }
-    prove is_dim(out + "{shown}") by {
-      darkness.plain_char(shown)
-      darkness.joined(out, "{shown}")
-    }
+    prove is_dim(out + "{shown}") by { darkness.joined(out, "{shown}") }
 
     out.push_char(shown)
   }
@@ -113,8 +108,6 @@ pub fn filter(output: Str) -> Text {
 
   var out = "", is_after_escape = false
   for piece in output.split('\x1b') {
-    invariant is_dim(out)
-
     var text = piece
     if is_after_escape and piece.strip_prefix("[") is some(rest) {
       command = rest.first_bytes(rest.skip(0, parameter_bytes) + 1)

@@ -51,6 +51,8 @@ fn report(code: u8, message: Str) -> u8 {
 
 // A terminal that can't be written to has gone, so there's nothing to do about a failure.
 fn write_now(text: Str) {
+  claim before Stdout.write(written) { written == text }
+
   Stdout.write(text)
   _ = Stdout.flush()
 }
@@ -94,7 +96,8 @@ fn main() -> u8 {
   // The terminal only gets its colors back once the printer has quit.
   claim before write_now(text) { is_dim_anywhere(text) or run_on_screen returned :quit }
 
-  // Help and errors are the only other things that are printed.
+  // Help and errors are all else that this program's own code prints. Of the libraries that are let
+  // off here, cli.read prints by Console.line, which is ruled out. The others are only tested.
   claim never uses Stdout except [write_now, print_help, cli.read, terminal.full_screen, ScreenIo]
   claim never uses Log except [report, io.save_new, ui.run]
   claim Console.line never called

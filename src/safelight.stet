@@ -187,10 +187,5 @@ pub Filtered is ScreenIo {
   // Suspending would uncover the shell.
   fn suspend(self) -> ScreenIo.suspend { :unavailable }
 
-  fn size(self) -> (Int, Int) { ScreenIo.size() }
-  fn is_full_screen(self) -> Bool { ScreenIo.is_full_screen() }
-  fn hold(self) { ScreenIo.hold() }
-  fn release(self) { ScreenIo.release() }
-  fn read(self, max_bytes: Size) -> ScreenIo.read { ScreenIo.read(max_bytes) }
-  fn wait_for_resize(self) -> ScreenIo.wait_for_resize { ScreenIo.wait_for_resize() }
+  forward size, is_full_screen, hold, release, read, wait_for_resize
 }

@@ -4,7 +4,12 @@ import json
 import ./file_names
 import ./plan { Plan }
 
-fn path_of(folder: Path, name: Str) -> Path { "{folder}/{file_names.for_plan(name)}" }
+fn path_of(folder: Path, name: Str) -> Path {
+  // A claim can't spell out a Path, so joining this to the folder is only tested.
+  claim file_names.for_plan(name) called
+
+  "{folder}/{file_names.for_plan(name)}"
+}
 
 fn encode(plan: Plan) -> Text {
   claim json.means_as_saved(result, plan)

@@ -40,7 +40,9 @@ test "a name stays inside the folder, and is listed as it was typed" {
 }
 
 test "names that look alike each have a plan of their own" {
-  alike = ["a/b", "a%2Fb", "a%2fb", "a%252Fb", "a%25252Fb", "a%/b", "a%25/b", "a\\b", "a/b.json"]
+  alike = [
+    "a/b", "A/b", "a%2Fb", "a%2fb", "a%252Fb", "a%25252Fb", "a%/b", "a%25/b", "a\\b", "a/b.json",
+  ]
   plans =
     List.filled_by(alike.size, index => Plan { ..portrait, base: Base { start_ms: 1_000 + index } })
   for index, name in alike { save("plans", name, plans[index], may_replace: false) }

@@ -28,9 +28,9 @@
   "area 1" and so on if it isn't given a name.
 - Times are kept to the millisecond, and shown to the nearest tenth of a second.
 - During a lead-in or a countdown, only the keys that pause it have any effect on it. Every key is
-  ignored for half a second after a countdown ends or is paused, so that OFF is always seen.
+  ignored for half a second after an exposure ends or is paused, so that OFF is always seen.
 - It asks before it quits, replaces a saved plan, drops unsaved changes or abandons a print that's
-  under way. Any key but `y` means no.
+  under way. Any key but `y` means no, except that one pressed with Ctrl isn't an answer.
 - Ctrl-C is the same as `q`, and Ctrl-Z does nothing. After a signal, the terminal stays dark until
   the program is started again and quit, and unsaved changes are lost.
 - Starting the program erases what the shell had on the screen. NO_COLOR is ignored.

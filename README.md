@@ -40,22 +40,52 @@ the base exposure, each with its own countdown. Then each burn is an exposure of
 For example, type `t16` Enter, `dface` Enter `++`, and `bsky` Enter `++`. That's a base of 16
 seconds, with the face shaded for 8 of them, and 16 more for the sky.
 
-## What's proved
-- For any base, a one-stop burn takes as long as the base, and a one-stop dodge takes half of it,
-  rounded down to a millisecond.
-- A run is refused exactly when the dodges' times add up to more than the base.
-- The dodges are due one after another, each for its own time, and none outlasts the base.
-- A countdown uses up just the time that it's told has passed, stops when its exposure is complete,
-  and keeps its place at a pause. Time alone never starts an exposure.
-- The text that's written for a plan reads back as that plan. No key replaces a saved plan but `y`,
-  in answer to the question about replacing one.
+## What's proved, and where each proof stops
+The proofs are about calls that finish, so they don't rule out a crash.
 
-## What's only tested
-- **Nothing bright is drawn.** The screen's output goes through a filter that allows only black and
-  two dim reds, and no cursor, bell or emoji. It's tested with generated output on an emulated
-  terminal, and byte by byte on the built program, including its errors, a resize and a signal.
-- The times for other numbers of stops, against floating-point powers of two.
-- The screens and keys, which time each exposure is given, and reading the clock.
-- Naming, listing and opening the files, and saving during a crash, on a full disk or from two copies.
+**Nothing bright**
+- Whatever the screen's filter is given, it lets out only black and two dim reds, and no cursor,
+  bell or emoji. src/darkness.stet says just what counts as dim.
+- The help and errors that the program prints on a terminal are dim too. It sends a blackout before
+  the screen opens, and only gives the colors back after a quit.
+- No key quits but `y`, in answer to the question about quitting.
 
+It's only tested that the screen's output is sent through that filter, and what Stet's own libraries
+write as the screen opens and closes. That's done on an emulated terminal, and byte by byte on the
+built program, with errors, a resize and a signal. Nothing checks the runtime's report of a crash,
+or how a real screen shows these colors. The runtime's line for `--help` isn't dim.
+
+**The times**
+- For any base, a one-stop burn takes as long as the base, and each further stop doubles the area's
+  light again. A one-stop dodge takes half of the base, rounded down to a millisecond.
+- For any stops, an area's light is the base's times the factor for those stops, to the nearest
+  millisecond.
+- There's a warning, and a run is refused, exactly when the dodges add up to more than the base.
+
+The factors for other stops are tested, all 241 of them, against floating-point powers of two.
+Editing a plan, and drawing its times and its warning, are only tested.
+
+**The countdown**
+- A print uses the plan that was being edited. The base comes first, and then each burn, for its
+  own time. The dodges are due one after another, each for its own time, and none outlasts the base.
+- Space starts the exposure that's waiting, after a whole lead-in. No other key does, and nor does
+  time alone.
+- A countdown uses up just the time that the clock says has passed, and stops when its exposure is
+  complete. `p` and Esc pause it and keep its place, and no other key disturbs it.
+- When an exposure ends or is paused, the digits are given OFF to draw, and no key changes anything
+  for half a second. The order for the lamp is LAMP ON exactly while an exposure is under way.
+
+It's only tested that the clock is read every 20 ms, that keys are read correctly, and that the
+words and digits reach the screen.
+
+**Saved plans**
+- Two names never get the same file name, and a plan's file name reads back as the plan's name.
+- What's written is the plan that's being edited, as text that reads back as that plan.
+- No key replaces a saved plan but `y`, and then only the one that the question named.
+
+Putting the files in their folder, listing and opening them, and saving during a crash, on a full
+disk or from two copies are only tested. A disk that ignores case takes "Sky" and "sky" for one
+plan, and then you're asked before it's replaced.
+
+## What's checked as it runs
 A saved plan's ranges are checked whenever it's opened.

@@ -50,10 +50,11 @@ The proofs are about calls that finish, so they don't rule out a crash.
   the screen opens, and only gives the colors back after a quit.
 - No key quits but `y`, in answer to the question about quitting.
 
-It's only tested that the screen's output is sent through that filter, and what Stet's own libraries
-write as the screen opens and closes. That's done on an emulated terminal, and byte by byte on the
-built program, with errors, a resize and a signal. Nothing checks the runtime's report of a crash,
-or how a real screen shows these colors. The runtime's line for `--help` isn't dim.
+Three things are only tested: that the screen's output is sent through that filter, that Ctrl-C and
+Ctrl-Z don't uncover the shell, and what Stet's libraries write as the screen opens and closes.
+That's done on an emulated terminal, and byte by byte on the built program, with errors, a resize
+and a signal. Nothing checks the runtime's report of a crash, or how a real screen shows these
+colors. The runtime's line for `--help` isn't dim.
 
 **The times**
 - For any base, a one-stop burn takes as long as the base, and each further stop doubles the area's

@@ -129,6 +129,11 @@ pub fn App.handle(edit self, event: Event, folder: Path) {
     @mode is :running(run) and run.phase is :exposing | :stopped(500)
   }
 
+  // Space goes from the plan to a run exactly when the dodges fit.
+  claim if old @mode is :planning and old @question is none and event is :key(:char(' '), :plain) {
+    (@mode is :running(_)) == (@editor.plan.overrun_ms() is none)
+  }
+
   // A print is made from the plan that was on the screen, and begins at its beginning.
   claim if old @mode is not :running(_) and @mode is :running(run) {
     run.plan == old @editor.plan and run.exposure == 0 and run.given_ms == 0

@@ -125,6 +125,7 @@ def help_and_errors_at_the_start():
     """The runtime can print before main does, which a simulated run wouldn't show."""
     for arguments, expected, expected_code in [
         (["-h"], "fractions of a stop", 0),
+        (["--help"], "fractions of a stop", 0),
         (["--what\x1b[0m\x07🌞"], "--what", 2),
         ([""], "the path is empty", 2),
         ([], "HOME", 2),

@@ -5,8 +5,6 @@
   program says so as soon as it happens, and refuses to start, since the print would be wrong.
 - **What may appear when the program ends?** The shell may be bright, and isn't ours to control. So
   quitting asks first, and any other ending leaves the terminal dark.
-- **Does one line of `--help` matter?** Stet's runtime prints it in the terminal's own colors, before
-  any of this program has run. `-h` doesn't have it. It's the one known exception to rule 1.
 
 ## Rules that must always hold
 1. Nothing bright ever appears, not even an error message.

@@ -10,8 +10,7 @@ huge, dim red digits while you switch the enlarger's lamp by hand.
 **Test your screen for fogging first.** Leave a coin on a scrap of paper beside it for five minutes,
 and develop the scrap. If the coin shows, turn the screen down or cover it with red gel. Use a
 full-screen terminal with 256 colors, and turn off notifications, the screen saver and any
-"minimum contrast" setting. The program can't dim those, or a backlight. With paper out, use `-h`
-and not `--help`, for which Stet's runtime first prints a line in the terminal's own colors.
+"minimum contrast" setting. The program can't dim those, or a backlight.
 
 ## Keys
 
@@ -54,7 +53,7 @@ Three things are only tested: that the screen's output is sent through that filt
 Ctrl-Z don't uncover the shell, and what Stet's libraries write as the screen opens and closes.
 That's done on an emulated terminal, and byte by byte on the built program, with errors, a resize
 and a signal. Nothing checks the runtime's report of a crash, or how a real screen shows these
-colors. The runtime's line for `--help` isn't dim.
+colors.
 
 **The times**
 - For any base, a one-stop burn takes as long as the base, and each further stop doubles the area's

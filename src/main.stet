@@ -57,11 +57,14 @@ fn write_now(text: Str) {
   _ = Stdout.flush()
 }
 
+// If a program reads its variables with `settings.path`, the runtime lists them for --help, in the
+// terminal's own colors. It doesn't for `Env.get`.
 fn plans_folder(options: Options) -> Path {
   if options.folder is some(folder) { return folder.path() }
-  settings.path("XDG_DATA_HOME/darkroom")
-    else settings.path("HOME/.local/share/darkroom")
-    else fail settings.invalid("HOME", "it isn't set, so name a folder for the plans")
+  if Env.get("XDG_DATA_HOME") is some(data) and not data.is_empty() { return "{data}/darkroom" }
+  if Env.get("HOME") is some(home) and not home.is_empty() { return "{home}/.local/share/darkroom" }
+
+  fail settings.invalid("HOME", "it isn't set, so name a folder for the plans")
 }
 
 // Takes over the terminal, and runs the view until it ends.

@@ -146,6 +146,12 @@ def the_usual_folder():
         darkroom.quit()
         assert sorted(os.listdir(f"{variable}/{folder}")) == ["a%252Fb.json", "a%2Fb.json"]
 
+    # A variable that's empty counts as not set.
+    darkroom = Darkroom([], TERM="xterm", HOME=os.path.abspath("HOME"), XDG_DATA_HOME="")
+    darkroom.press("o", "1 of 2")
+    darkroom.quit()
+    assert Darkroom([], "HOME", TERM="xterm", HOME="", XDG_DATA_HOME="").finish()[0] == 2
+
 
 a_print_in_real_time()
 errors_and_the_largest_plan()

@@ -117,6 +117,7 @@ def a_signal():
     os.kill(darkroom.pid, signal.SIGTERM)
     code, output = darkroom.finish()
     assert code == -signal.SIGTERM and "left the terminal dark" in output
+    assert "\x1b[?25h" not in output and "\x1b[0m" not in output, repr(output[-600:])
     check_dark(output[: LEAVING.search(output).start()])
     check_dark(output[LEAVING.search(output).end() :])
 

@@ -9,13 +9,15 @@ import fcntl, json, os, pty, re, select, signal, struct, termios, time
 TOKEN = re.compile(r"\x1b\[([0-?]*)([@-~])|\x1b\](.*?)\x1b\\|(.)", re.S)
 DIM = re.compile(r"0;31;40;38;5;(16|52|88);48;5;(16|52|88)")
 MODES = {"?7", "?2004", "?2026", "?1049"}
-
-# What std/terminal writes as it leaves the full screen, none of which draws anything.
-LEAVING = re.compile(r"\x1b\[>4m(\x1b\[\?\d+l)*\x1b\[0m\x1b\[\?7h\x1b\[\?25h\x1b\[=0;1u")
+LIGHTS_ON = "\x1b]110\x1b\\\x1b]111\x1b\\\x1b]112\x1b\\\x1b[0m\x1b[?25h\x1b[J"
 
 
 def check_dark(output):
-    is_dim, has_cursor = False, True
+    """Checks that all that's drawn is dim.
+
+    From the first blackout on, so is anything that the runtime might print between two sequences.
+    """
+    is_dim, has_cursor, is_blacked_out = False, True, False
     for token in TOKEN.finditer(output):
         parameters, command, setting, char = token.groups()
         where = repr(output[max(token.start() - 60, 0) : token.end()])
@@ -30,6 +32,8 @@ def check_dark(output):
         else:
             assert is_dim and not has_cursor, where
             assert command in "HJK@" if command else char in "\r\n█▀▄…" or " " <= char <= "~", where
+            is_blacked_out = is_blacked_out or command == "J"
+        assert not is_blacked_out or is_dim and not has_cursor, where
 
 
 class Darkroom:
@@ -72,8 +76,8 @@ class Darkroom:
         self.press("\x03", "Put your paper away")
         os.write(self.terminal, b"y")
         code, output = self.finish()
-        assert code == 0
-        check_dark(output[: LEAVING.search(output).start()])
+        assert code == 0 and output.endswith(LIGHTS_ON)
+        check_dark(output[: -len(LIGHTS_ON)])
 
 
 def write_plan(name, contents):
@@ -112,14 +116,15 @@ def errors_and_the_largest_plan():
     darkroom.quit()
 
 
-def a_signal():
-    darkroom = Darkroom(TERM="xterm")
-    os.kill(darkroom.pid, signal.SIGTERM)
-    code, output = darkroom.finish()
-    assert code == -signal.SIGTERM and "left the terminal dark" in output
-    assert "\x1b[?25h" not in output and "\x1b[0m" not in output, repr(output[-600:])
-    check_dark(output[: LEAVING.search(output).start()])
-    check_dark(output[LEAVING.search(output).end() :])
+def signals():
+    for number in [signal.SIGTERM, signal.SIGINT, signal.SIGHUP, signal.SIGQUIT]:
+        darkroom = Darkroom(TERM="xterm")
+        os.kill(darkroom.pid, signal.SIGCONT)  # This opens the screen again, as after fg.
+        darkroom.press("+", "12.6")
+        os.kill(darkroom.pid, number)
+        code, output = darkroom.finish()
+        assert code == -number and "left the terminal dark" in output
+        check_dark(output)
 
 
 def help_and_errors_at_the_start():
@@ -156,6 +161,6 @@ def the_usual_folder():
 
 a_print_in_real_time()
 errors_and_the_largest_plan()
-a_signal()
+signals()
 help_and_errors_at_the_start()
 the_usual_folder()

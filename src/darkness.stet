@@ -19,6 +19,12 @@ pub spec fn is_dim_anywhere(output: [u8]) -> Bool {
   is_dim(output) and output.starts_with("\x1b[0;31;40;38;5;88;48;5;16m")
 }
 
+// Whether this opens or closes the full screen, and sets an ink again, since that may change it.
+pub spec fn is_dim_switch(output: [u8]) -> Bool {
+  (output.starts_with("\x1b[?1049h") or output.starts_with("\x1b[?1049l"))
+    and is_dim_anywhere(output[8..])
+}
+
 // A control can flash the screen or begin a sequence. The rest cover Unicode's emoji and the marks
 // that make one of a digit, which have colors of their own.
 spec fn may_be_bright(char: Char) -> Bool {

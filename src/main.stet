@@ -67,6 +67,29 @@ fn plans_folder(options: Options) -> Path {
   fail settings.invalid("HOME", "it isn't set, so name a folder for the plans")
 }
 
+// Stands between std/terminal and the real screen. As that closes the screen, it would bring back
+// the cursor and the terminal's own colors, just before the runtime prints any report of a panic.
+data DarkSwitches {}
+
+DarkSwitches is Stdout {
+  fn write(self, data: [u8]) {
+    claim before Stdout.write(sent) { darkness.is_dim(sent) or darkness.is_dim_switch(sent) }
+
+    output = data.utf8_lossy()
+    for switch in ["\x1b[?1049h", "\x1b[?1049l"] {
+      (before, some(after)) = output.cut_text(switch) else continue
+      Stdout.write(safelight.filter(before))
+      Stdout.write(switch + safelight.lights_out())
+      return Stdout.write(safelight.filter(after))
+    }
+
+    Stdout.write(safelight.filter(output))
+  }
+
+  // Only frames are written unbuffered, and those have been through the filter.
+  forward flush, write_unbuffered
+}
+
 // Takes over the terminal, and runs the view until it ends.
 fn run_on_screen(edit app: App, folder: Path) -> ui.Ending {
   claim before terminal.full_screen(_, _) { write_now(safelight.lights_out()) called }
@@ -74,15 +97,17 @@ fn run_on_screen(edit app: App, folder: Path) -> ui.Ending {
 
   // The shell's screen is blacked out too, since it comes back however the program ends.
   write_now(safelight.lights_out())
-  (ending, received) = terminal.full_screen(time_to_stop, screen => with ScreenIo = screen.io() {
-    screen.set_exit_sequence(safelight.lights_out())
-    with ScreenIo = safelight.Filtered {} {
-      options = ui.Options { uses_mouse: false, uses_alt: false }
-      ui.run(edit app, options, (edit draft, edit provider) => with ui.View = edit provider {
-        view.show(edit draft, folder)
-      })
-    }
-  })
+  (ending, received) = with Stdout = DarkSwitches {} {
+    terminal.full_screen(time_to_stop, screen => with ScreenIo = screen.io() {
+      screen.set_exit_sequence(safelight.lights_out())
+      with ScreenIo = safelight.Filtered {} {
+        options = ui.Options { uses_mouse: false, uses_alt: false }
+        ui.run(edit app, options, (edit draft, edit provider) => with ui.View = edit provider {
+          view.show(edit draft, folder)
+        })
+      }
+    })
+  }
 
   // If a signal stopped the program, it exits by that signal once main has returned.
   if received is some(signal) { Signals.exit_with_signal(signal) }

@@ -271,6 +271,16 @@ test "a folder that can't be read isn't taken for an empty one" {
   expect screen_after("o").contains("Can't list the saved plans: ")
 }
 
+test "a message doesn't push a question, or the line that's being typed, off the screen" {
+  var small = Bench { session: ui.Session.new((30, 5)) }
+  expect small.press("\x03").contains("Put your paper away")
+
+  var bench = Bench { session: ui.Session.new((40, 8)) }
+  Fs.free_bytes = 0
+  screen = bench.press("d\r+++d\r+++s{"a long name ".repeat(20)}\r")
+  expect screen.contains("Not saved: ") and screen.ends_with("a long name █")
+}
+
 const every_key = [
   "s",
   "o",

@@ -77,6 +77,9 @@ fn title(app: App) -> Text {
 }
 
 fn footer_lines(app: App, columns: Size, rows: Size) -> List<Line> {
+  // Nothing falls off the bottom of the screen.
+  claim result.size <= rows
+
   var lines = paragraph(plan_screen.warning(app.editor.plan) else "", columns, :marked)
   lines += paragraph(app.notice, columns, :text)
   if app.question is some(question) {

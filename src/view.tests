@@ -315,3 +315,35 @@ test "any keys on a screen of any size draw only in dim red" (keys: List<u8>, si
 
   expect bench.render().runs().all(row => row.all(run => is_dim(run.style)))
 }
+
+// Each of these brings up a message, a question or a line to type, or answers one.
+const prompting_keys = ["d\r+++d\r+++", " ", "t0\r", "sabbey\r", "c", "o\r", "b", "\x03", escape]
+
+fn without_spaces(text: Str) -> Text { text.words().list().join("") }
+
+test "on a screen of any size, what needs an answer comes first, and then the warning" (
+  keys: List<u8>,
+  size: (u8, u8),
+) {
+  (columns, rows) = (Int(size.0 % 60) + 3, Int(size.1 % 12) + 1)
+  var bench = Bench { session: ui.Session.new((columns, rows)) }
+  for key in keys {
+    screen = without_spaces(bench.press(prompting_keys[key % prompting_keys.size]))
+    var prompt = ""
+    if bench.app.question is some(question) {
+      prompt = without_spaces("{question_text(question, bench.app)} y yes, any other key no")
+      expect screen.ends_with(prompt) or not screen.is_empty() and prompt.ends_with(screen)
+    } else if bench.app.mode is :typing(entry) {
+      prompt = without_spaces(entry_line(entry, columns - 2))
+      expect prompt.ends_with("█") and screen.contains(prompt)
+    }
+
+    // The warning is whole, unless it has all of the room that the prompt leaves.
+    if plan_screen.warning(bench.app.editor.plan) is some(text) {
+      warning = without_spaces(text)
+      expect screen.contains(warning)
+        or prompt.ends_with(screen)
+        or warning.starts_with(screen.trim_suffix(prompt))
+    }
+  }
+}

@@ -29,6 +29,8 @@
   ignored for half a second after an exposure ends or is paused, so that OFF is always seen.
 - It asks before it quits, replaces a saved plan, drops unsaved changes or abandons a print that's
   under way. Any key but `y` means no, except that one pressed with Ctrl isn't an answer.
+- On a small screen, a question or a line that's being typed gets its room first, then the warning
+  about dodges, and then any other message.
 - Ctrl-C is the same as `q`, and Ctrl-Z does nothing. After a signal, the terminal stays dark until
   the program is started again and quit, and unsaved changes are lost.
 - Starting the program erases what the shell had on the screen. NO_COLOR is ignored.

@@ -80,19 +80,27 @@ fn footer_lines(app: App, columns: Size, rows: Size) -> List<Line> {
   // Nothing falls off the bottom of the screen.
   claim result.size <= rows
 
-  var lines = paragraph(plan_screen.warning(app.editor.plan) else "", columns, :marked)
-  lines += paragraph(app.notice, columns, :text)
-  if app.question is some(question) {
-    return lines
-      + paragraph("{question_text(question, app)} y yes, any other key no", columns, :marked)
-  }
+  // What needs an answer gets its room first, then the warning, and then the notice.
+  prompt = prompt_lines(app, columns)
+  if prompt.size >= rows { return copy prompt.last_items(rows) }
 
-  if app.mode is :typing(entry) {
-    lines.push(Line { text: entry_line(entry, columns), ink: :text })
-  }
+  messages = paragraph(plan_screen.warning(app.editor.plan) else "", columns, :marked)
+    + paragraph(app.notice, columns, :text)
+  lines = messages.first_items(rows - prompt.size) + prompt
+  if app.question is not none { return lines }
 
   keys = key_lines(key_help(app), columns)
   if rows - lines.size - keys.size >= min_body_rows { lines + keys } else { lines }
+}
+
+// Returns the question, or else the line that's being typed.
+fn prompt_lines(app: App, columns: Size) -> List<Line> {
+  if app.question is some(question) {
+    return paragraph("{question_text(question, app)} y yes, any other key no", columns, :marked)
+  }
+
+  :typing(entry) = app.mode else return []
+  [Line { text: entry_line(entry, columns), ink: :text }]
 }
 
 fn paragraph(text: Str, columns: Size, ink: Ink) -> List<Line> {

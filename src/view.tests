@@ -193,6 +193,16 @@ test "no other key disturbs a countdown" {
   expect bench.wait(1s).contains("DODGE 6.0 s: face") and not bench.session.has_quit()
 }
 
+test "trying to quit in a countdown doesn't cover it, or the OFF that follows" {
+  var small = Bench { session: ui.Session.new((16, 2)) }
+  _ = small.press("  q")
+  expect small.wait(5s).ends_with("8.0") and small.wait(8s).ends_with("OFF")
+
+  var bench = Bench {}
+  expect bench.press("  q").contains("Pause before you quit.")
+  expect not bench.wait(13s).contains("Pause before you quit.")
+}
+
 test "no key wipes OFF in the half second after a countdown stops" {
   // The countdown ends with a burn to come, ends the print, or is paused.
   (steps, time, stop) = each(("b\r", 13s, ""), ("", 13s, ""), ("", 5s, "p"))

@@ -357,3 +357,22 @@ test "on a screen of any size, what needs an answer comes first, and then the wa
     }
   }
 }
+
+test "a stray key leaves all that a countdown draws as it was" (key: u8, size: (u8, u8)) {
+  stray = every_key[key % every_key.size]
+  if stray == "p" or stray == escape { return }
+
+  (columns, rows) = (Int(size.0 % 100), Int(size.1 % 30))
+  var calm = Bench { session: ui.Session.new((columns, rows)) }
+  var bench = Bench { session: ui.Session.new((columns, rows)) }
+  _ = calm.press("t2\rdface\rbsky\r  ")
+  _ = bench.press("t2\rdface\rbsky\r  {each(stray, "\x03")}")
+
+  // A message may go on a row that was blank, for as long as the countdown lasts.
+  for time in [1s, 2_100ms, 1s] {
+    (expected, screen) = (calm.wait(time), bench.wait(time))
+    for row, line in expected.lines() { expect line.is_empty() or screen.lines().get(row) == line }
+  }
+
+  expect bench.wait(1s) == calm.wait(1s)
+}

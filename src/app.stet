@@ -35,7 +35,7 @@ pub type App {
   pub readonly original: Original = Original {},
   pub readonly mode: Mode = :planning,
   pub readonly question: Question? = none,
-  pub readonly notice: Text = fog_reminder,  // This stays until the next key.
+  pub readonly notice: Text = fog_reminder,  // This stays until a key, or a countdown's end.
   pub readonly has_quit: Bool = false,
   clock_ms: Int = 0,
 }
@@ -72,7 +72,11 @@ pub fn App.tick(edit self, elapsed: Duration) {
   claim @clock_ms == elapsed.ms()
   claim @editor == old @editor and @question == old @question and @has_quit == old @has_quit
 
-  if edit @mode is :running(run) { run.advance(elapsed.ms() - @clock_ms) }
+  if edit @mode is :running(run) {
+    run.advance(elapsed.ms() - @clock_ms)
+    if not run.is_counting() { @notice.clear() }  // A run's only notice says to pause it.
+  }
+
   @clock_ms = elapsed.ms()
 }
 

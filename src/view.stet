@@ -84,12 +84,14 @@ fn footer_lines(app: App, columns: Size, rows: Size) -> List<Line> {
   prompt = prompt_lines(app, columns)
   if prompt.size >= rows { return copy prompt.last_items(rows) }
 
+  // A notice takes no room from a countdown, and goes in the gap above the keys.
+  (notice, gap): (Str, Str) = if app.is_counting() { ("", app.notice) } else { (app.notice, "") }
   messages = paragraph(plan_screen.warning(app.editor.plan) else "", columns, :marked)
-    + paragraph(app.notice, columns, :text)
+    + paragraph(notice, columns, :text)
   lines = messages.first_items(rows - prompt.size) + prompt
   if app.question is not none { return lines }
 
-  keys = key_lines(key_help(app), columns)
+  keys = [Line { text: gap, ink: :text }] + key_lines(key_help(app), columns)
   if rows - lines.size - keys.size >= min_body_rows { lines + keys } else { lines }
 }
 
@@ -148,9 +150,9 @@ fn key_help(app: App) -> List<Str> {
   }
 }
 
-// Fills lines with the keys' descriptions, without splitting one. A blank line comes first.
+// Fills lines with the keys' descriptions, without splitting one.
 fn key_lines(keys: [Str], columns: Size) -> List<Line> {
-  var lines: List<Text> = [""], line = ""
+  var lines = List<Text>(), line = ""
   for key in keys {
     if not line.is_empty() and line.size + key.size > columns { lines.push(replace(edit line, "")) }
     line.add("{key}   ")

@@ -154,6 +154,11 @@ test "a short screen still says which dodge is due, and when to switch off" {
   expect bench.wait(15s).contains("OFF")
 }
 
+test "a narrow screen shows all of a step's seconds" {
+  var bench = Bench { session: ui.Session.new((17, 8)) }
+  expect bench.press("t125\r").contains("125.0")
+}
+
 test "dodges that don't fit keep a run from starting" {
   screen = screen_after("d\r++d\r+++  ")
   expect screen.contains("DON'T FIT") and screen.contains("Not started")

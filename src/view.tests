@@ -381,3 +381,26 @@ test "a stray key leaves all that a countdown draws as it was" (key: u8, size: (
 
   expect bench.wait(1s) == calm.wait(1s)
 }
+
+test "a small screen never shows a number that a large one doesn't" {
+  // A large screen draws the countdown in segments, and doesn't count the rows.
+  (keys, time, others) = each(
+    ("t875\rdface\r++bsky\r", 0s, "1 2 3"),
+    ("t875\rdface\r++  ", 4s, "874.0"),
+    ("t875\r  ", 4s, "874.0"),
+    ("t875\r  ", 1s, "2"),
+    ("sroll 4567\ro", 0s, ""),
+  )
+  var bench = Bench { session: ui.Session.new((100, 30)) }
+  _ = bench.press(keys)
+  known = "{bench.wait(time)} {others}"
+  for columns in 1..=40 {
+    for rows in 1..=8 {
+      bench.session.resize((columns, rows))
+      for word in bench.press("").words() {
+        if word.ends_with("…") or not word.bytes.any(byte => byte.is_digit()) { continue }
+        expect known.words().has(word)
+      }
+    }
+  }
+}

@@ -30,7 +30,7 @@
 - It asks before it quits, replaces a saved plan, drops unsaved changes or abandons a print that's
   under way. Any key but `y` means no, except that one pressed with Ctrl isn't an answer.
 - On a small screen, a question or a line that's being typed gets its room first, then the warning
-  about dodges, and then any other message.
+  about dodges, and then any other message. A line that's cut short ends in an ellipsis.
 - Ctrl-C is the same as `q`, and Ctrl-Z does nothing. After a signal, the terminal stays dark until
   the program is started again and quit, and unsaved changes are lost.
 - Starting the program erases what the shell had on the screen. NO_COLOR is ignored.

@@ -7,8 +7,9 @@ pub fn black(edit frame: Frame) {
   for row in 0..frame.rows { text(edit frame, 0, row, " ".repeat(frame.columns), :text) }
 }
 
+// A line that's too long for the frame ends in an ellipsis, so that 125.0 can't read as 12.
 pub fn text(edit frame: Frame, column: Int, row: Int, line: Str, ink: Ink) {
-  frame.put(column, row, dimmable(line), ink.style())
+  frame.put(column, row, tui.truncate(dimmable(line), max(frame.columns - column, 0)), ink.style())
 }
 
 pub fn width(line: Str) -> Size { tui.display_width(dimmable(line)) }
@@ -30,8 +31,6 @@ pub fn first_visible(count: Int, selected: Size, height: Int) -> Size {
   max(min(selected - height / 2, count - height), 0)
 }
 
-// A line that's too long for the frame is cut.
 pub fn centered(edit frame: Frame, row: Int, line: Str, ink: Ink) {
-  cut = tui.truncate(dimmable(line), frame.columns)
-  text(edit frame, (frame.columns - width(cut)) / 2, row, cut, ink)
+  text(edit frame, max(frame.columns - width(line), 0) / 2, row, line, ink)
 }

@@ -17,22 +17,19 @@ pub fn draw(edit frame: Frame, editor: Editor, title: Str) {
 
   // On a short screen, the steps come before the headings.
   top = if frame.rows >= 6 { 3 } else { 0 }
-  if top > 0 {
-    paint.text(edit frame, 0, 0, heading, :text)
-    paint.text(edit frame, 0, 2, line("", "", "stops", "seconds", columns), :faint)
-  }
-
   count = editor.row_count()
   height = frame.rows - top
+  if top > 0 {
+    place = if count > height { "row {editor.selected + 1} of {count}" } else { "" }
+    paint.text(edit frame, 0, 0, heading, :text)
+    paint.text(edit frame, 0, 2, line(place, "", "stops", "seconds", columns), :faint)
+  }
+
   first = paint.first_visible(count, editor.selected, height)
   for position in first..min(first + height, count) {
     ink: Ink = if position == editor.selected { :marked } else { :text }
     step = step_line(editor.plan, editor.row(position), columns)
     paint.text(edit frame, 0, top + position - first, step, ink)
-  }
-
-  if top > 0 and count > height {
-    paint.text(edit frame, 1, 2, "row {editor.selected + 1} of {count}", :faint)
   }
 }
 
@@ -61,9 +58,10 @@ fn step_line(plan: Plan, row: Row, columns: Size) -> Text {
   line(kind, name, stops.signed_text(twelfths), seconds.text(ms), columns)
 }
 
-// On a narrow screen it's the name that gives way, and not the numbers.
+// On a narrow screen it's the name that gives way, and then the stops.
 fn line(kind: Str, name: Str, stops_text: Str, seconds_text: Str, columns: Size) -> Text {
-  numbers = "{stops_text.pad_start(9)} {seconds_text.pad_start(10)} "
+  both = "{stops_text.pad_start(9)} {seconds_text.pad_start(10)} "
+  numbers = if both.size <= columns { both } else { " {seconds_text} " }
   paint.fitted(" {kind.pad_end(6)} {name}", max(columns - numbers.size, 0)) + numbers
 }
 

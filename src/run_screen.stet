@@ -13,14 +13,18 @@ const dodge_rows = 6
 const min_rows_for_dodge_digits = 16
 
 pub fn draw(edit frame: Frame, run: Run) {
-  is_lit = run.phase is :exposing
-  paint.centered(edit frame, 0, exposure_line(run), :text)
-  paint.centered(edit frame, 1, " {order(run)} ", if is_lit { :marked } else { :text })
-
   has_dodges = run.exposure == 0 and not run.plan.dodges.is_empty()
   is_roomy = frame.rows >= min_rows_for_dodge_digits
   below = if not has_dodges { 0 } else if is_roomy { dodge_rows } else { 1 }
   top = min(heading_rows, frame.rows - below - 1)
+
+  // On a short screen the exposure's line gives way to the countdown, and then the lamp's order.
+  ink: Ink = if run.phase is :exposing { :marked } else { :text }
+  if top >= 2 { paint.centered(edit frame, 0, exposure_line(run), :text) }
+  if top >= 1 {
+    paint.centered(edit frame, min(top - 1, 1), " {order(run)} ", ink)
+  }
+
   draw_countdown(edit frame, top, frame.rows - top - below, run)
   if has_dodges { draw_dodge(edit frame, frame.rows - below, run, is_roomy) }
 }

@@ -158,5 +158,5 @@ fn key_lines(keys: [Str], columns: Size) -> List<Line> {
     line.add("{key}   ")
   }
 
-  (lines + [line]).map(text => Line { text, ink: :faint })
+  (lines + [line]).map(text => Line { text: text.trim_end(), ink: :faint })
 }

@@ -73,6 +73,10 @@ test "areas can be named, left unnamed, renamed and removed, with Caps Lock on o
   expect not screen_after("bsky\rx").contains("sky")
 }
 
+test "Backspace works whichever byte the terminal sends for it" {
+  expect screen_after("bskx{each("\x7f", "\x08")}y\r").contains("Burn sky +")
+}
+
 test "an emoji in a name is never drawn" { expect screen_after("bsun🌞\r").contains("Burn sun? +") }
 
 test "a paste types a name, but presses no keys" {

@@ -28,11 +28,12 @@
 - During a lead-in or a countdown, only the keys that pause it have any effect on it. Every key is
   ignored for half a second after an exposure ends or is paused, so that OFF is always seen.
 - It asks before it quits, replaces a saved plan, drops unsaved changes or abandons a print that's
-  under way. Any key but `y` means no, except that one pressed with Ctrl isn't an answer.
+  under way. Any key but `y` means no, except that a Ctrl key other than Ctrl-H isn't an answer.
 - On a small screen, a question or a line that's being typed gets its room first, then the warning
   about dodges, and then any other message. A line that's cut short ends in an ellipsis.
-- Ctrl-C is the same as `q`, and Ctrl-Z does nothing. After a signal, the terminal stays dark until
-  the program is started again and quit, and unsaved changes are lost.
+- Ctrl-C is the same as `q`, Ctrl-H is the same as Backspace, and Ctrl-Z does nothing.
+- After a signal, the terminal stays dark until the program is started again and quit, and unsaved
+  changes are lost.
 - Starting the program erases what the shell had on the screen. NO_COLOR is ignored.
 - There's no sound, since a terminal's bell may be a flash.
 - Emoji, and other symbols that might have colors of their own, are shown as ? but saved as typed.

@@ -156,6 +156,7 @@ pub fn App.handle(edit self, event: Event, folder: Path) {
   if @mode is :running(run) and run.is_settling() { return }
   match event {
     :key(key, :plain | :shift) => @press(key, folder)
+    :key(:char('h'), :ctrl) => @press(:backspace, folder)  // Some terminals send it as that.
     :key(:char('c'), :ctrl) => @ask_to_quit()
 
     // A paste is only ever text, so it can't press keys.

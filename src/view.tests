@@ -84,6 +84,11 @@ test "a paste types a name, but presses no keys" {
   expect screen_after("\x1b[200~b\r\x1b[201~") == screen_after("")
 }
 
+test "a long paste doesn't freeze the screen, even if it takes up no columns" {
+  pasted = each("a", "空", "\u{301}", "\u{ad}").repeat(100_000)
+  expect screen_after("b\x1b[200~a{pasted}\x1b[201~z").contains("z█")
+}
+
 test "q and Ctrl-C ask before they quit, and Ctrl-Z does nothing" {
   var bench = Bench {}
   key = each("q", "\x03")

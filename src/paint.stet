@@ -1,4 +1,5 @@
 // Puts text on a frame. The screens draw only through these, so they can only draw in an Ink.
+import unicode
 import extra/tui { Frame, Run }
 import ./safelight { Ink, dimmable }
 
@@ -18,6 +19,19 @@ pub fn width(line: Str) -> Size { tui.display_width(dimmable(line)) }
 pub fn fitted(line: Str, columns: Size) -> Text {
   cut = tui.truncate(dimmable(line), columns)
   cut + " ".repeat(max(columns - width(cut), 0))
+}
+
+// Returns as much of the line's end as fits in this many columns.
+pub fn end_of(line: Str, columns: Size) -> Text {
+  shown = dimmable(line)
+  var start = shown.size, used = 0
+  for grapheme in reverse unicode.graphemes(shown).list() {
+    used += tui.display_width(grapheme)
+    if used > columns { break }
+    start -= grapheme.size
+  }
+
+  shown[start..]
 }
 
 pub fn wrapped(paragraph: Str, columns: Size) -> List<Text> {

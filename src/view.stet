@@ -129,14 +129,7 @@ fn entry_line(entry: Entry, columns: Size) -> Text {
     :plan_name => "Save as"
   }
 
-  line = "{label}: {entry.text}█".char_list()
-  var shown = ""
-  for char in reverse line {
-    if paint.width("{char}{shown}") > columns { break }
-    shown = "{char}{shown}"
-  }
-
-  shown
+  paint.end_of("{label}: {entry.text}█", columns)
 }
 
 fn key_help(app: App) -> List<Str> {

@@ -133,6 +133,24 @@ pub fn App.handle(edit self, event: Event, folder: Path) {
     @mode is :running(run) and run.phase is :exposing | :stopped(500)
   }
 
+  // Only Left and Right change which exposure is next, or how much of it is left.
+  claim if old @mode is :running(was) and @mode is :running(run) {
+    is_same_place(was, run) or event is :key(:left | :right, _)
+  }
+
+  // A print that's part of the way through is only left after y.
+  claim if old @mode is :running(was) and @mode is not :running(_) {
+    was.exposure == 0 and was.given_ms == 0
+      or was.exposure > was.plan.burns.size
+      or old @question is not none and event is :key(:char('y' | 'Y'), _)
+  }
+
+  // So is a plan with changes that aren't saved.
+  claim before Editor.replace_plan(_, _) {
+    old @editor.plan == old @original.plan
+      or old @question is some(:drop_changes(_)) and event is :key(:char('y' | 'Y'), _)
+  }
+
   // Space goes from the plan to a run exactly when the dodges fit.
   claim if old @mode is :planning and old @question is none and event is :key(:char(' '), :plain) {
     (@mode is :running(_)) == (@editor.plan.overrun_ms() is none)

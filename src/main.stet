@@ -93,7 +93,12 @@ DarkSwitches is Stdout {
 // Takes over the terminal, and runs the view until it ends.
 fn run_on_screen(edit app: App, folder: Path) -> ui.Ending {
   claim before terminal.full_screen(_, _) { write_now(safelight.lights_out()) called }
+
+  // If the program crashes, the runtime sends a blackout before its report.
   claim before terminal.Screen.set_exit_sequence(_, text) { is_dim_anywhere(text) }
+  claim before ui.run(_, _, _) {
+    terminal.Screen.set_exit_sequence(_, safelight.lights_out()) returned _
+  }
 
   // The shell's screen is blacked out too, since it comes back however the program ends.
   write_now(safelight.lights_out())
@@ -132,6 +137,9 @@ fn main() -> u8 {
   claim before Stderr.write(text) {
     last printable(_, :error) returned printed and printed == text
   }
+
+  // Plans are only touched by a key, so App.handle's claims cover every save.
+  claim never uses files except [App.handle]
 
   options = cli.read<Options>("darkroom", prints_help: false) catch e {
     if e.reason is not :help { return report(2, "darkroom: {e}") }

@@ -127,8 +127,11 @@ pub fn filter(output: Str) -> Text {
 pub fn lights_out() -> Text {
   claim is_dim_anywhere(result)
 
-  // It ends with the cursor hidden and the whole screen erased.
-  claim result.ends_with("\x1b[?25l\x1b[H\x1b[2J")
+  // It dims the default colors of text, the background and the cursor, hides the cursor, and then
+  // erases the whole screen.
+  claim result.ends_with(
+    "\x1b]10;#870000\x1b\\\x1b]11;#000000\x1b\\\x1b]12;#5f0000\x1b\\\x1b[?25l\x1b[H\x1b[2J"
+  )
 
   var out = Ink.text.sequence()
   add_dim(edit out, "\x1b]10;#870000\x1b\\")

@@ -86,13 +86,17 @@ DarkSwitches is Stdout {
     Stdout.write(safelight.filter(output))
   }
 
-  // Only frames are written unbuffered, and those have been through the filter.
+  // Only frames are written unbuffered, and run_on_screen claims that those are dim already.
   forward flush, write_unbuffered
 }
 
 // Takes over the terminal, and runs the view until it ends.
 fn run_on_screen(edit app: App, folder: Path) -> ui.Ending {
   claim before terminal.full_screen(_, _) { write_now(safelight.lights_out()) called }
+
+  // Every frame that reaches the terminal is dim. DarkSwitches has a claim for what else is
+  // written.
+  claim before Stdout.write_unbuffered(sent, _) { darkness.is_dim(sent) }
 
   // If the program crashes, the runtime sends a blackout before its report.
   claim before terminal.Screen.set_exit_sequence(_, text) { is_dim_anywhere(text) }

@@ -5,6 +5,14 @@
   program says so as soon as it happens, and refuses to start, since the print would be wrong.
 - **What may appear when the program ends?** The shell may be bright, and isn't ours to control. So
   quitting asks first, and any other ending leaves the terminal dark.
+- **Should a countdown stop if the computer stalls?** It follows the clock, which is right if the
+  lamp is already on. After a stall in the lead-in, though, LAMP ON comes late or never, and the
+  missed time counts as given. It could wait for Space again.
+- **Should Left and Right ask first in a paused exposure?** Either drops its place at once.
+- **Should unsaved changes outlive a signal or a closed window?** They're lost. They could be kept
+  as a draft.
+- **Should a huge file be refused unread?** Any NAME.json is read whole when it's opened, so one of
+  gigabytes can freeze the program or use up its memory.
 
 ## Rules that must always hold
 1. Nothing bright ever appears, not even an error message.
@@ -26,7 +34,7 @@
   "area 1" and so on if it isn't given a name.
 - Times are kept to the millisecond, and shown to the nearest tenth of a second.
 - During a lead-in or a countdown, only the keys that pause it have any effect on it. Every key is
-  ignored for half a second after an exposure ends or is paused, so that OFF is always seen.
+  ignored for half a second after the lamp's time ends or is paused, so that OFF is always seen.
 - It asks before it quits, replaces a saved plan, drops unsaved changes or abandons a print that's
   under way. Any key but `y` means no, except that a Ctrl key other than Ctrl-H isn't an answer.
 - On a small screen, a question or a line that's being typed gets its room first, then the warning

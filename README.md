@@ -44,16 +44,18 @@ The proofs are about calls that finish, so they don't rule out a crash.
 
 **Nothing bright**
 - Whatever the screen's filter is given, it lets out only black and two dim reds, and no cursor,
-  bell or emoji. src/darkness.stet says just what counts as dim.
+  bell or emoji. Every frame that reaches the terminal is that dim. src/darkness.stet says just what
+  counts as dim.
 - The help and errors that the program prints on a terminal are dim too. It sends a blackout before
-  the screen opens, and only gives the colors back after a quit.
+  the screen opens, leaves another for the runtime to send at a crash, and only gives the colors
+  back after a quit.
 - No key quits but `y`, in answer to the question about quitting.
 
-Three things are only tested: that the screen's output is sent through that filter, that Ctrl-C and
-Ctrl-Z don't uncover the shell, and what Stet's libraries write as the screen opens and closes.
-That's done on an emulated terminal, and byte by byte on the built program, with errors, a resize
-and a signal. Nothing checks the runtime's report of a crash, or how a real screen shows these
-colors.
+Three things are only tested: that what Stet's libraries write as the screen opens and closes is
+sent through that filter, that Ctrl-C and Ctrl-Z don't uncover the shell, and that the runtime adds
+nothing to the help. That's done on an emulated terminal, and byte by byte on the built program,
+with errors, a resize and signals. No test makes the program crash, and the runtime then shows the
+cursor for an instant before the blackout. Nothing checks how a real screen shows these colors.
 
 **The times**
 - For any base, a one-stop burn takes as long as the base, and each further stop doubles the area's
@@ -72,16 +74,21 @@ Editing a plan, and drawing its times and its warning, are only tested.
   time alone.
 - A countdown uses up just the time that the clock says has passed, and stops when its exposure is
   complete. `p` and Esc pause it and keep its place, and no other key disturbs it.
-- When an exposure ends or is paused, the digits are given OFF to draw, and no key changes anything
-  for half a second. The order for the lamp is LAMP ON exactly while an exposure is under way.
+- While it waits, only Left and Right change its place. Once it's part of the way through the plan,
+  only `y`, in answer to a question, leaves it.
+- When an exposure ends or is paused with the lamp on, the digits are given OFF to draw, and no key
+  changes anything for half a second. The order for the lamp is LAMP ON exactly while an exposure is
+  under way.
 
 It's only tested that the clock is read every 20 ms, that keys are read correctly, and that the
-words and digits reach the screen.
+words, digits and questions reach the screen, even a small one.
 
 **Saved plans**
 - Two names never get the same file name, and a plan's file name reads back as the plan's name.
 - What's written is the plan that's being edited, as text that reads back as that plan.
-- No key replaces a saved plan but `y`, and then only the one that the question named.
+- Nothing replaces a saved plan but `y`, and then only the one that the question named.
+- A plan that differs from the one last saved or opened is only cleared, or swapped for another,
+  after `y`.
 
 Putting the files in their folder, listing and opening them, and saving during a crash, on a full
 disk or from two copies are only tested. A disk that ignores case takes "Sky" and "sky" for one

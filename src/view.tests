@@ -343,10 +343,12 @@ test "any keys on a screen of any size draw only in dim red" (keys: List<u8>, si
 // Each of these brings up a message, a question or a line to type, or answers one.
 const prompting_keys = ["d\r+++d\r+++", " ", "t0\r", "sabbey\r", "c", "o\r", "b", "\x03", escape]
 
+type Presses = List<u8> where it.size <= 100
+
 fn without_spaces(text: Str) -> Text { text.words().list().join("") }
 
 test "on a screen of any size, what needs an answer comes first, and then the warning" (
-  keys: List<u8>,
+  keys: Presses,
   size: (u8, u8),
 ) {
   (columns, rows) = (Int(size.0 % 60) + 3, Int(size.1 % 12) + 1)

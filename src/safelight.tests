@@ -24,6 +24,10 @@ test "bells, emoji, reverse video and changes of palette don't" {
   expect not filter("\x1b]11;#ffffff\x07\x1bc\u{9b}0m").contains("\x1b")
 }
 
+test "an accent can't land on a cell that was erased" {
+  expect is_dark(play(lights_out() + filter("a") + filter("\x1b[0m\x1b[2J") + filter("\u{301}")))
+}
+
 type Output = text(Text) | style(List<u8>) | command(u8, u8) | mode(u8, Bool) | escape | erase
 
 fn Output.written(self) -> Text {

@@ -48,3 +48,13 @@ test "no output can light up the terminal" (draws: List<List<Output>>) {
     expect is_dark(pane)
   }
 }
+
+test "no character lights up the erased cell before it" {
+  erased = lights_out() + "\x1b[1;2H"
+  for code in 0..=0xffff {
+    char = Char.of(u32(code)) else continue
+    var pane = tui.Pane.new(8, 1, 0)
+    _ = pane.push(erased + filter("{char}\u{301}") + filter("\x1b[1;6H{char}\u{301}"))
+    expect is_dark(pane)
+  }
+}

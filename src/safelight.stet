@@ -5,6 +5,7 @@
 // `filter`, as all of a safelight's light does.
 import colors
 import screen_io { ScreenIo }
+import unicode
 import extra/tui { Style }
 import ./darkness { is_dim, is_dim_anywhere }
 
@@ -100,6 +101,19 @@ fn safe_command(command: Str) -> Text {
   if is_layout or harmless_modes.any(mode => mode == command) { "\x1b[{command}" } else { "" }
 }
 
+// A mark such as an accent joins the cell before it. If that was only erased, it may have the
+// terminal's own text color.
+fn without_leading_marks(text: Str) -> Str {
+  var start = 0
+  for char in text.chars {
+    is_mark = tui.display_width("{char}") == 0 or unicode.grapheme_count(" {char}") == 1
+    if not is_mark or not takes_ink(char) { break }
+    start += char.utf8_size()
+  }
+
+  text[start..]
+}
+
 // Returns the output with every style turned into an Ink, and without anything else that could give
 // off light. The terminal has to be using an Ink already, as it is after `lights_out`.
 pub fn filter(output: Str) -> Text {
@@ -115,7 +129,7 @@ pub fn filter(output: Str) -> Text {
       text = rest[command.size..]
     }
 
-    add_dimmable(edit out, text)
+    add_dimmable(edit out, without_leading_marks(text))
     is_after_escape = true
   }
 

@@ -1,16 +1,10 @@
 # Notes
 
 ## Open questions
-- **Should a plan whose dodges don't fit still run?** The spec says "tell me before I start". The
-  program says so as soon as it happens, and refuses to start, since the print would be wrong.
-- **What may appear when the program ends?** The shell may be bright, and isn't ours to control. So
-  quitting asks first, and any other ending leaves the terminal dark.
 - **Should a countdown stop if the computer stalls?** It follows the clock, which is right if the
   lamp is already on. After a stall in the lead-in, though, LAMP ON comes late or never, and the
   missed time counts as given. It could wait for Space again.
 - **Should Left and Right ask first in a paused exposure?** Either drops its place at once.
-- **Should unsaved changes outlive a signal or a closed window?** They're lost. They could be kept
-  as a draft.
 - **Should a huge file be refused unread?** Any NAME.json is read whole when it's opened, so one of
   gigabytes can freeze the program or use up its memory.
 
@@ -27,7 +21,8 @@
 ## Other rules
 - A dodge of n stops shades its area for base × (1 − 2^−n), and a burn adds base × (2^n − 1). Each
   is measured from the base alone, even if two burns cover the same area.
-- Dodges that take exactly the whole base fit.
+- Dodges that take exactly the whole base fit. A plan whose dodges don't fit says so at once, and
+  doesn't run.
 - A base is from 1 to 9,999 seconds, and within 10 stops of the time that was typed. A dodge or a
   burn is from 1/12 to 10 stops. A key that would go outside those is refused, with a message.
 - A new plan has a base of 10 seconds. A new dodge or burn is one step size strong, and is called
@@ -40,8 +35,8 @@
 - On a small screen, a question or a line that's being typed gets its room first, then the warning
   about dodges, and then any other message. A line that's cut short ends in an ellipsis.
 - Ctrl-C is the same as `q`, Ctrl-H is the same as Backspace, and Ctrl-Z does nothing.
-- After a signal, the terminal stays dark until the program is started again and quit, and unsaved
-  changes are lost.
+- Any ending but a quit leaves the terminal dark, until the program is started again and quit.
+- Unsaved changes don't outlive a signal or a closed window.
 - Starting the program erases what the shell had on the screen. NO_COLOR is ignored.
 - There's no sound, since a terminal's bell may be a flash.
 - Emoji, and other symbols that might have colors of their own, are shown as ? but saved as typed.

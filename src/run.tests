@@ -30,7 +30,8 @@ test "the dodges follow one another inside the base, and then it waits for the b
 test "Space can't hide the end of an exposure" {
   var run = Run.new(plan_of(1_000, [], [12]))
   run.start()
-  run.advance(4_000)
+  run.advance(3_000)
+  run.advance(1_000)
   run.start()
   expect not run.is_counting()
   run.advance(500)
@@ -42,7 +43,8 @@ test "going back restarts a paused exposure, and then goes to the one before" {
   var run = Run.new(plan_of(8_000, [], [12, 24]))
   run.skip()
   run.start()
-  run.advance(4_000)
+  run.advance(3_000)
+  run.advance(1_000)
   run.skip()
   run.go_back()
   expect run.exposure == 1 and run.left_ms() == 7_000

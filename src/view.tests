@@ -21,10 +21,21 @@ fn Bench.press(edit self, keys: Str) -> Text {
   @render().text().lines().map(line => line.words().list().join(" ")).join("\n")
 }
 
-// Lets time pass, and returns the screen.
-fn Bench.wait(edit self, time: Duration) -> Text {
+// Lets time pass while the program can't run, and returns the screen that it then draws.
+fn Bench.stall(edit self, time: Duration) -> Text {
   @session.advance(time)
   @press("")
+}
+
+// Lets time pass, and returns the screen. If a lead-in ends meanwhile, the program runs just then.
+fn Bench.wait(edit self, time: Duration) -> Text {
+  if @app.mode is :running(run) and run.phase is :lead_in(left_ms) and left_ms < time.ms() {
+    lead_in = Duration.from_ms(left_ms)
+    _ = @stall(lead_in)
+    return @stall(time - lead_in)
+  }
+
+  @stall(time)
 }
 
 fn screen_after(keys: Str) -> Text {

@@ -200,6 +200,59 @@ test "a pause keeps its place, and the rest has a lead-in of its own" {
   expect bench.press("{escape}y").contains("Base 0 16.0")
 }
 
+test "a stall past the end of the lead-in holds OFF, and waits for Space" {
+  base = each(10s, 2s)
+  var bench = Bench {}
+  _ = bench.press("t{base.seconds()}\r  ")
+  _ = bench.wait(1s)
+  off = bench.stall(5s)
+  expect off.contains("LAMP OFF: the lead-in was interrupted") and not off.contains("finished")
+  _ = bench.wait(499ms)
+  expect bench.press(" ") == off and bench.wait(501ms) == off
+  _ = bench.press(" ")
+  expect bench.wait(2_980ms).contains("Switch the lamp on in")
+  expect bench.wait(20ms).contains("LAMP ON")
+  expect bench.wait(base - 1ms).contains("LAMP ON")
+  expect bench.wait(20ms).contains("The print is finished")
+}
+
+test "after a late LAMP ON, the exposure and its dodge get their whole time" {
+  var bench = Bench {}
+  _ = bench.press("dface\r++  ")
+  screen = bench.stall(3s + each(300ms, 499ms))
+  expect screen.contains("LAMP ON") and screen.contains("DODGE 5.0 s: face")
+  expect bench.wait(4_980ms).contains("DODGE 0.0 s: face")
+  expect bench.wait(20ms).contains("No more dodging")
+  expect bench.wait(4_980ms).contains("LAMP ON")
+  expect bench.wait(20ms).contains("The print is finished")
+}
+
+test "LAMP ON isn't ordered half a second late, even if it's a key that wakes the program" {
+  var bench = Bench {}
+  _ = bench.press("  ")
+  bench.session.advance(3_500ms)
+  expect bench.press(each("", " ", "p", escape, right)).contains("the lead-in was interrupted")
+}
+
+test "an interrupted lead-in keeps a paused exposure's place" {
+  var bench = Bench {}
+  _ = bench.press("  ")
+  _ = bench.wait(7s)
+  _ = bench.press("p")
+  _ = bench.wait(1s)
+  _ = bench.press(" ")
+  _ = bench.wait(1s)
+  expect bench.stall(5s).contains("LAMP OFF: the lead-in was interrupted, with 6.0 s to go")
+  expect bench.wait(1h).contains("6.0 s to go")
+}
+
+test "a stall with the lamp on follows the clock" {
+  var bench = Bench { session: ui.Session.new((40, 4)) }
+  _ = bench.press("  ")
+  _ = bench.wait(5s)
+  expect bench.stall(3s).ends_with("LAMP ON\n\n5.0")
+}
+
 test "a print that's between exposures is abandoned only after y" {
   var bench = Bench {}
   _ = bench.press("{portrait}  ")

@@ -69,6 +69,11 @@ pub fn App.tick(edit self, elapsed: Duration) {
     @mode == old @mode
   }
 
+  // No time counts as light unless the order was LAMP ON before it passed.
+  claim if old @mode is :running(was) and was.phase is not :exposing {
+    @mode is :running(run) and is_same_place(was, run)
+  }
+
   claim @clock_ms == elapsed.ms()
   claim @editor == old @editor and @question == old @question and @has_quit == old @has_quit
 

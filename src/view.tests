@@ -479,3 +479,24 @@ test "a small screen never shows a number that a large one doesn't" {
     }
   }
 }
+
+type Gap = Int where 20 <= it <= 4_000
+type Step = space | pause | stall(Gap)
+type Steps = List<Step> where it.size <= 100
+
+test "however it stalls, the light that's counted is the time that LAMP ON was up" (steps: Steps) {
+  var bench = Bench { session: ui.Session.new((40, 4)) }
+  var screen = bench.press("  "), lit_ms = 0
+  for step in steps {
+    if step is :stall(ms) and screen.contains("LAMP ON") { lit_ms += ms }
+    screen = match step {
+      :space => bench.press(" ")
+      :pause => bench.press("p")
+      :stall(ms) => bench.stall(Duration.from_ms(ms))
+    }
+
+    expect screen.contains("finished") == (lit_ms >= 10_000)
+    if lit_ms >= 10_000 { return }
+    expect bench.app.mode is :running(run) and run.given_ms == lit_ms
+  }
+}

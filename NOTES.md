@@ -1,9 +1,6 @@
 # Notes
 
 ## Open questions
-- **Should a countdown stop if the computer stalls?** It follows the clock, which is right if the
-  lamp is already on. After a stall in the lead-in, though, LAMP ON comes late or never, and the
-  missed time counts as given. It could wait for Space again.
 - **Should Left and Right ask first in a paused exposure?** Either drops its place at once.
 - **Should a huge file be refused unread?** Any NAME.json is read whole when it's opened, so one of
   gigabytes can freeze the program or use up its memory.
@@ -17,6 +14,7 @@
    Space.
 5. A saved plan comes back as I saved it, and is never replaced unless I say so. Two names never
    share one.
+6. No time is counted as given to the paper before I've been told LAMP ON.
 
 ## Other rules
 - A dodge of n stops shades its area for base × (1 − 2^−n), and a burn adds base × (2^n − 1). Each
@@ -28,8 +26,13 @@
 - A new plan has a base of 10 seconds. A new dodge or burn is one step size strong, and is called
   "area 1" and so on if it isn't given a name.
 - Times are kept to the millisecond, and shown to the nearest tenth of a second.
+- An exposure and its dodges get their whole time from when LAMP ON is ordered. A stall after that
+  follows the clock, since the lamp is on.
+- If a stall would make LAMP ON half a second late or more, it isn't ordered. The screen shows OFF,
+  says that the lead-in was interrupted, and waits for Space. The exposure keeps its place.
 - During a lead-in or a countdown, only the keys that pause it have any effect on it. Every key is
-  ignored for half a second after the lamp's time ends or is paused, so that OFF is always seen.
+  ignored for half a second after the lamp's time ends or is paused, or a lead-in is interrupted, so
+  that OFF is always seen.
 - It asks before it quits, replaces a saved plan, drops unsaved changes or abandons a print that's
   under way. Any key but `y` means no, except that a Ctrl key other than Ctrl-H isn't an answer.
 - On a small screen, a question or a line that's being typed gets its room first, then the warning

@@ -106,7 +106,7 @@ pub fn App.handle(edit self, event: Event, folder: Path) {
   }
 
   // No key changes anything while OFF is being held on the screen.
-  claim if old @mode is :running(run) and run.phase is :stopped(left) and left > 0 {
+  claim if old @mode is :running(run) and run.phase is :stopped(left, _) and left > 0 {
     self == old self
   }
 
@@ -135,7 +135,7 @@ pub fn App.handle(edit self, event: Event, folder: Path) {
 
   // However the lamp's time is cut short, OFF is then held for half a second.
   claim if old @mode is :running(was) and was.phase is :exposing {
-    @mode is :running(run) and run.phase is :exposing | :stopped(500)
+    @mode is :running(run) and run.phase is :exposing | :stopped(500, _)
   }
 
   // Only Left and Right change which exposure is next, or how much of it is left.

@@ -8,11 +8,17 @@ pub const lead_in_ms = 3_000
 // reflex, could replace the order to switch off before it had been seen.
 pub const settle_ms = 500
 
+// LAMP ON isn't ordered this late or later, since the printer is no longer ready for it.
+const too_late_ms = 500
+
+// Why a countdown stopped. It's interrupted if a stall made it too late to order LAMP ON.
+pub type Cause = completed | paused | interrupted
+
 pub type Phase =
-  | ready                    // Waiting, and the lamp hasn't just been on.
-  | lead_in(left_ms: Size)   // The lamp is about to go on.
-  | exposing                 // The lamp should be on.
-  | stopped(settling: Size)  // Waiting, after an exposure has ended or been paused.
+  | ready                           // Waiting, and the lamp hasn't just been on.
+  | lead_in(left_ms: Size)          // The lamp is about to go on.
+  | exposing                        // The lamp should be on.
+  | stopped(settling: Size, Cause)  // Waiting, with OFF on the screen.
 
 // Exposure 0 is the base, and the burns follow. `exposure` is one past the last when the print is
 // finished. `given_ms` is how much of that exposure the paper has had.
@@ -29,7 +35,7 @@ pub type Run {
   claim if @exposure <= @plan.burns.size {
     @given_ms < planned_ms(@plan, @exposure)
   } else {
-    @exposure == @plan.burns.size + 1 and @given_ms == 0 and @phase is :ready | :stopped(_)
+    @exposure == @plan.burns.size + 1 and @given_ms == 0 and @phase is :ready | :stopped(_, _)
   }
 
 pub data DodgesDontFit {}
@@ -76,16 +82,16 @@ pub fn Run.is_finished(self) -> Bool {
 }
 
 pub fn Run.is_counting(self) -> Bool {
-  claim result == not (@phase is :ready | :stopped(_))
+  claim result == not (@phase is :ready | :stopped(_, _))
 
   @phase is :lead_in(_) | :exposing
 }
 
-pub fn Run.is_settling(self) -> Bool { @phase is :stopped(settling) and settling > 0 }
+pub fn Run.is_settling(self) -> Bool { @phase is :stopped(settling, _) and settling > 0 }
 
 // Returns whether the lamp is off, and the printer has had time to see that it should be.
 pub fn Run.is_waiting(self) -> Bool {
-  claim result == (@phase is :ready | :stopped(0))
+  claim result == (@phase is :ready | :stopped(0, _))
 
   not @is_counting() and not @is_settling()
 }
@@ -121,67 +127,60 @@ pub fn Run.start(edit self) {
 pub fn Run.pause(edit self) {
   claim @plan == old @plan and @exposure == old @exposure and @given_ms == old @given_ms
   claim not @is_counting()
-  claim if old @phase is :exposing { @phase == :stopped(settle_ms) }
+  claim if old @phase is :exposing { @phase == :stopped(settle_ms, :paused) }
   claim if not old @is_counting() { self == old self }
 
   match @phase {
     :lead_in(_) => @phase = :ready
-    :exposing => @phase = :stopped(settle_ms)
-    :ready | :stopped(_) => {}
+    :exposing => @phase = :stopped(settle_ms, :paused)
+    :ready | :stopped(_, _) => {}
   }
 }
 
-// How long it is until the lamp goes on.
-spec fn Run.wait_ms(self) -> Int {
-  if @phase is :lead_in(left) { left } else { 0 }
-}
-
-// Lets some time pass.
+// Lets some time pass. The printer sees nothing of it until afterward, so a step that ends a
+// lead-in gives the paper no light, however long it is.
 pub fn Run.advance(edit self, ms: Size) {
   claim @plan == old @plan
+  claim if old @phase is not :exposing { @exposure == old @exposure and @given_ms == old @given_ms }
 
   // Time alone never starts an exposure.
-  claim if not old @is_counting() {
-    not @is_counting() and @exposure == old @exposure and @given_ms == old @given_ms
+  claim if not old @is_counting() { not @is_counting() }
+
+  // A lead-in runs out, and then LAMP ON is ordered, unless that would be half a second late.
+  claim if old @phase is :lead_in(left) {
+    if ms < left {
+      @phase == :lead_in(left - ms)
+    } else if ms < left + 500 {
+      @phase is :exposing
+    } else {
+      @phase == :stopped(settle_ms, :interrupted)
+    }
   }
 
-  // A countdown uses up its lead-in, and then its exposure, a millisecond for each that passes.
-  claim if old @is_counting() and ms < old @wait_ms() + old @left_ms() {
-    @exposure == old @exposure
-      and @is_counting()
-      and (@phase is :exposing) == (ms >= old @wait_ms())
-      and @wait_ms() == max(old @wait_ms() - ms, 0)
-      and @given_ms == old @given_ms + max(ms - old @wait_ms(), 0)
+  // An exposure is used up, a millisecond for each that passes.
+  claim if old @phase is :exposing and ms < old @left_ms() {
+    @exposure == old @exposure and @given_ms == old @given_ms + ms and @phase is :exposing
   }
 
   // Then it stops, and waits at the beginning of the next exposure.
-  claim if old @is_counting() and ms >= old @wait_ms() + old @left_ms() {
-    @exposure == old @exposure + 1 and @given_ms == 0 and @phase == :stopped(settle_ms)
+  claim if old @phase is :exposing and ms >= old @left_ms() {
+    @exposure == old @exposure + 1 and @given_ms == 0 and @phase == :stopped(settle_ms, :completed)
   }
 
   // OFF stays up, and only the time that has passed counts toward its hold.
-  claim if old @phase is :stopped(settling) {
-    @phase is :stopped(left) and left == max(settling - ms, 0)
+  claim if old @phase is :stopped(settling, cause) {
+    @phase == :stopped(max(settling - ms, 0), cause)
   }
 
-  lit_ms = match @phase {
-    :ready => return
-    :stopped(settling) => {
-      @phase = :stopped(max(settling - ms, 0))
-      return
-    }
-    :lead_in(left) if ms < left => {
-      @phase = :lead_in(left - ms)
-      return
-    }
-    :lead_in(left) => ms - left
-    :exposing => ms
-  }
-
-  if lit_ms < @left_ms() {
-    (@given_ms, @phase) = (@given_ms + lit_ms, :exposing)
-  } else {
-    (@exposure, @given_ms, @phase) = (@exposure + 1, 0, :stopped(settle_ms))
+  match @phase {
+    :ready => {}
+    :stopped(settling, cause) => @phase = :stopped(max(settling - ms, 0), cause)
+    :lead_in(left) if ms < left => @phase = :lead_in(left - ms)
+    :lead_in(left) if ms - left < too_late_ms => @phase = :exposing
+    :lead_in(_) => @phase = :stopped(settle_ms, :interrupted)
+    :exposing if ms < @left_ms() => @given_ms += ms
+    :exposing =>
+      (@exposure, @given_ms, @phase) = (@exposure + 1, 0, :stopped(settle_ms, :completed))
   }
 }
 

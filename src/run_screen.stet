@@ -34,7 +34,7 @@ fn exposure_line(run: Run) -> Text {
 
   name = if run.exposure == 0 { "base" } else { "burn {run.plan.burns[run.exposure - 1].name}" }
   planned = seconds.text(planned_ms(run.plan, run.exposure))
-  prefix = if run.phase is :stopped(_) and run.given_ms == 0 {
+  prefix = if run.phase is :stopped(_, _) and run.given_ms == 0 {
     "Next is exposure"
   } else {
     "Exposure"
@@ -45,14 +45,16 @@ fn exposure_line(run: Run) -> Text {
 
 fn order(run: Run) -> Text {
   claim (result == "LAMP ON") == (run.phase is :exposing)
-  claim if run.phase is :stopped(_) { result.starts_with("LAMP OFF") }
+  claim if run.phase is :stopped(_, _) { result.starts_with("LAMP OFF") }
 
   match run.phase {
     :lead_in(_) => "Switch the lamp on in"
     :exposing => "LAMP ON"
+    :stopped(_, :interrupted) =>
+      "LAMP OFF: the lead-in was interrupted, with {seconds.text(run.left_ms())} s to go"
     _ if run.is_finished() => "LAMP OFF"
     _ if run.given_ms > 0 => "LAMP OFF: paused with {seconds.text(run.left_ms())} s to go"
-    :stopped(_) => "LAMP OFF: press Space when you're ready"
+    :stopped(_, _) => "LAMP OFF: press Space when you're ready"
     :ready => "Press Space when you're ready"
   }
 }
@@ -62,13 +64,13 @@ fn draw_countdown(edit frame: Frame, top: Int, rows: Int, run: Run) {
   claim digits.draw.calls.size == 1
   claim before digits.draw(text: drawn) {
     match run.phase {
-      :stopped(_) => drawn == "OFF"
+      :stopped(_, _) => drawn == "OFF"
       :exposing => drawn == seconds.text(run.left_ms())
       :ready | :lead_in(_) => true
     }
   }
 
-  if run.is_finished() or run.phase is :stopped(_) {
+  if run.is_finished() or run.phase is :stopped(_, _) {
     return digits.draw(edit frame, top, rows, "OFF", "OFF", :faint)
   }
 

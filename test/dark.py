@@ -100,6 +100,18 @@ def a_print_in_real_time():
     darkroom.quit()
 
 
+def a_stall_in_the_lead_in():
+    darkroom = Darkroom(TERM="xterm")
+    darkroom.press("t2\r  ", "Switch the lamp on in")
+    os.kill(darkroom.pid, signal.SIGSTOP)
+    time.sleep(5)
+    os.kill(darkroom.pid, signal.SIGCONT)
+    darkroom.press("x", "the lead-in was interrupted, with 2.0 s to go")
+    assert b"LAMP ON" not in darkroom.output
+    time.sleep(0.6)
+    darkroom.quit()
+
+
 def errors_and_the_largest_plan():
     write_plan("a damaged one", '{"\\u001b[0m\\u0007🌞": 1}')
     areas = [{"name": "🌞\x1b[0m" + "n" * 200, "twelfths": 120}] * 5000
@@ -160,6 +172,7 @@ def the_usual_folder():
 
 
 a_print_in_real_time()
+a_stall_in_the_lead_in()
 errors_and_the_largest_plan()
 signals()
 help_and_errors_at_the_start()

@@ -41,6 +41,7 @@ class Darkroom:
         self.output = b""
         self.pid, self.terminal = pty.fork()
         if self.pid == 0:
+            os.symlink(os.ttyname(0), f"device-{os.getpid()}")
             os.execve(os.environ["PROGRAM"], ["darkroom", *arguments], environment)
         self.press("", expected)
 
@@ -66,6 +67,14 @@ class Darkroom:
 
     def resize(self, columns, rows):
         fcntl.ioctl(self.terminal, termios.TIOCSWINSZ, struct.pack("HHHH", rows, columns, 0, 0))
+
+    def freeze(self, seconds):
+        """Makes the terminal take no output for a while. The program keeps running."""
+        device = os.open(f"device-{self.pid}", os.O_RDWR | os.O_NOCTTY)
+        termios.tcflow(device, termios.TCOOFF)
+        time.sleep(seconds)
+        termios.tcflow(device, termios.TCOON)
+        os.close(device)
 
     def finish(self):
         while self.read():
@@ -109,6 +118,20 @@ def a_stall_in_the_lead_in():
     darkroom.press("x", "the lead-in was interrupted, with 2.0 s to go")
     assert b"LAMP ON" not in darkroom.output
     time.sleep(0.6)
+    darkroom.quit()
+
+
+def a_frozen_terminal_in_the_lead_in():
+    # The frame that gets stuck is one of the lead-in's, and then the one that says LAMP ON.
+    darkroom = Darkroom(TERM="xterm")
+    darkroom.press("t2\r ", "Press Space")
+    for start, length in [(0, 5.5), (2.1, 3.4)]:
+        darkroom.press(" ", "Switch the lamp on in")
+        time.sleep(start)
+        darkroom.freeze(length)
+        darkroom.press("x", "the lead-in was interrupted, with 2.0 s to go")
+        assert start > 0 or b"LAMP ON" not in darkroom.output
+        time.sleep(0.6)
     darkroom.quit()
 
 
@@ -173,6 +196,7 @@ def the_usual_folder():
 
 a_print_in_real_time()
 a_stall_in_the_lead_in()
+a_frozen_terminal_in_the_lead_in()
 errors_and_the_largest_plan()
 signals()
 help_and_errors_at_the_start()

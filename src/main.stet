@@ -9,6 +9,7 @@ import terminal
 import unix { Stderr }
 import extra/term_ui as ui
 import ./app { App }
+import ./backlog
 import ./darkness { is_dim_anywhere }
 import ./safelight
 import ./view
@@ -109,11 +110,13 @@ fn run_on_screen(edit app: App, folder: Path) -> ui.Ending {
   (ending, received) = with Stdout = DarkSwitches {} {
     terminal.full_screen(time_to_stop, screen => with ScreenIo = screen.io() {
       screen.set_exit_sequence(safelight.lights_out())
-      with ScreenIo = safelight.Filtered {} {
-        options = ui.Options { uses_mouse: false, uses_alt: false }
-        ui.run(edit app, options, (edit draft, edit provider) => with ui.View = edit provider {
-          view.show(edit draft, folder)
-        })
+      with ScreenIo = backlog.Watched {} {
+        with ScreenIo = safelight.Filtered {} {
+          options = ui.Options { uses_mouse: false, uses_alt: false }
+          ui.run(edit app, options, (edit draft, edit provider) => with ui.View = edit provider {
+            view.show(edit draft, folder)
+          })
+        }
       }
     })
   }

@@ -1,5 +1,6 @@
 // A Session runs the view with no terminal.
 import system { FakeDisk }
+import ./backlog { Backlog }
 import ./emulator { is_dim }
 
 with Fs, Disk, FileInfo, FileControl = FakeDisk.new()
@@ -25,6 +26,14 @@ fn Bench.press(edit self, keys: Str) -> Text {
 fn Bench.stall(edit self, time: Duration) -> Text {
   @session.advance(time)
   @press("")
+}
+
+// Lets time pass while the terminal won't take the last frame, and returns the next one.
+fn Bench.freeze(edit self, time: Duration) -> Text {
+  Backlog.add()
+  screen = @stall(time)
+  Backlog.remove()
+  screen
 }
 
 // Lets time pass, and returns the screen. If a lead-in ends meanwhile, the program runs just then.
@@ -481,18 +490,20 @@ test "a small screen never shows a number that a large one doesn't" {
 }
 
 type Gap = Int where 20 <= it <= 4_000
-type Step = space | pause | stall(Gap)
+type Step = space | pause | stall(Gap) | freeze(Gap)
 type Steps = List<Step> where it.size <= 100
 
 test "however it stalls, the light that's counted is the time that LAMP ON was up" (steps: Steps) {
   var bench = Bench { session: ui.Session.new((40, 4)) }
-  var screen = bench.press("  "), lit_ms = 0
+  var screen = bench.press("  "), was_told = false, lit_ms = 0
   for step in steps {
-    if step is :stall(ms) and screen.contains("LAMP ON") { lit_ms += ms }
+    was_told = screen.contains("LAMP ON") and (was_told or step is not :freeze(_))
+    if was_told and step is :stall(ms) | :freeze(ms) { lit_ms += ms }
     screen = match step {
       :space => bench.press(" ")
       :pause => bench.press("p")
       :stall(ms) => bench.stall(Duration.from_ms(ms))
+      :freeze(ms) => bench.freeze(Duration.from_ms(ms))
     }
 
     expect screen.contains("finished") == (lit_ms >= 10_000)

@@ -30,6 +30,8 @@
   follows the clock, since the lamp is on.
 - If a stall would make LAMP ON half a second late or more, it isn't ordered. The screen shows OFF,
   says that the lead-in was interrupted, and waits for Space. The exposure keeps its place.
+- A terminal that stops taking output before it has taken LAMP ON counts as such a stall. If that
+  very frame was being written, it can't be called back, so it shows for an instant before OFF.
 - During a lead-in or a countdown, only the keys that pause it have any effect on it. Every key is
   ignored for half a second after the lamp's time ends or is paused, or a lead-in is interrupted, so
   that OFF is always seen.

@@ -47,30 +47,32 @@ pub fn App.new() -> App { App {} }
 pub fn App.has_changes(self) -> Bool { @editor.plan != @original.plan }
 
 pub fn App.is_counting(self) -> Bool {
-  claim result == (@mode is :running(run) and run.phase is :lead_in(_) | :exposing)
+  claim result == (@mode is :running(run) and run.phase is :lead_in(_) | :exposing(_))
 
   @mode is :running(run) and run.is_counting()
 }
 
 // Returns the run as it would be after some time. A claim can't call `advance`, since that edits.
-fn advanced(run: Run, ms: Size) -> Run {
+fn advanced(run: Run, ms: Size, was_behind: Bool) -> Run {
   var later = run
-  later.advance(ms)
+  later.advance(ms, was_behind)
   later
 }
 
 // Brings a run up to the present. `elapsed` is from a clock that never goes back. A countdown
-// follows that clock and not the number of calls, so a slow terminal can't stretch it.
-pub fn App.tick(edit self, elapsed: Duration) {
+// follows that clock and not the number of calls, so a slow terminal can't stretch it. `was_behind`
+// says that the terminal has held up a frame since the last tick.
+pub fn App.tick(edit self, elapsed: Duration, was_behind: Bool) {
   // A run gets all of the time since the last tick, and gets it once.
   claim if old @mode is :running(run) {
-    @mode == :running(advanced(run, elapsed.ms() - old @clock_ms))
+    @mode == :running(advanced(run, elapsed.ms() - old @clock_ms, was_behind))
   } else {
     @mode == old @mode
   }
 
-  // No time counts as light unless the order was LAMP ON before it passed.
-  claim if old @mode is :running(was) and was.phase is not :exposing {
+  // No time counts as light unless the order was LAMP ON before it passed, and the terminal has
+  // taken that order.
+  claim if old @mode is :running(was) and not was.is_lit(was_behind) {
     @mode is :running(run) and is_same_place(was, run)
   }
 
@@ -78,7 +80,7 @@ pub fn App.tick(edit self, elapsed: Duration) {
   claim @editor == old @editor and @question == old @question and @has_quit == old @has_quit
 
   if edit @mode is :running(run) {
-    run.advance(elapsed.ms() - @clock_ms)
+    run.advance(elapsed.ms() - @clock_ms, was_behind)
     if not run.is_counting() { @notice.clear() }  // A run's only notice says to pause it.
   }
 
@@ -134,8 +136,8 @@ pub fn App.handle(edit self, event: Event, folder: Path) {
   }
 
   // However the lamp's time is cut short, OFF is then held for half a second.
-  claim if old @mode is :running(was) and was.phase is :exposing {
-    @mode is :running(run) and run.phase is :exposing | :stopped(500, _)
+  claim if old @mode is :running(was) and was.phase is :exposing(_) {
+    @mode is :running(run) and run.phase is :exposing(_) | :stopped(500, _)
   }
 
   // Only Left and Right change which exposure is next, or how much of it is left.

@@ -1,19 +1,26 @@
-// Keeps track of whether the terminal is behind. The view goes on running while a frame waits to be
+// Keeps track of whether the terminal is behind. The view isn't told when a frame has to wait to be
 // written, so having drawn LAMP ON doesn't mean that the printer has been told.
 import screen_io { ScreenIo }
+import tasks
 
-pub shared port Backlog = Frames { add, remove, is_empty }
+// A frame that's written sooner than this wasn't held up.
+const short_wait = 20ms
+
+pub shared port Backlog = Frames { add, remove, note_delay, was_behind }
 
 default Backlog = Frames {}
 
-// The frames that the terminal has yet to take.
-pub type Frames { count: Size = 0 }
+// How many frames the terminal has yet to take, and whether it has held one up.
+pub type Frames { count: Size = 0, was_delayed: Bool = false }
 
 pub fn Frames.add(edit self) { @count += 1 }
 
 pub fn Frames.remove(edit self) { @count -= 1 }
 
-pub fn Frames.is_empty(self) -> Bool { @count == 0 }
+pub fn Frames.note_delay(edit self) { @was_delayed = true }
+
+// Returns whether a frame is waiting, or one has been held up since the last call.
+pub fn Frames.was_behind(edit self) -> Bool { replace(edit @was_delayed, false) or @count > 0 }
 
 // Stands between the interface library and the real screen.
 pub data Watched {}
@@ -21,7 +28,16 @@ pub data Watched {}
 pub Watched is ScreenIo {
   fn draw(self, text: Str) -> ScreenIo.draw {
     Backlog.add()
-    outcome = ScreenIo.draw(text)
+
+    // Reading the clock afterward would also count a stall that came just after the write, when the
+    // lamp is on. The second task only wakes if the write has to wait.
+    outcome = tasks.cancel_when(
+      () => ScreenIo.draw(text),
+      () => {
+        while tasks.sleep(short_wait) is :woke { Backlog.note_delay() }
+      },
+    )
+
     Backlog.remove()
     outcome
   }

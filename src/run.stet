@@ -11,13 +11,16 @@ pub const settle_ms = 500
 // LAMP ON isn't ordered this late or later, since the printer is no longer ready for it.
 const too_late_ms = 500
 
+// LAMP ON has been drawn, this long after it was due, or is known to have reached the terminal.
+pub type Order = drawn(late_ms: Size) | delivered
+
 // Why a countdown stopped. It's interrupted if a stall made it too late to order LAMP ON.
 pub type Cause = completed | paused | interrupted
 
 pub type Phase =
   | ready                           // Waiting, and the lamp hasn't just been on.
   | lead_in(left_ms: Size)          // The lamp is about to go on.
-  | exposing                        // The lamp should be on.
+  | exposing(Order)                 // The lamp should be on.
   | stopped(settling: Size, Cause)  // Waiting, with OFF on the screen.
 
 // Exposure 0 is the base, and the burns follow. `exposure` is one past the last when the print is
@@ -84,7 +87,7 @@ pub fn Run.is_finished(self) -> Bool {
 pub fn Run.is_counting(self) -> Bool {
   claim result == not (@phase is :ready | :stopped(_, _))
 
-  @phase is :lead_in(_) | :exposing
+  @phase is :lead_in(_) | :exposing(_)
 }
 
 pub fn Run.is_settling(self) -> Bool { @phase is :stopped(settling, _) and settling > 0 }
@@ -127,43 +130,58 @@ pub fn Run.start(edit self) {
 pub fn Run.pause(edit self) {
   claim @plan == old @plan and @exposure == old @exposure and @given_ms == old @given_ms
   claim not @is_counting()
-  claim if old @phase is :exposing { @phase == :stopped(settle_ms, :paused) }
+  claim if old @phase is :exposing(_) { @phase == :stopped(settle_ms, :paused) }
   claim if not old @is_counting() { self == old self }
 
   match @phase {
     :lead_in(_) => @phase = :ready
-    :exposing => @phase = :stopped(settle_ms, :paused)
+    :exposing(_) => @phase = :stopped(settle_ms, :paused)
     :ready | :stopped(_, _) => {}
   }
 }
 
+// Whether the printer could see LAMP ON during a step of `advance`.
+pub spec fn Run.is_lit(self, was_behind: Bool) -> Bool {
+  @phase is :exposing(order) and (order is :delivered or not was_behind)
+}
+
+// Returns the phase for a LAMP ON that's this late.
+fn ordered(late_ms: Size) -> Phase {
+  claim if late_ms < 500 {
+    result == :exposing(:drawn(late_ms))
+  } else {
+    result == :stopped(500, :interrupted)
+  }
+
+  if late_ms < too_late_ms { :exposing(:drawn(late_ms)) } else { :stopped(settle_ms, :interrupted) }
+}
+
 // Lets some time pass. The printer sees nothing of it until afterward, so a step that ends a
-// lead-in gives the paper no light, however long it is.
-pub fn Run.advance(edit self, ms: Size) {
+// lead-in gives the paper no light, however long it is. `was_behind` says that the terminal spent
+// this step holding up what was drawn before it.
+pub fn Run.advance(edit self, ms: Size, was_behind: Bool = false) {
   claim @plan == old @plan
-  claim if old @phase is not :exposing { @exposure == old @exposure and @given_ms == old @given_ms }
+  claim if not old @is_lit(was_behind) { @exposure == old @exposure and @given_ms == old @given_ms }
 
   // Time alone never starts an exposure.
   claim if not old @is_counting() { not @is_counting() }
 
-  // A lead-in runs out, and then LAMP ON is ordered, unless that would be half a second late.
+  // A lead-in runs out, and then LAMP ON is ordered. That gets later until the terminal takes it.
   claim if old @phase is :lead_in(left) {
-    if ms < left {
-      @phase == :lead_in(left - ms)
-    } else if ms < left + 500 {
-      @phase is :exposing
-    } else {
-      @phase == :stopped(settle_ms, :interrupted)
-    }
+    @phase == if ms < left { :lead_in(left - ms) } else { ordered(ms - left) }
   }
 
+  claim if was_behind and old @phase is :exposing(:drawn(late)) { @phase == ordered(late + ms) }
+
   // An exposure is used up, a millisecond for each that passes.
-  claim if old @phase is :exposing and ms < old @left_ms() {
-    @exposure == old @exposure and @given_ms == old @given_ms + ms and @phase is :exposing
+  claim if old @is_lit(was_behind) and ms < old @left_ms() {
+    @exposure == old @exposure
+      and @given_ms == old @given_ms + ms
+      and @phase is :exposing(:delivered)
   }
 
   // Then it stops, and waits at the beginning of the next exposure.
-  claim if old @phase is :exposing and ms >= old @left_ms() {
+  claim if old @is_lit(was_behind) and ms >= old @left_ms() {
     @exposure == old @exposure + 1 and @given_ms == 0 and @phase == :stopped(settle_ms, :completed)
   }
 
@@ -176,10 +194,10 @@ pub fn Run.advance(edit self, ms: Size) {
     :ready => {}
     :stopped(settling, cause) => @phase = :stopped(max(settling - ms, 0), cause)
     :lead_in(left) if ms < left => @phase = :lead_in(left - ms)
-    :lead_in(left) if ms - left < too_late_ms => @phase = :exposing
-    :lead_in(_) => @phase = :stopped(settle_ms, :interrupted)
-    :exposing if ms < @left_ms() => @given_ms += ms
-    :exposing =>
+    :lead_in(left) => @phase = ordered(ms - left)
+    :exposing(:drawn(late)) if was_behind => @phase = ordered(late + ms)
+    :exposing(_) if ms < @left_ms() => (@given_ms, @phase) = (@given_ms + ms, :exposing(:delivered))
+    :exposing(_) =>
       (@exposure, @given_ms, @phase) = (@exposure + 1, 0, :stopped(settle_ms, :completed))
   }
 }

@@ -18,7 +18,7 @@ test "the dodges follow one another inside the base, and then it waits for the b
   run.advance(2_999)
   expect run.phase == :lead_in(1)
   run.advance(1)
-  expect run.phase == :exposing and run.shading() == Shading { index: 0, left_ms: 8_000 }
+  expect run.phase is :exposing(_) and run.shading() == Shading { index: 0, left_ms: 8_000 }
   run.advance(8_000)
   expect run.shading() == Shading { index: 1, left_ms: 4_686 }
   run.advance(4_686)
@@ -70,7 +70,7 @@ test "however it's paused, the lamp is on for just the planned times" (presses: 
       :nothing => {}
     }
 
-    if run.phase is :exposing { lit[run.exposure] += 100 }
+    if run.phase is :exposing(_) { lit[run.exposure] += 100 }
     run.advance(100)
     step += 1
   }

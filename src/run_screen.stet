@@ -19,7 +19,7 @@ pub fn draw(edit frame: Frame, run: Run) {
   top = min(heading_rows, frame.rows - below - 1)
 
   // On a short screen the exposure's line gives way to the countdown, and then the lamp's order.
-  ink: Ink = if run.phase is :exposing { :marked } else { :text }
+  ink: Ink = if run.phase is :exposing(_) { :marked } else { :text }
   if top >= 2 { paint.centered(edit frame, 0, exposure_line(run), :text) }
   if top >= 1 {
     paint.centered(edit frame, min(top - 1, 1), " {order(run)} ", ink)
@@ -44,12 +44,12 @@ fn exposure_line(run: Run) -> Text {
 }
 
 fn order(run: Run) -> Text {
-  claim (result == "LAMP ON") == (run.phase is :exposing)
+  claim (result == "LAMP ON") == (run.phase is :exposing(_))
   claim if run.phase is :stopped(_, _) { result.starts_with("LAMP OFF") }
 
   match run.phase {
     :lead_in(_) => "Switch the lamp on in"
-    :exposing => "LAMP ON"
+    :exposing(_) => "LAMP ON"
     :stopped(_, :interrupted) =>
       "LAMP OFF: the lead-in was interrupted, with {seconds.text(run.left_ms())} s to go"
     _ if run.is_finished() => "LAMP OFF"
@@ -65,7 +65,7 @@ fn draw_countdown(edit frame: Frame, top: Int, rows: Int, run: Run) {
   claim before digits.draw(text: drawn) {
     match run.phase {
       :stopped(_, _) => drawn == "OFF"
-      :exposing => drawn == seconds.text(run.left_ms())
+      :exposing(_) => drawn == seconds.text(run.left_ms())
       :ready | :lead_in(_) => true
     }
   }
@@ -87,7 +87,7 @@ fn draw_countdown(edit frame: Frame, top: Int, rows: Int, run: Run) {
     rows,
     shown,
     widest,
-    if run.phase is :exposing { :text } else { :faint },
+    if run.phase is :exposing(_) { :text } else { :faint },
   )
 }
 
@@ -95,7 +95,7 @@ fn draw_dodge(edit frame: Frame, top: Int, run: Run, is_roomy: Bool) {
   row = if is_roomy { top + 1 } else { top }
   due = run.shading() else return paint.centered(edit frame, row, "No more dodging", :text)
 
-  ink: Ink = if run.phase is :exposing { :marked } else { :text }
+  ink: Ink = if run.phase is :exposing(_) { :marked } else { :text }
   left = seconds.text(due.left_ms)
   next = if run.plan.dodges.get(due.index + 1) is some(dodge) { ", then {dodge.name}" } else { "" }
   paint.centered(edit frame, row, " DODGE {left} s: {run.plan.dodges[due.index].name}{next} ", ink)

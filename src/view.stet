@@ -3,6 +3,7 @@
 import extra/term_ui as ui
 import extra/tui { Frame }
 import ./app { App, Entry, Question }
+import ./backlog { Backlog }
 import ./paint
 import ./plan_screen
 import ./run_screen
@@ -35,8 +36,13 @@ data Line { text: Text, ink: Ink }
 
 pub fn show(edit app: App, folder: Path) {
   // The app is told the clock's time, and is brought up to it before it gets a key.
-  claim before App.tick(_, elapsed) { last ui.elapsed returned now and now == elapsed }
+  claim before App.tick(_, elapsed, _) { last ui.elapsed returned now and now == elapsed }
   claim before App.handle(_, _, _) { App.tick.calls.size > App.handle.calls.size }
+
+  // It's also told whether the terminal has been behind.
+  claim before App.tick(_, _, was_behind) {
+    last Backlog.was_behind returned answer and answer == was_behind
+  }
 
   // Quitting uncovers the shell, so only the printer's answer may do it.
   claim if not app.has_quit { ui.quit never called }
@@ -44,13 +50,16 @@ pub fn show(edit app: App, folder: Path) {
   // Every key but Ctrl-L is taken, since the library would show the shell at Ctrl-C or Ctrl-Z.
   ui.intercept_keys(event => {
     if event is :key(:char('l'), :ctrl) { return false }
-    app.tick(ui.elapsed())
+    app.tick(ui.elapsed(), Backlog.was_behind())
     app.handle(event, folder)
     if app.has_quit { ui.quit() }
     true
   })
 
-  if app.is_counting() and ui.every("countdown", tick) { app.tick(ui.elapsed()) }
+  if app.is_counting() and ui.every("countdown", tick) {
+    app.tick(ui.elapsed(), Backlog.was_behind())
+  }
+
   ui.canvas((edit frame) => draw(edit frame, app))
 }
 

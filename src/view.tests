@@ -259,7 +259,16 @@ test "a stall with the lamp on follows the clock" {
   var bench = Bench { session: ui.Session.new((40, 4)) }
   _ = bench.press("  ")
   _ = bench.wait(5s)
-  expect bench.stall(3s).ends_with("LAMP ON\n\n5.0")
+  screen = if each(true, false) { bench.stall(3s) } else { bench.freeze(3s) }
+  expect screen.ends_with("LAMP ON\n\n5.0")
+}
+
+test "LAMP ON waits for a frozen terminal, until it would be half a second late" {
+  var bench = Bench {}
+  _ = bench.press("dface\r++  ")
+  _ = bench.stall(3_300ms)
+  expect bench.freeze(180ms).contains("DODGE 5.0 s: face")
+  expect bench.freeze(20ms).contains("the lead-in was interrupted, with 10.0 s to go")
 }
 
 test "a print that's between exposures is abandoned only after y" {

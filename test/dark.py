@@ -132,6 +132,16 @@ def a_frozen_terminal_in_the_lead_in():
         darkroom.press("x", "the lead-in was interrupted, with 2.0 s to go")
         assert start > 0 or b"LAMP ON" not in darkroom.output
         time.sleep(0.6)
+
+    # A short delay to LAMP ON isn't taken off the exposure. A busy machine can make it a long one.
+    pressed = time.monotonic()
+    darkroom.press(" ", "Switch the lamp on in")
+    time.sleep(2.1)
+    darkroom.freeze(1.1)
+    thawed = time.monotonic()
+    stopped = darkroom.press("", "OFF")
+    assert stopped - thawed >= 1.95 or thawed - pressed >= 3.45
+    time.sleep(0.6)
     darkroom.quit()
 
 

@@ -271,6 +271,49 @@ test "LAMP ON waits for a frozen terminal, until it would be half a second late"
   expect bench.freeze(20ms).contains("the lead-in was interrupted, with 10.0 s to go")
 }
 
+// A base of 10 seconds and a one-stop burn, with the base paused.
+fn paused_with_6_seconds_to_go() -> Bench {
+  var bench = Bench {}
+  _ = bench.press("bsky\r++  ")
+  _ = bench.wait(7s)
+  _ = bench.press("p")
+  expect bench.wait(500ms).contains("LAMP OFF: paused with 6.0 s to go")
+  bench
+}
+
+test "Left asks before it begins a paused exposure again" {
+  var bench = paused_with_6_seconds_to_go()
+  paused = bench.press("")
+  expect bench.press(left).contains("This exposure has 6.0 s to go. Begin it again?")
+  expect bench.press(each(" ", "n", left, right, escape, "q")) == paused
+  expect bench.wait(1m) == paused
+  expect bench.press("{left}y").contains("Exposure 1 of 2, 10.0 s: base\nPress Space")
+}
+
+test "Right asks before it skips the rest of a paused exposure" {
+  var bench = paused_with_6_seconds_to_go()
+  paused = bench.press("")
+  expect bench.press(right).contains("This exposure has 6.0 s to go. Skip the rest of it?")
+  expect bench.press(each("n", " ", left, right, escape, "q")) == paused
+  expect bench.press("{right}y").contains("Exposure 2 of 2, 10.0 s: burn sky\nPress Space")
+  expect bench.press(left).contains("Exposure 1 of 2, 10.0 s: base\nPress Space")
+}
+
+test "Left and Right still ask after the next lead-in is paused or interrupted" {
+  var bench = paused_with_6_seconds_to_go()
+  _ = bench.press(" ")
+  _ = if each(true, false) { bench.press("p") } else { bench.stall(5s) }
+  _ = bench.wait(500ms)
+  expect bench.press(each(left, right)).contains("This exposure has 6.0 s to go.")
+}
+
+test "Left and Right act at once if the exposure hasn't begun, or the print is finished" {
+  var bench = Bench {}
+  expect bench.press("bsky\r++ {right}").contains("burn sky\nPress Space")
+  expect bench.press(right).contains("The print is finished")
+  expect bench.press(left).contains("burn sky\nPress Space")
+}
+
 test "a print that's between exposures is abandoned only after y" {
   var bench = Bench {}
   _ = bench.press("{portrait}  ")

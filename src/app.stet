@@ -145,6 +145,12 @@ pub fn App.handle(edit self, event: Event, folder: Path) {
     is_same_place(was, run) or event is :key(:left | :right, _)
   }
 
+  // An exposure that has had part of its time only loses its place after y.
+  claim if old @mode is :running(was) and was.given_ms > 0 {
+    @mode is :running(run) and is_same_place(was, run)
+      or old @question is not none and event is :key(:char('y' | 'Y'), _)
+  }
+
   // A print that's part of the way through is only left after y.
   claim if old @mode is :running(was) and @mode is not :running(_) {
     was.exposure == 0 and was.given_ms == 0

@@ -1,7 +1,6 @@
 # Notes
 
 ## Open questions
-- **Should Left and Right ask first in a paused exposure?** Either drops its place at once.
 - **Should a huge file be refused unread?** Any NAME.json is read whole when it's opened, so one of
   gigabytes can freeze the program or use up its memory.
 
@@ -15,6 +14,7 @@
 5. A saved plan comes back as I saved it, and is never replaced unless I say so. Two names never
    share one.
 6. No time is counted as given to the paper before I've been told LAMP ON.
+7. A paused exposure's place is only lost if I answer `y`.
 
 ## Other rules
 - A dodge of n stops shades its area for base × (1 − 2^−n), and a burn adds base × (2^n − 1). Each
@@ -35,8 +35,11 @@
 - During a lead-in or a countdown, only the keys that pause it have any effect on it. Every key is
   ignored for half a second after the lamp's time ends or is paused, or a lead-in is interrupted, so
   that OFF is always seen.
-- It asks before it quits, replaces a saved plan, drops unsaved changes or abandons a print that's
-  under way. Any key but `y` means no, except that a Ctrl key other than Ctrl-H isn't an answer.
+- If the waiting exposure has had part of its time, Left asks before it begins it again, and Right
+  before it skips the rest. Both say how many seconds it has to go. Otherwise they act at once.
+- It also asks before it quits, replaces a saved plan, drops unsaved changes or abandons a print
+  that's under way. Any key but `y` means no, and does nothing else, except that a Ctrl key other
+  than Ctrl-H isn't an answer.
 - On a small screen, a question or a line that's being typed gets its room first, then the warning
   about dodges, and then any other message. A line that's cut short ends in an ellipsis.
 - Ctrl-C is the same as `q`, Ctrl-H is the same as Backspace, and Ctrl-Z does nothing.

@@ -30,7 +30,7 @@ full-screen terminal with 256 colors, and turn off notifications, the screen sav
 |-|-|
 | Space | Start a three-second lead-in, and then the countdown |
 | `p` or Esc | Pause. Space carries on, after another lead-in |
-| Left, Right | While it waits, go back or skip an exposure |
+| Left, Right | While it waits, go back or skip an exposure. In a paused one, it asks first |
 | Esc | While it waits, return to the plan |
 
 Switch the lamp on at LAMP ON, and off at OFF. The dodges come one after another from the start of

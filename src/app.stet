@@ -28,7 +28,13 @@ pub type Mode = planning | typing(Entry) | opening(Listing) | running(Run)
 pub data Original { name: Text = "", plan: Plan = Plan.new() }
 
 // Something that only happens if the next key is y.
-pub type Question = quit | abandon_print | replace_saved(name: Text) | drop_changes(next: Original)
+pub type Question =
+  | quit
+  | abandon_print
+  | begin_again(left_ms: Size)
+  | skip_rest(left_ms: Size)
+  | replace_saved(name: Text)
+  | drop_changes(next: Original)
 
 pub type App {
   pub readonly editor: Editor = Editor.new(),
@@ -41,6 +47,11 @@ pub type App {
 }
   // No question can swallow the key that pauses a countdown.
   claim if @mode is :running(run) and run.is_counting() { @question is none }
+
+  // A question about a paused exposure is true for as long as it's up.
+  claim if @question is some(:begin_again(left_ms) | :skip_rest(left_ms)) {
+    @mode is :running(run) and run.is_paused() and left_ms == run.left_ms()
+  }
 
 pub fn App.new() -> App { App {} }
 
@@ -140,9 +151,29 @@ pub fn App.handle(edit self, event: Event, folder: Path) {
     @mode is :running(run) and run.phase is :exposing(_) | :stopped(500, _)
   }
 
-  // Only Left and Right change which exposure is next, or how much of it is left.
-  claim if old @mode is :running(was) and @mode is :running(run) {
-    is_same_place(was, run) or event is :key(:left | :right, _)
+  // Only Left and Right change which exposure is next, or how much of it is left. If they asked
+  // first, y does just what the question said.
+  claim if old @mode is :running(was) and @mode is :running(run) and not is_same_place(was, run) {
+    run.given_ms == 0 and match old @question {
+      none => event is :key(:left | :right, _)
+      some(:begin_again(_)) => event is :key(:char('y' | 'Y'), _) and run.exposure == was.exposure
+      some(:skip_rest(_)) => event is :key(:char('y' | 'Y'), _) and run.exposure == was.exposure + 1
+      else => false
+    }
+  }
+
+  // They ask exactly when the waiting exposure has had part of its time, and say what it has left.
+  claim if old @mode is :running(was) and was.is_waiting() and old @question is none {
+    if event is :key(:left, :plain) {
+      @question == if was.given_ms > 0 { some(:begin_again(was.left_ms())) } else { none }
+    } else if event is :key(:right, :plain) {
+      @question == if was.given_ms > 0 { some(:skip_rest(was.left_ms())) } else { none }
+    }
+  }
+
+  // Any answer but y leaves a run as it was.
+  claim if old @mode is :running(_) and old @question is not none {
+    @mode == old @mode or event is :key(:char('y' | 'Y'), _)
   }
 
   // An exposure that has had part of its time only loses its place after y.
@@ -221,18 +252,20 @@ fn App.ask_to_quit(edit self) {
 }
 
 fn App.confirm(edit self, question: Question, folder: Path) {
-  proved require not @is_counting()
+  proved require @question is none and not @is_counting()
 
   match question {
     :quit => @has_quit = true
     :abandon_print => @mode = :planning
+    :begin_again(_) => if edit @mode is :running(run) { run.go_back() }
+    :skip_rest(_) => if edit @mode is :running(run) { run.skip() }
     :replace_saved(name) => @save(name, folder, may_replace: true)
     :drop_changes(next) => @switch_to(next)
   }
 }
 
 fn App.press_planning(edit self, key: Key, folder: Path) {
-  proved require not @is_counting()
+  proved require @question is none and not @is_counting()
 
   match key {
     :up => @editor.select_previous()
@@ -267,6 +300,8 @@ fn App.adjust(edit self, is_longer: Bool) {
 }
 
 fn App.begin_run(edit self) {
+  proved require @question is none
+
   run = Run(@editor.plan) catch _ {
     return @notice.add("Not started. Weaken or remove a dodge: a longer base won't help.")
   }
@@ -284,7 +319,9 @@ fn App.press_running(edit self, key: Key) {
     :char('p') | :escape if run.is_counting() => run.pause()
     :escape if run.is_under_way() => @question = :abandon_print
     :escape => @mode = :planning
+    :left if run.is_paused() => @question = :begin_again(run.left_ms())
     :left => run.go_back()
+    :right if run.is_paused() => @question = :skip_rest(run.left_ms())
     :right => run.skip()
     :char('q') => @ask_to_quit()
     else => {}
@@ -292,6 +329,8 @@ fn App.press_running(edit self, key: Key) {
 }
 
 fn App.press_typing(edit self, key: Key, folder: Path) {
+  proved require @question is none
+
   :typing(entry) = edit @mode else return
   match key {
     :char(char) => entry.text.push_char(char)
@@ -304,7 +343,7 @@ fn App.press_typing(edit self, key: Key, folder: Path) {
 
 // An entry that's refused stays open, to be corrected.
 fn App.submit(edit self, entry: Entry, folder: Path) {
-  proved require not @is_counting()
+  proved require @question is none and not @is_counting()
 
   text = unicode.trim(entry.text)
   match entry.field {
@@ -330,7 +369,7 @@ fn App.spare_name(self) -> Text {
 }
 
 fn App.save(edit self, name: Str, folder: Path, may_replace: Bool) {
-  proved require not @is_counting()
+  proved require @question is none and not @is_counting()
 
   shelf.save(folder, name, @editor.plan, may_replace) catch e {
     match e {
@@ -347,6 +386,8 @@ fn App.save(edit self, name: Str, folder: Path, may_replace: Bool) {
 }
 
 fn App.list_saved(edit self, folder: Path) {
+  proved require @question is none
+
   names = shelf.names(folder) catch e { return @notice.add("Can't list the saved plans: {e}") }
   if names.is_empty() { return @notice.add("No plans have been saved yet.") }
 
@@ -355,6 +396,8 @@ fn App.list_saved(edit self, folder: Path) {
 }
 
 fn App.press_opening(edit self, key: Key, folder: Path) {
+  proved require @question is none
+
   :opening(listing) = edit @mode else return
   match key {
     :up => if listing.selected > 0 { listing.selected -= 1 }
@@ -367,19 +410,21 @@ fn App.press_opening(edit self, key: Key, folder: Path) {
 }
 
 fn App.open(edit self, name: Str, folder: Path) {
-  proved require not @is_counting()
+  proved require @question is none and not @is_counting()
 
   plan = shelf.load(folder, name) catch e { return @notice.add("Can't open {name}: {e}") }
   @ask_to_switch(Original { name, plan })
 }
 
 fn App.ask_to_switch(edit self, next: Original) {
-  proved require not @is_counting()
+  proved require @question is none and not @is_counting()
 
   if @has_changes() { @question = :drop_changes(next) } else { @switch_to(next) }
 }
 
 fn App.switch_to(edit self, next: Original) {
+  proved require @question is none
+
   @editor.replace_plan(next.plan)
   @original = next
   @mode = :planning

@@ -99,6 +99,9 @@ pub fn Run.is_waiting(self) -> Bool {
   not @is_counting() and not @is_settling()
 }
 
+// Returns whether it's waiting in an exposure that has had part of its time.
+pub fn Run.is_paused(self) -> Bool { @is_waiting() and @given_ms > 0 }
+
 // Returns whether the paper has had some of its light, but not all.
 pub fn Run.is_under_way(self) -> Bool { (@exposure > 0 or @given_ms > 0) and not @is_finished() }
 

@@ -8,6 +8,7 @@ import ./paint
 import ./plan_screen
 import ./run_screen
 import ./safelight { Ink }
+import ./seconds
 import ./shelf_screen
 
 // How late a countdown's digits can be.
@@ -124,6 +125,8 @@ fn question_text(question: Question, app: App) -> Text {
       "Put your paper away: the terminal will be bright again. Quit without saving this plan?"
     :quit => "Put your paper away: the terminal will be bright again. Quit?"
     :abandon_print => "This print isn't finished. Abandon it?"
+    :begin_again(left_ms) => "This exposure has {seconds.text(left_ms)} s to go. Begin it again?"
+    :skip_rest(left_ms) => "This exposure has {seconds.text(left_ms)} s to go. Skip the rest of it?"
     :replace_saved(name) => "There's already a plan called {name}. Replace it?"
     :drop_changes(_) => "This plan isn't saved. Drop the changes?"
   }

@@ -1,5 +1,7 @@
 // A Session runs the view with no terminal.
+import io
 import system { FakeDisk }
+import extra/tui { Key }
 import ./backlog { Backlog }
 import ./emulator { is_dim }
 
@@ -413,6 +415,36 @@ test "a full disk or a damaged file is reported, and the plan is kept" {
   expect bench.press("{escape}o\r").contains("Can't open torn: ")
   screen = bench.press(escape)
   expect screen.starts_with("New plan (not saved)") and screen.contains("Base 0 20.0")
+}
+
+test "a file of 10,000,000 bytes opens, and a larger one is refused and left alone" {
+  good = `{"base":{"start_ms":20000},"dodges":[],"burns":[]}`
+  file = good + " ".repeat(10_000_000 - good.size)
+  io.make_folders("plans")
+  io.save("plans/big.json", file)
+  expect screen_after("o\r").contains("Base 0 20.0")
+
+  io.save("plans/big.json", file + " ")
+  var bench = Bench {}
+  screen = bench.press("t30\ro\r")
+  expect screen.contains("Can't open big: ") and screen.contains("too large")
+  expect bench.press(escape).contains("Base 0 30.0")
+  expect io.read_text("plans/big.json") == file + " "
+}
+
+test "a plan whose file would be too large isn't saved, and doesn't replace one" {
+  _ = screen_after("t20\rsabbey\r")
+
+  // JSON takes six bytes for each of these characters.
+  var bench = Bench {}
+  bench.app.handle(:key(:char('b'), :plain), "plans")
+  bench.app.handle(:paste("\x01".repeat(1_700_000)), "plans")
+  for key in [Key.enter, :char('s')] { bench.app.handle(:key(key, :plain), "plans") }
+  bench.app.handle(:paste(each("abbey", "new")), "plans")
+  bench.app.handle(:key(:enter, :plain), "plans")
+  expect bench.app.notice.starts_with("Not saved: ") and bench.app.notice.contains("too large")
+  expect bench.app.question is none and bench.app.has_changes()
+  expect screen_after("o\r").contains("Base 0 20.0") and io.list_names("plans") == ["abbey.json"]
 }
 
 test "a folder that can't be read isn't taken for an empty one" {

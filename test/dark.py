@@ -161,6 +161,27 @@ def errors_and_the_largest_plan():
     darkroom.quit()
 
 
+def the_limit_on_a_file():
+    os.mkdir("large")
+    with open("large/a huge one.json", "w") as file:
+        file.truncate(2_000_000_000)
+    burns = [{"name": "", "twelfths": 1}] * 399_000
+    plan = json.dumps({"base": {"start_ms": 1000}, "dodges": [], "burns": burns}, separators=",:")
+    with open("large/most burns.json", "w") as file:
+        file.write(plan.ljust(10_000_000))
+
+    darkroom = Darkroom(["large"], TERM="xterm")
+    darkroom.press("o\r", "too large")
+    darkroom.press("\x1b[B\r", "row 1 of 399001")
+    darkroom.press("s\r", "Not saved")  # It would be saved with more spaces than it has.
+    darkroom.press("\x1b  ", "LAMP ON")
+    darkroom.press("", "OFF")
+    time.sleep(0.6)
+    darkroom.quit()
+    assert os.path.getsize("large/a huge one.json") == 2_000_000_000
+    assert os.path.getsize("large/most burns.json") == 10_000_000
+
+
 def signals():
     for number in [signal.SIGTERM, signal.SIGINT, signal.SIGHUP, signal.SIGQUIT]:
         darkroom = Darkroom(TERM="xterm")
@@ -208,6 +229,7 @@ a_print_in_real_time()
 a_stall_in_the_lead_in()
 a_frozen_terminal_in_the_lead_in()
 errors_and_the_largest_plan()
+the_limit_on_a_file()
 signals()
 help_and_errors_at_the_start()
 the_usual_folder()

@@ -27,6 +27,10 @@ pub fn names(folder: Path) -> List<Text> {
 pub fn load(folder: Path, name: Str) -> Plan {
   claim before io.read(path, _) { path == path_of(folder, name) }
 
+  // It reads any file that `save` could have written, and no more than that of a larger one.
+  claim before io.read(_, max_bytes) { max_bytes == 10_000_000 }
+  claim never uses files except [io.read]
+
   json.decode_saved<Plan>(io.read(path_of(folder, name)))
 }
 
@@ -45,6 +49,10 @@ pub fn save(folder: Path, name: Str, plan: Plan, may_replace: Bool) {
   claim before io.save_new(path, text, _) {
     path == path_of(folder, name) and json.means_as_saved(text, plan)
   }
+
+  // It writes nothing that's too large for `load`.
+  claim before io.save(_, text, _) { text.size <= 10_000_000 }
+  claim before io.save_new(_, text, _) { text.size <= 10_000_000 }
 
   // It doesn't succeed unless the write did.
   claim if succeeds { io.save returned _ or io.save_new returned _ }

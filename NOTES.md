@@ -1,8 +1,7 @@
 # Notes
 
 ## Open questions
-- **Should a huge file be refused unread?** Any NAME.json is read whole when it's opened, so one of
-  gigabytes can freeze the program or use up its memory.
+None.
 
 ## Rules that must always hold
 1. Nothing bright ever appears, not even an error message.
@@ -15,6 +14,7 @@
    share one.
 6. No time is counted as given to the paper before I've been told LAMP ON.
 7. A paused exposure's place is only lost if I answer `y`.
+8. Any plan that the program saves, it can open again.
 
 ## Other rules
 - A dodge of n stops shades its area for base × (1 − 2^−n), and a burn adds base × (2^n − 1). Each
@@ -52,3 +52,7 @@
   so on. Any other % is kept as it is.
 - A plan whose dodges don't fit can be saved. A file that's damaged, out of range or has an unknown
   field is refused, and left alone.
+- A file of more than 10,000,000 bytes is refused as too large, without being read whole. It's left
+  alone, and so is the plan on the screen.
+- A plan whose file would be larger than that isn't saved. It says so without asking to replace
+  anything, and a saved plan of that name stays as it was.

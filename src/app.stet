@@ -374,6 +374,8 @@ fn App.save(edit self, name: Str, folder: Path, may_replace: Bool) {
   shelf.save(folder, name, @editor.plan, may_replace) catch e {
     match e {
       shelf.NameTaken(_) => @question = :replace_saved(name)
+      shelf.TooLarge(_) =>
+        @notice = "Not saved: it's too large, at over {shelf.max_file_bytes.with_commas()} bytes."
       io.Error(problem) => @notice = "Not saved: {problem}"
     }
 

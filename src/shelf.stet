@@ -4,6 +4,9 @@ import json
 import ./file_names
 import ./plan { Plan }
 
+// A larger file isn't opened, since it could use up the memory while there's paper out.
+pub const max_file_bytes = 10_000_000
+
 fn path_of(folder: Path, name: Str) -> Path {
   // A claim can't spell out a Path, so joining this to the folder is only tested.
   claim file_names.for_plan(name) called
@@ -31,12 +34,14 @@ pub fn load(folder: Path, name: Str) -> Plan {
   claim before io.read(_, max_bytes) { max_bytes == 10_000_000 }
   claim never uses files except [io.read]
 
-  json.decode_saved<Plan>(io.read(path_of(folder, name)))
+  json.decode_saved<Plan>(io.read(path_of(folder, name), max_file_bytes))
 }
 
 pub data NameTaken {}
+pub data TooLarge {}
 
-// Fails with NameTaken if there's a plan of that name, unless `may_replace` is true.
+// Fails with TooLarge if `load` would refuse the file, or else with NameTaken if there's a plan of
+// that name, unless `may_replace` is true.
 pub fn save(folder: Path, name: Str, plan: Plan, may_replace: Bool) {
   claim if not may_replace { io.save never called }
   claim never uses files except [io.make_folders, io.save, io.save_new]
@@ -57,8 +62,11 @@ pub fn save(folder: Path, name: Str, plan: Plan, may_replace: Bool) {
   // It doesn't succeed unless the write did.
   claim if succeeds { io.save returned _ or io.save_new returned _ }
 
+  contents = encode(plan)
+  if contents.size > max_file_bytes { fail TooLarge {} }
+
   io.make_folders(folder)
   path = path_of(folder, name)
-  if may_replace { return io.save(path, encode(plan)) }
-  io.save_new(path, encode(plan)) catch io.Error { reason: :exists, .. } { fail NameTaken {} }
+  if may_replace { return io.save(path, contents) }
+  io.save_new(path, contents) catch io.Error { reason: :exists, .. } { fail NameTaken {} }
 }

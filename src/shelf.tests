@@ -16,6 +16,22 @@ test "any plan comes back as it was saved" (plan: Plan) {
   expect load("plans", "print") == plan
 }
 
+test "whatever its name, a plan that was saved is listed and opens" (name: Text) {
+  save("plans", name, portrait, may_replace: false) catch io.Error(_) { return }
+  expect names("plans") == [name] and load("plans", name) == portrait
+}
+
+test "the largest plan that's saved opens again, and one more byte isn't saved" {
+  var largest = portrait
+  largest.burns[0].name.add("y".repeat(10_000_000 - encode(portrait).size))
+  save("plans", "print", largest, may_replace: false)
+
+  var larger = copy largest
+  larger.burns[0].name.add("y")
+  expect save("plans", each("print", "other"), larger, each(false, true)) fails TooLarge {}
+  expect load("plans", "print") == largest and names("plans") == ["print"]
+}
+
 test "a file in today's layout is read" {
   io.make_folders("plans")
   io.save(

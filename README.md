@@ -34,7 +34,9 @@ full-screen terminal with 256 colors, and turn off notifications, the screen sav
 | Esc | While it waits, return to the plan |
 
 Switch the lamp on at LAMP ON, and off at OFF. The dodges come one after another from the start of
-the base exposure, each with its own countdown. Then each burn is an exposure of its own.
+the base exposure, each with its own countdown. Then each burn is an exposure of its own. If the
+computer stalls so that LAMP ON would be half a second late, you get OFF instead, and Space starts
+the lead-in again.
 
 For example, type `t16` Enter, `dface` Enter `++`, and `bsky` Enter `++`. That's a base of 16
 seconds, with the face shaded for 8 of them, and 16 more for the sky.
@@ -72,16 +74,22 @@ Editing a plan, and drawing its times and its warning, are only tested.
   own time. The dodges are due one after another, each for its own time, and none outlasts the base.
 - Space starts the exposure that's waiting, after a whole lead-in. No other key does, and nor does
   time alone.
-- A countdown uses up just the time that the clock says has passed, and stops when its exposure is
-  complete. `p` and Esc pause it and keep its place, and no other key disturbs it.
-- While it waits, only Left and Right change its place. Once it's part of the way through the plan,
-  only `y`, in answer to a question, leaves it.
-- When an exposure ends or is paused with the lamp on, the digits are given OFF to draw, and no key
-  changes anything for half a second. The order for the lamp is LAMP ON exactly while an exposure is
-  under way.
+- No time counts as light before LAMP ON is ordered, or while the terminal is known to be holding
+  that order up. If it would be half a second late or more, the lead-in is interrupted, and the
+  exposure keeps its place.
+- From then, a countdown uses up just the time that the clock says has passed, and stops when its
+  exposure is complete. `p` and Esc pause it and keep its place, and no other key disturbs it.
+- While it waits, only Left and Right change its place. They ask first exactly when the exposure has
+  had part of its time, and then no key but `y` changes it. Once it's part of the way through the
+  plan, only `y`, in answer to a question, leaves it.
+- When an exposure ends or is paused with the lamp on, or a lead-in is interrupted, the digits are
+  given OFF to draw, and no key changes anything for half a second. The order for the lamp is LAMP
+  ON exactly while an exposure is under way.
 
-It's only tested that the clock is read every 20 ms, that keys are read correctly, and that the
-words, digits and questions reach the screen, even a small one.
+It's only tested that the clock is read every 20 ms, that keys are read correctly, that a terminal
+which holds up a frame is noticed, and that the words, digits and questions reach the screen, even a
+small one. The time that it takes to draw LAMP ON does count as light, and the program can't tell if
+a terminal takes that frame but shows it late.
 
 **Saved plans**
 - Two names never get the same file name, and a plan's file name reads back as the plan's name.
@@ -89,10 +97,12 @@ words, digits and questions reach the screen, even a small one.
 - Nothing replaces a saved plan but `y`, and then only the one that the question named.
 - A plan that differs from the one last saved or opened is only cleared, or swapped for another,
   after `y`.
+- No file of more than 10,000,000 bytes is written, and a plan is read with just that limit.
 
-Putting the files in their folder, listing and opening them, and saving during a crash, on a full
-disk or from two copies are only tested. A disk that ignores case takes "Sky" and "sky" for one
-plan, and then you're asked before it's replaced.
+Putting the files in their folder, listing and opening them, refusing a huge one without reading it,
+saving the largest plan, and saving during a crash, on a full disk or from two copies are only
+tested. A disk that ignores case takes "Sky" and "sky" for one plan, and then you're asked before
+it's replaced.
 
 ## What's checked as it runs
 A saved plan's ranges are checked whenever it's opened.

@@ -1,7 +1,9 @@
 # Notes
 
 ## Open questions
-None.
+- **Should the program ask the terminal to confirm LAMP ON?** A terminal that refuses output is
+  noticed, but one that takes the frame and shows it late, as over a stalled network, isn't. That
+  delay counts as light. Confirming would need a terminal that answers queries.
 
 ## Rules that must always hold
 1. Nothing bright ever appears, not even an error message.
@@ -19,7 +21,7 @@ None.
 ## Other rules
 - A dodge of n stops shades its area for base × (1 − 2^−n), and a burn adds base × (2^n − 1). Each
   is measured from the base alone, even if two burns cover the same area.
-- Dodges that take exactly the whole base fit. A plan whose dodges don't fit says so at once, and
+- Dodges that take exactly the whole base fit. If they don't fit, it says so at once, and the plan
   doesn't run.
 - A base is from 1 to 9,999 seconds, and within 10 stops of the time that was typed. A dodge or a
   burn is from 1/12 to 10 stops. A key that would go outside those is refused, with a message.

@@ -1,9 +1,7 @@
 # Notes
 
 ## Open questions
-- **Should the program ask the terminal to confirm LAMP ON?** A terminal that refuses output is
-  noticed, but one that takes the frame and shows it late, as over a stalled network, isn't. That
-  delay counts as light. Confirming would need a terminal that answers queries.
+None.
 
 ## Rules that must always hold
 1. Nothing bright ever appears, not even an error message.
@@ -17,6 +15,10 @@
 6. No time is counted as given to the paper before I've been told LAMP ON.
 7. A paused exposure's place is only lost if I answer `y`.
 8. Any plan that the program saves, it can open again.
+9. In a finished test strip, each patch has been counted exactly its listed time, to the
+   millisecond, by either method.
+10. Choosing a patch gives the base exactly that time, whatever I've changed since.
+11. Every rule about brightness, Space and LAMP ON holds for strips too.
 
 ## Other rules
 - A dodge of n stops shades its area for base × (1 − 2^−n), and a burn adds base × (2^n − 1). Each
@@ -25,8 +27,8 @@
   doesn't run.
 - A base is from 1 to 9,999 seconds, and within 10 stops of the time that was typed. A dodge or a
   burn is from 1/12 to 10 stops. A key that would go outside those is refused, with a message.
-- A new plan has a base of 10 seconds. A new dodge or burn is one step size strong, and is called
-  "area 1" and so on if it isn't given a name.
+- A new plan has a base of 10 seconds. `d` and `b` add an area that's one step size strong. A new
+  area is called "area 1" and so on if it isn't given a name.
 - Times are kept to the millisecond, and shown to the nearest tenth of a second.
 - An exposure and its dodges get their whole time from when LAMP ON is ordered. A stall after that
   follows the clock, since the lamp is on.
@@ -34,16 +36,19 @@
   says that the lead-in was interrupted, and waits for Space. The exposure keeps its place.
 - A terminal that stops taking output before it has taken LAMP ON counts as such a stall. If that
   very frame was being written, it can't be called back, so it shows for an instant before OFF.
+- The terminal isn't asked to confirm LAMP ON. If it takes that frame but shows it late, the delay
+  counts as light.
 - During a lead-in or a countdown, only the keys that pause it have any effect on it. Every key is
   ignored for half a second after the lamp's time ends or is paused, or a lead-in is interrupted, so
   that OFF is always seen.
-- If the waiting exposure has had part of its time, Left asks before it begins it again, and Right
-  before it skips the rest. Both say how many seconds it has to go. Otherwise they act at once.
-- It also asks before it quits, replaces a saved plan, drops unsaved changes or abandons a print
-  that's under way. Any key but `y` means no, and does nothing else, except that a Ctrl key other
-  than Ctrl-H isn't an answer.
+- If a print's waiting exposure has had part of its time, Left asks before it begins it again, and
+  Right before it skips the rest. Both say how many seconds it has to go. Otherwise they act at once.
+- It also asks before it quits, replaces a saved plan, drops unsaved changes or abandons a print or
+  a strip that's under way. Any key but `y` means no, and does nothing else, except that a Ctrl key
+  other than Ctrl-H isn't an answer.
 - On a small screen, a question or a line that's being typed gets its room first, then the warning
-  about dodges, and then any other message. A line that's cut short ends in an ellipsis.
+  about dodges or a strip, and then any other message. A line that's cut short ends in an
+  ellipsis.
 - Ctrl-C is the same as `q`, Ctrl-H is the same as Backspace, and Ctrl-Z does nothing.
 - Any ending but a quit leaves the terminal dark, until the program is started again and quit.
 - Unsaved changes don't outlive a signal or a closed window.
@@ -58,3 +63,18 @@
   alone, and so is the plan on the screen.
 - A plan whose file would be larger than that isn't saved. It says so without asking to replace
   anything, and a saved plan of that name stays as it was.
+- A strip doesn't run if a patch couldn't be a base, or an exposure would be under 1 second. Each
+  such row is marked, and the warning names the first. A patch that's more than 10 stops from the
+  typed time is listed without a time.
+- The count of patches stops at 3 and at 9. It and the method are kept until I quit.
+- The warning about dodges isn't shown while a strip is set up, run or read.
+- In a strip, Left and Right only say that they can't be used, even in a countdown or once it's
+  finished.
+- A strip is remembered from the moment that its last exposure ends, until I quit or finish another.
+  Esc then goes to the plan, and Space to the reading, where Space does nothing.
+- The reading gives each patch's stops from the base that the strip was made with.
+- `a` measures from the present base's time to the patch's, and rounds to a twelfth before it refuses
+  zero or more than 10 stops. Its name is asked for over the plan, and Esc there adds nothing and
+  stays at the plan.
+- Only Enter and `a`, in the reading, let a strip change the plan. A saved plan holds nothing of
+  strips.

@@ -55,6 +55,14 @@ pub fn Base.moved(self, change: Twelfths) -> Base? {
   Base { start_ms: @start_ms, twelfths }
 }
 
+// Returns the time that the base would have if it were moved, even if that's too short or too long.
+// It's none if that's too many stops from the time that was typed.
+pub fn Base.moved_ms(self, change: Twelfths) -> Size? {
+  claim if @moved(change) is some(moved) { result == moved.ms() }
+
+  scaled(@start_ms, try Twelfths.of(@twelfths + change))
+}
+
 // Returns how long an area is shaded, so that it gets that many stops less than the base.
 pub fn dodge_ms(base: BaseMs, strength: Strength) -> Size {
   claim is_scaled(base - result, base, -strength)

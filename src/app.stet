@@ -8,6 +8,7 @@ import ./run { Run }
 import ./seconds
 import ./shelf
 import ./stops { max_stops }
+import ./strip { Count, Layout, Method }
 
 const fog_reminder = "Test this screen for fogging before you trust it: leave a coin on a scrap of"
   + " paper beside it for five minutes, and develop the scrap."
@@ -22,7 +23,7 @@ pub data Entry { field: Field, text: Text = "" }
 // The names of the saved plans, to choose from.
 pub data Listing { names: List<Text>, selected: Size } where selected < names.size
 
-pub type Mode = planning | typing(Entry) | opening(Listing) | running(Run)
+pub type Mode = planning | typing(Entry) | opening(Listing) | setting_up | running(Run)
 
 // A plan as it was saved or opened. A new one has no name.
 pub data Original { name: Text = "", plan: Plan = Plan.new() }
@@ -43,6 +44,8 @@ pub type App {
   pub readonly question: Question? = none,
   pub readonly notice: Text = fog_reminder,  // This stays until a key, or a countdown's end.
   pub readonly has_quit: Bool = false,
+  patch_count: Count = 7,
+  method: Method = :covering,
   clock_ms: Int = 0,
 }
   // No question can swallow the key that pauses a countdown.
@@ -56,6 +59,16 @@ pub type App {
 pub fn App.new() -> App { App {} }
 
 pub fn App.has_changes(self) -> Bool { @editor.plan != @original.plan }
+
+// Returns the test strip that's being set up, or that would be.
+pub fn App.layout(self) -> Layout {
+  Layout {
+    base: @editor.plan.base,
+    increment: @editor.increment,
+    count: @patch_count,
+    method: @method,
+  }
+}
 
 pub fn App.is_counting(self) -> Bool {
   claim result == (@mode is :running(run) and run.phase is :lead_in(_) | :exposing(_))
@@ -242,6 +255,7 @@ fn App.press(edit self, key: Key, folder: Path) {
     :planning => @press_planning(command, folder)
     :typing(_) => @press_typing(key, folder)
     :opening(_) => @press_opening(command, folder)
+    :setting_up => @press_setting_up(command)
     :running(_) => @press_running(command)
   }
 }
@@ -281,6 +295,7 @@ fn App.press_planning(edit self, key: Key, folder: Path) {
     }
     :char('x') | :delete => @editor.remove()
     :char(' ') => @begin_run()
+    :char('e') => @mode = :setting_up
     :char('s') => @mode = :typing(Entry { field: :plan_name, text: @original.name })
     :char('o') => @list_saved(folder)
     :char('c') => @ask_to_switch(Original {})
@@ -307,6 +322,20 @@ fn App.begin_run(edit self) {
   }
 
   @mode = :running(run)
+}
+
+fn App.press_setting_up(edit self, key: Key) {
+  proved require @question is none and not @is_counting()
+
+  match key {
+    :left => if Count.of(@patch_count - 2) is some(fewer) { @patch_count = fewer }
+    :right => if Count.of(@patch_count + 2) is some(more) { @patch_count = more }
+    :char('f') => @editor.next_increment()
+    :char('m') => @method = @method.other()
+    :escape => @mode = :planning
+    :char('q') => @ask_to_quit()
+    else => {}
+  }
 }
 
 fn App.press_running(edit self, key: Key) {

@@ -14,11 +14,15 @@ pub type Method =
   | covering  // The whole strip is exposed, and one more patch is covered each time.
   | separate  // Each patch is exposed alone.
 
+pub fn Method.other(self) -> Method {
+  if self is :covering { :separate } else { :covering }
+}
+
 // A strip as it's being set up. It may be one that can't be made.
 pub data Layout { base: Base, increment: Increment, count: Count, method: Method }
 
 // Why a strip can't be made. A patch that's too many stops from the typed time has no `ms`.
-pub type Problem = not_a_base(index: Size, ms: Size?) | short_exposure(index: Size, ms: Int)
+pub type Problem = not_a_base(index: Size, ms: Size?) | short_exposure(index: Size, ms: Size)
 
 // Returns how far a patch is from the base.
 pub fn Layout.twelfths(self, index: Size) -> Twelfths {
@@ -38,7 +42,7 @@ pub fn Layout.patch_ms(self, index: Size) -> Size? {
 }
 
 // Returns the time of the exposure that completes a patch.
-pub fn Layout.exposure_ms(self, index: Size) -> Int? {
+pub fn Layout.exposure_ms(self, index: Size) -> Size? {
   require index < @count
 
   ms = try @patch_ms(index)

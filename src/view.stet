@@ -1,5 +1,5 @@
-// The whole screen: the plan, the saved plans or the run above, and any messages and the keys
-// below.
+// The whole screen: the plan, the saved plans, a test strip or the run above, and any messages and
+// the keys below.
 import extra/term_ui as ui
 import extra/tui { Frame }
 import ./app { App, Entry, Question }
@@ -10,6 +10,7 @@ import ./run_screen
 import ./safelight { Ink }
 import ./seconds
 import ./shelf_screen
+import ./strip_screen
 
 // How late a countdown's digits can be.
 const tick = 20ms
@@ -27,9 +28,18 @@ const planning_keys = [
   "b add burn",
   "n rename",
   "x remove",
+  "e test strip",
   "s save",
   "o open",
   "c clear",
+  "q quit",
+]
+
+const setup_keys = [
+  "left/right fewer/more patches",
+  "f step size",
+  "m method",
+  "esc back to the plan",
   "q quit",
 ]
 
@@ -72,6 +82,7 @@ fn draw(edit frame: Frame, app: App) {
   match app.mode {
     :planning | :typing(_) => plan_screen.draw(edit body, app.editor, title(app))
     :opening(listing) => shelf_screen.draw(edit body, listing.names, listing.selected)
+    :setting_up => strip_screen.draw_setup(edit body, app.layout())
     :running(run) => run_screen.draw(edit body, run)
   }
 
@@ -96,13 +107,21 @@ fn footer_lines(app: App, columns: Size, rows: Size) -> List<Line> {
 
   // A notice takes no room from a countdown, and goes in the gap above the keys.
   (notice, gap): (Str, Str) = if app.is_counting() { ("", app.notice) } else { (app.notice, "") }
-  messages = paragraph(plan_screen.warning(app.editor.plan) else "", columns, :marked)
-    + paragraph(notice, columns, :text)
+  messages = paragraph(warning(app) else "", columns, :marked) + paragraph(notice, columns, :text)
   lines = messages.first_items(rows - prompt.size) + prompt
   if app.question is not none { return lines }
 
   keys = [Line { text: gap, ink: :text }] + key_lines(key_help(app), columns)
   if rows - lines.size - keys.size >= min_body_rows { lines + keys } else { lines }
+}
+
+// Dodges play no part in a test strip, and nothing runs that has a warning.
+fn warning(app: App) -> Text? {
+  match app.mode {
+    :planning | :typing(_) | :opening(_) => plan_screen.warning(app.editor.plan)
+    :setting_up => strip_screen.warning(app.layout())
+    :running(_) => none
+  }
 }
 
 // Returns the question, or else the line that's being typed.
@@ -149,6 +168,7 @@ fn key_help(app: App) -> List<Str> {
     :planning => copy planning_keys[..]
     :typing(_) => ["enter accept", "esc cancel"]
     :opening(_) => ["up/down select", "enter open", "esc cancel"]
+    :setting_up => copy setup_keys[..]
     :running(run) if run.is_counting() => ["p or esc pause"]
     :running(run) if run.is_finished() => ["space back to the plan", "left go back", "q quit"]
     :running(_) => ["space start", "left go back", "right skip", "esc back to the plan", "q quit"]

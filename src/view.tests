@@ -462,6 +462,60 @@ test "a message doesn't push a question, or the line that's being typed, off the
   expect screen.contains("Not saved: ") and screen.ends_with("a long name █")
 }
 
+test "a strip is centered on the base, and shows the exposure that completes each patch" {
+  expect screen_after("").contains("e test strip")
+  screen = screen_after("t16\re")
+  expect screen.starts_with("Test strip: 7 patches, covering, steps of 1/3 stop")
+  expect screen.contains("""
+    stops seconds exposure
+    Patch 1 -1 8.0 8.0
+    Patch 2 -2/3 10.1 2.1
+    Patch 3 -1/3 12.7 2.6
+    Patch 4 0 16.0 3.3
+    Patch 5 +1/3 20.2 4.2
+    Patch 6 +2/3 25.4 5.2
+    Patch 7 +1 32.0 6.6
+    """)
+  expect screen_after("t16\rem").contains("Patch 1 -1 8.0 8.0\nPatch 2 -2/3 10.1 10.1")
+}
+
+test "the count stops at 3 and at 9, and is kept with the method and the step size" {
+  var bench = Bench {}
+  expect bench.press("e{right}{right}").starts_with("Test strip: 9 patches")
+  expect bench.press(left).starts_with("Test strip: 7 patches")
+  expect bench.press("{left}{left}{left}Mf").starts_with("Test strip: 3 patches, separate")
+  expect bench.press(escape).starts_with("New plan steps of 1/4 stop")
+  expect bench.press("ce").starts_with("Test strip: 3 patches, separate, steps of 1/4 stop")
+  expect bench.press("m").starts_with("Test strip: 3 patches, covering")
+}
+
+// These change a new plan's step size.
+const twelfth_steps = "fff"
+const whole_steps = "ffff"
+
+test "a strip that can't be made says at once which patch or exposure is at fault" {
+  (keys, reason) = each(
+    ("e{twelfth_steps}", "exposure 2 would be 0.5 s"),
+    ("t2\re{whole_steps}{left}", "patch 1 would be 0.5 s"),
+    ("t2\re{whole_steps}{left}m", "patch 1 would be 0.5 s"),
+    ("t1.99\re", "patch 1 would be just under 1.0 s"),
+    ("t1.999\re", "exposure 2 would be 0.3 s"),
+    ("t8000\re", "patch 5 would be 10079.4 s"),
+    ("t4999.51\re", "patch 7 would be just over 9999.0 s"),
+    ("t1\r{whole_steps}{"+".repeat(9)}e", "patch 6 would be over 10 stops from the time"),
+  )
+  expect screen_after(keys).contains("THIS STRIP CAN'T RUN: {reason}")
+}
+
+test "dodges play no part in a strip's setup, even if they don't fit" {
+  expect screen_after("d\r++d\r+++b\re") == screen_after("e")
+}
+
+test "a small screen shows a patch's times before its stops" {
+  var bench = Bench { session: ui.Session.new((each(16, 30), 4)) }
+  expect bench.press("t160\re{left}{left}").ends_with("3 201.6 41.6")
+}
+
 const every_key = [
   "s",
   "o",
@@ -483,6 +537,8 @@ const every_key = [
   "n",
   "x",
   "q",
+  "e",
+  "m",
   "7",
   "空",
 ]
@@ -558,6 +614,7 @@ test "a small screen never shows a number that a large one doesn't" {
     ("t875\r  ", 4s, "874.0"),
     ("t875\r  ", 1s, "2"),
     ("sroll 4567\ro", 0s, ""),
+    ("t875\re", 0s, ""),
   )
   var bench = Bench { session: ui.Session.new((100, 30)) }
   _ = bench.press(keys)

@@ -111,9 +111,9 @@ pub fn App.tick(edit self, elapsed: Duration, was_behind: Bool) {
   @clock_ms = elapsed.ms()
 }
 
-// Whether two runs are just as far through the same plan.
+// Whether two runs are just as far through the same job.
 spec fn is_same_place(a: Run, b: Run) -> Bool {
-  a.plan == b.plan and a.exposure == b.exposure and a.given_ms == b.given_ms
+  a.job == b.job and a.exposure == b.exposure and a.given_ms == b.given_ms
 }
 
 // `folder` is where plans are saved.
@@ -198,7 +198,7 @@ pub fn App.handle(edit self, event: Event, folder: Path) {
   // A print that's part of the way through is only left after y.
   claim if old @mode is :running(was) and @mode is not :running(_) {
     was.exposure == 0 and was.given_ms == 0
-      or was.exposure > was.plan.burns.size
+      or was.exposure >= was.job.exposure_count()
       or old @question is not none and event is :key(:char('y' | 'Y'), _)
   }
 
@@ -215,10 +215,10 @@ pub fn App.handle(edit self, event: Event, folder: Path) {
 
   // A print is made from the plan that was on the screen, and begins at its beginning.
   claim if old @mode is not :running(_) and @mode is :running(run) {
-    run.plan == old @editor.plan and run.exposure == 0 and run.given_ms == 0
+    run.job == :print(old @editor.plan) and run.exposure == 0 and run.given_ms == 0
   }
 
-  claim if old @mode is :running(was) and @mode is :running(run) { run.plan == was.plan }
+  claim if old @mode is :running(was) and @mode is :running(run) { run.job == was.job }
 
   // A key can't make the next tick lose or gain time.
   claim @clock_ms == old @clock_ms

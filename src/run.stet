@@ -1,6 +1,7 @@
-// Making one print from a plan: the base exposure with its dodges, and then each burn. There's no
-// clock here, so the caller says how much time has passed.
+// Making one print from a plan, or one test strip. There's no clock here, so the caller says how
+// much time has passed.
 import ./plan { Plan, burn_ms, dodge_ms }
+import ./strip { Strip }
 
 pub const lead_in_ms = 3_000
 
@@ -23,27 +24,31 @@ pub type Phase =
   | exposing(Order)                 // The lamp should be on.
   | stopped(settling: Size, Cause)  // Waiting, with OFF on the screen.
 
-// Exposure 0 is the base, and the burns follow. `exposure` is one past the last when the print is
-// finished. `given_ms` is how much of that exposure the paper has had.
+// A print's exposure 0 is the base, with its dodges, and the burns follow. A strip has an exposure
+// for each patch.
+pub type Job = print(Plan) | strip(Strip)
+
+// `exposure` is one past the last when the job is finished. `given_ms` is how much of that exposure
+// the paper has had.
 pub type Run {
-  pub readonly plan: Plan,
+  pub readonly job: Job,
   pub readonly exposure: Size = 0,
   pub readonly given_ms: Size = 0,
   pub readonly phase: Phase = :ready,
 }
   // No print is ever started with dodges that don't fit.
-  claim dodging_ms(@plan, @plan.dodges.size) <= @plan.base.ms()
+  claim if @job is :print(plan) { dodging_ms(plan, plan.dodges.size) <= plan.base.ms() }
 
   // The paper never gets more than was planned.
-  claim if @exposure <= @plan.burns.size {
-    @given_ms < planned_ms(@plan, @exposure)
+  claim if @exposure < @job.exposure_count() {
+    @given_ms < @job.exposure_ms(@exposure)
   } else {
-    @exposure == @plan.burns.size + 1 and @given_ms == 0 and @phase is :ready | :stopped(_, _)
+    @exposure == @job.exposure_count() and @given_ms == 0 and @phase is :ready | :stopped(_, _)
   }
 
 pub data DodgesDontFit {}
 
-pub fn planned_ms(plan: Plan, exposure: Size) -> Size {
+fn planned_ms(plan: Plan, exposure: Size) -> Size {
   require exposure <= plan.burns.size
 
   // The base comes first, and then each burn, in the plan's order and for its own time.
@@ -64,24 +69,53 @@ pub fn planned_ms(plan: Plan, exposure: Size) -> Size {
   if exposure == 0 { base } else { burn_ms(base, plan.burns[exposure - 1].twelfths) }
 }
 
+pub fn Job.noun(self) -> Str {
+  if self is :print(_) { "print" } else { "strip" }
+}
+
+pub fn Job.exposure_count(self) -> Size {
+  match self {
+    :print(plan) => plan.burns.size + 1
+    :strip(strip) => strip.patches.size
+  }
+}
+
+pub fn Job.exposure_ms(self, exposure: Size) -> Size {
+  require exposure < @exposure_count()
+
+  claim if self is :print(plan) { result == planned_ms(plan, exposure) }
+  claim if self is :strip(strip) { result == strip.exposure_ms(exposure) }
+
+  match self {
+    :print(plan) => planned_ms(plan, exposure)
+    :strip(strip) => strip.exposure_ms(exposure)
+  }
+}
+
 pub fn Run.new(plan: Plan) -> Run {
   claim fails == (dodging_ms(plan, plan.dodges.size) > plan.base.ms())
   claim if succeeds {
-    result.plan == plan and result.exposure == 0 and result.given_ms == 0
+    result.job == :print(plan) and result.exposure == 0 and result.given_ms == 0
   }
 
   claim if succeeds { result.phase is :ready }
 
   if plan.overrun_ms() is not none { fail DodgesDontFit {} }
-  Run { plan }
+  Run { job: :print(plan) }
 }
 
-pub fn Run.exposure_count(self) -> Size { @plan.burns.size + 1 }
+pub fn Run.of_strip(strip: Strip) -> Run {
+  claim result.job == :strip(strip) and result.exposure == 0 and result.given_ms == 0
+  claim result.phase is :ready
+
+  Run { job: :strip(strip) }
+}
 
 pub fn Run.is_finished(self) -> Bool {
-  claim result == (@exposure > @plan.burns.size)
+  claim if @job is :print(plan) { result == (@exposure > plan.burns.size) }
+  claim if @job is :strip(strip) { result == (@exposure >= strip.layout.count) }
 
-  @exposure == @exposure_count()
+  @exposure == @job.exposure_count()
 }
 
 pub fn Run.is_counting(self) -> Bool {
@@ -107,18 +141,18 @@ pub fn Run.is_under_way(self) -> Bool { (@exposure > 0 or @given_ms > 0) and not
 
 // Returns how much of the current exposure is still to be given.
 pub fn Run.left_ms(self) -> Size {
-  claim if @exposure <= @plan.burns.size {
-    @given_ms + result == planned_ms(@plan, @exposure)
+  claim if @exposure < @job.exposure_count() {
+    @given_ms + result == @job.exposure_ms(@exposure)
   } else {
     result == 0
   }
 
-  if @is_finished() { 0 } else { planned_ms(@plan, @exposure) - @given_ms }
+  if @is_finished() { 0 } else { @job.exposure_ms(@exposure) - @given_ms }
 }
 
 // Starts the lead-in to the current exposure, or to the rest of it after a pause.
 pub fn Run.start(edit self) {
-  claim @plan == old @plan and @exposure == old @exposure and @given_ms == old @given_ms
+  claim @job == old @job and @exposure == old @exposure and @given_ms == old @given_ms
   claim if not old @is_waiting() or old @is_finished() {
     @phase == old @phase
   } else {
@@ -131,7 +165,7 @@ pub fn Run.start(edit self) {
 
 // Stops the countdown, and keeps its place.
 pub fn Run.pause(edit self) {
-  claim @plan == old @plan and @exposure == old @exposure and @given_ms == old @given_ms
+  claim @job == old @job and @exposure == old @exposure and @given_ms == old @given_ms
   claim not @is_counting()
   claim if old @phase is :exposing(_) { @phase == :stopped(settle_ms, :paused) }
   claim if not old @is_counting() { self == old self }
@@ -163,7 +197,7 @@ fn ordered(late_ms: Size) -> Phase {
 // lead-in gives the paper no light, however long it is. `was_behind` says that the terminal spent
 // this step holding up what was drawn before it.
 pub fn Run.advance(edit self, ms: Size, was_behind: Bool = false) {
-  claim @plan == old @plan
+  claim @job == old @job
   claim if not old @is_lit(was_behind) { @exposure == old @exposure and @given_ms == old @given_ms }
 
   // Time alone never starts an exposure.
@@ -205,32 +239,36 @@ pub fn Run.advance(edit self, ms: Size, was_behind: Bool = false) {
   }
 }
 
+// Returns whether it can go back or skip. A strip never can, since its patches would no longer
+// match their times.
+fn Run.can_move(self) -> Bool { @is_waiting() and @job is :print(_) }
+
 // Goes back to the beginning of this exposure, or to the one before if it hasn't begun.
 pub fn Run.go_back(edit self) {
-  // It leaves a countdown alone, and the OFF that follows one.
-  claim if not old @is_waiting() { self == old self }
-  claim if old @is_waiting() {
-    @plan == old @plan
+  // It leaves a strip alone, and a countdown, and the OFF that follows one.
+  claim if not old @can_move() { self == old self }
+  claim if old @can_move() {
+    @job == old @job
       and @exposure == (if old @given_ms > 0 { old @exposure } else { max(old @exposure - 1, 0) })
       and @given_ms == 0
       and @phase is :ready
   }
 
-  if not @is_waiting() { return }
+  if not @can_move() { return }
   if @given_ms == 0 and @exposure > 0 { @exposure -= 1 }
   (@given_ms, @phase) = (0, :ready)
 }
 
 // Leaves out what's left of this exposure.
 pub fn Run.skip(edit self) {
-  // It leaves a countdown alone, and the OFF that follows one.
-  claim if not old @is_waiting() or old @is_finished() {
+  // It leaves a strip alone, and a countdown, and the OFF that follows one.
+  claim if not old @can_move() or old @is_finished() {
     self == old self
   } else {
-    @plan == old @plan and @exposure == old @exposure + 1 and @given_ms == 0 and @phase is :ready
+    @job == old @job and @exposure == old @exposure + 1 and @given_ms == 0 and @phase is :ready
   }
 
-  if not @is_waiting() or @is_finished() { return }
+  if not @can_move() or @is_finished() { return }
   (@exposure, @given_ms, @phase) = (@exposure + 1, 0, :ready)
 }
 
@@ -244,21 +282,23 @@ spec fn dodging_ms(plan: Plan, count: Int) -> Int {
 
 // Returns the dodge that's due. They begin with the base exposure, and follow in the plan's order.
 pub fn Run.shading(self) -> Shading? {
-  claim (result is none) == (@exposure > 0 or @given_ms >= dodging_ms(@plan, @plan.dodges.size))
-  claim if result is some(due) {
-    due.index < @plan.dodges.size
-      and dodging_ms(@plan, due.index) <= @given_ms
-      and due.left_ms == dodging_ms(@plan, due.index + 1) - @given_ms
+  claim (result is not none)
+    == (@job is :print(plan) and @exposure == 0 and @given_ms < dodging_ms(plan, plan.dodges.size))
+  claim if result is some(due) and @job is :print(plan) {
+    due.index < plan.dodges.size
+      and dodging_ms(plan, due.index) <= @given_ms
+      and due.left_ms == dodging_ms(plan, due.index + 1) - @given_ms
       and due.left_ms > 0
   }
 
   // The lamp never goes off in the middle of a dodge.
   claim if result is some(due) { due.left_ms <= @left_ms() }
 
+  :print(plan) = @job else return none
   if @exposure > 0 { return none }
   var end_ms = 0
-  for index, dodge in @plan.dodges {
-    end_ms += dodge_ms(@plan.base.ms(), dodge.twelfths)
+  for index, dodge in plan.dodges {
+    end_ms += dodge_ms(plan.base.ms(), dodge.twelfths)
     if @given_ms < end_ms { return Shading { index, left_ms: end_ms - @given_ms } }
   }
 

@@ -1,4 +1,5 @@
 import ./plan { Area, Base, BaseMs, Strength }
+import ./strip { Layout, Method }
 
 fn plan_of(base: BaseMs, dodges: [Strength], burns: [Strength]) -> Plan {
   Plan {
@@ -76,4 +77,34 @@ test "however it's paused, the lamp is on for just the planned times" (presses: 
   }
 
   expect lit == [2_000, 2_000, 6_000]
+}
+
+type Move = space | pause | back | skip | wait(u8)
+
+test "whatever is tried, each patch of a strip gets just its time" (
+  method: Method,
+  moves: List<Move>,
+) {
+  layout = Layout { base: Base { start_ms: 7_001 }, increment: :half, count: 3, method }
+  var run = Run.of_strip(Strip(layout)), light = [0, 0, 0], step = 0
+  while not run.is_finished() {
+    match moves.get(step) else if step % 2 == 0 { :space } else { :wait(20) } {
+      :space => run.start()
+      :pause => run.pause()
+      :back => run.go_back()
+      :skip => run.skip()
+      :wait(ticks) => for _ in 0..10 * Int(ticks) {
+        if run.phase is :exposing(_) {
+          last = if method is :covering { 2 } else { run.exposure }
+          for patch in run.exposure..=last { light[patch] += 1 }
+        }
+
+        run.advance(1)
+      }
+    }
+
+    step += 1
+  }
+
+  expect light == [4_950, 7_001, 9_901]
 }

@@ -2,7 +2,8 @@
 import extra/tui { Frame }
 import ./digits
 import ./paint
-import ./run { Run, planned_ms }
+import ./plan { Area }
+import ./run { Run }
 import ./safelight { Ink }
 import ./seconds
 
@@ -13,7 +14,7 @@ const dodge_rows = 6
 const min_rows_for_dodge_digits = 16
 
 pub fn draw(edit frame: Frame, run: Run) {
-  has_dodges = run.exposure == 0 and not run.plan.dodges.is_empty()
+  has_dodges = run.job is :print(plan) and run.exposure == 0 and not plan.dodges.is_empty()
   is_roomy = frame.rows >= min_rows_for_dodge_digits
   below = if not has_dodges { 0 } else if is_roomy { dodge_rows } else { 1 }
   top = min(heading_rows, frame.rows - below - 1)
@@ -26,21 +27,28 @@ pub fn draw(edit frame: Frame, run: Run) {
   }
 
   draw_countdown(edit frame, top, frame.rows - top - below, run)
-  if has_dodges { draw_dodge(edit frame, frame.rows - below, run, is_roomy) }
+  if has_dodges and run.job is :print(plan) {
+    draw_dodge(edit frame, frame.rows - below, run, plan.dodges, is_roomy)
+  }
 }
 
 fn exposure_line(run: Run) -> Text {
-  if run.is_finished() { return "The print is finished" }
+  if run.is_finished() { return "The {run.job.noun()} is finished" }
 
-  name = if run.exposure == 0 { "base" } else { "burn {run.plan.burns[run.exposure - 1].name}" }
-  planned = seconds.text(planned_ms(run.plan, run.exposure))
+  name = match run.job {
+    :print(_) if run.exposure == 0 => "base"
+    :print(plan) => "burn {plan.burns[run.exposure - 1].name}"
+    :strip(_) => "test strip"
+  }
+
+  planned = seconds.text(run.job.exposure_ms(run.exposure))
   prefix = if run.phase is :stopped(_, _) and run.given_ms == 0 {
     "Next is exposure"
   } else {
     "Exposure"
   }
 
-  "{prefix} {run.exposure + 1} of {run.exposure_count()}, {planned} s: {name}"
+  "{prefix} {run.exposure + 1} of {run.job.exposure_count()}, {planned} s: {name}"
 }
 
 fn order(run: Run) -> Text {
@@ -80,7 +88,7 @@ fn draw_countdown(edit frame: Frame, top: Int, rows: Int, run: Run) {
     seconds.text(run.left_ms())
   }
 
-  widest = seconds.text(planned_ms(run.plan, run.exposure))
+  widest = seconds.text(run.job.exposure_ms(run.exposure))
   digits.draw(
     edit frame,
     top,
@@ -91,14 +99,14 @@ fn draw_countdown(edit frame: Frame, top: Int, rows: Int, run: Run) {
   )
 }
 
-fn draw_dodge(edit frame: Frame, top: Int, run: Run, is_roomy: Bool) {
+fn draw_dodge(edit frame: Frame, top: Int, run: Run, dodges: [Area], is_roomy: Bool) {
   row = if is_roomy { top + 1 } else { top }
   due = run.shading() else return paint.centered(edit frame, row, "No more dodging", :text)
 
   ink: Ink = if run.phase is :exposing(_) { :marked } else { :text }
   left = seconds.text(due.left_ms)
-  next = if run.plan.dodges.get(due.index + 1) is some(dodge) { ", then {dodge.name}" } else { "" }
-  paint.centered(edit frame, row, " DODGE {left} s: {run.plan.dodges[due.index].name}{next} ", ink)
+  next = if dodges.get(due.index + 1) is some(dodge) { ", then {dodge.name}" } else { "" }
+  paint.centered(edit frame, row, " DODGE {left} s: {dodges[due.index].name}{next} ", ink)
   if is_roomy {
     digits.draw(edit frame, row + 1, dodge_rows - 2, left, left, :text)
   }

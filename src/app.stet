@@ -8,7 +8,7 @@ import ./run { Run }
 import ./seconds
 import ./shelf
 import ./stops { max_stops }
-import ./strip { Count, Layout, Method }
+import ./strip { Count, Layout, Method, Strip }
 
 const fog_reminder = "Test this screen for fogging before you trust it: leave a coin on a scrap of"
   + " paper beside it for five minutes, and develop the scrap."
@@ -31,7 +31,7 @@ pub data Original { name: Text = "", plan: Plan = Plan.new() }
 // Something that only happens if the next key is y.
 pub type Question =
   | quit
-  | abandon_print
+  | abandon_run
   | begin_again(left_ms: Size)
   | skip_rest(left_ms: Size)
   | replace_saved(name: Text)
@@ -105,7 +105,7 @@ pub fn App.tick(edit self, elapsed: Duration, was_behind: Bool) {
 
   if edit @mode is :running(run) {
     run.advance(elapsed.ms() - @clock_ms, was_behind)
-    if not run.is_counting() { @notice.clear() }  // A run's only notice says to pause it.
+    if not run.is_counting() { @notice.clear() }  // So that nothing covers OFF.
   }
 
   @clock_ms = elapsed.ms()
@@ -175,13 +175,21 @@ pub fn App.handle(edit self, event: Event, folder: Path) {
     }
   }
 
-  // They ask exactly when the waiting exposure has had part of its time, and say what it has left.
+  // In a print, they ask exactly when the waiting exposure has had part of its time, and say what
+  // it has left. In a strip, they ask nothing.
   claim if old @mode is :running(was) and was.is_waiting() and old @question is none {
-    if event is :key(:left, :plain) {
+    if was.job is :strip(_) {
+      if event is :key(:left | :right, _) { @question is none }
+    } else if event is :key(:left, :plain) {
       @question == if was.given_ms > 0 { some(:begin_again(was.left_ms())) } else { none }
     } else if event is :key(:right, :plain) {
       @question == if was.given_ms > 0 { some(:skip_rest(was.left_ms())) } else { none }
     }
+  }
+
+  // No key changes a strip's place.
+  claim if old @mode is :running(was) and was.job is :strip(_) and @mode is :running(run) {
+    is_same_place(was, run)
   }
 
   // Any answer but y leaves a run as it was.
@@ -195,7 +203,7 @@ pub fn App.handle(edit self, event: Event, folder: Path) {
       or old @question is not none and event is :key(:char('y' | 'Y'), _)
   }
 
-  // A print that's part of the way through is only left after y.
+  // A print or a strip that's part of the way through is only left after y.
   claim if old @mode is :running(was) and @mode is not :running(_) {
     was.exposure == 0 and was.given_ms == 0
       or was.exposure >= was.job.exposure_count()
@@ -213,9 +221,22 @@ pub fn App.handle(edit self, event: Event, folder: Path) {
     (@mode is :running(_)) == (@editor.plan.overrun_ms() is none)
   }
 
-  // A print is made from the plan that was on the screen, and begins at its beginning.
+  // It goes from a strip's setup to a run exactly when the strip can be made, whatever the dodges.
+  claim if old @mode is :setting_up
+      and old @question is none
+      and event is :key(:char(' '), :plain) {
+    (@mode is :running(_)) == old @layout().can_be_made()
+  }
+
+  // A run makes the plan or the strip that was on the screen, and begins at its beginning.
   claim if old @mode is not :running(_) and @mode is :running(run) {
-    run.job == :print(old @editor.plan) and run.exposure == 0 and run.given_ms == 0
+    run.exposure == 0
+      and run.given_ms == 0
+      and if old @mode is :setting_up {
+        run.job is :strip(strip) and strip.layout == old @layout()
+      } else {
+        run.job == :print(old @editor.plan)
+      }
   }
 
   claim if old @mode is :running(was) and @mode is :running(run) { run.job == was.job }
@@ -270,7 +291,7 @@ fn App.confirm(edit self, question: Question, folder: Path) {
 
   match question {
     :quit => @has_quit = true
-    :abandon_print => @mode = :planning
+    :abandon_run => @leave_run()
     :begin_again(_) => if edit @mode is :running(run) { run.go_back() }
     :skip_rest(_) => if edit @mode is :running(run) { run.skip() }
     :replace_saved(name) => @save(name, folder, may_replace: true)
@@ -332,10 +353,21 @@ fn App.press_setting_up(edit self, key: Key) {
     :right => if Count.of(@patch_count + 2) is some(more) { @patch_count = more }
     :char('f') => @editor.next_increment()
     :char('m') => @method = @method.other()
+    :char(' ') => @begin_strip()
     :escape => @mode = :planning
     :char('q') => @ask_to_quit()
     else => {}
   }
+}
+
+fn App.begin_strip(edit self) {
+  proved require @question is none
+
+  strip = Strip(@layout()) catch _ {
+    return @notice.add("Not started. Change the patches, the step size, the method or the base.")
+  }
+
+  @mode = :running(Run.of_strip(strip))
 }
 
 fn App.press_running(edit self, key: Key) {
@@ -346,8 +378,9 @@ fn App.press_running(edit self, key: Key) {
     :char(' ') if run.is_finished() => @mode = :planning
     :char(' ') => run.start()
     :char('p') | :escape if run.is_counting() => run.pause()
-    :escape if run.is_under_way() => @question = :abandon_print
-    :escape => @mode = :planning
+    :escape if run.is_under_way() => @question = :abandon_run
+    :escape => @leave_run()
+    :left | :right if run.job is :strip(_) => @notice = "Left and Right can't be used in a strip."
     :left if run.is_paused() => @question = :begin_again(run.left_ms())
     :left => run.go_back()
     :right if run.is_paused() => @question = :skip_rest(run.left_ms())
@@ -355,6 +388,13 @@ fn App.press_running(edit self, key: Key) {
     :char('q') => @ask_to_quit()
     else => {}
   }
+}
+
+fn App.leave_run(edit self) {
+  proved require @question is none
+
+  :running(run) = @mode else return
+  @mode = if run.job is :strip(_) and not run.is_finished() { :setting_up } else { :planning }
 }
 
 fn App.press_typing(edit self, key: Key, folder: Path) {

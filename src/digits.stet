@@ -30,7 +30,7 @@ fn Font.new(height: Int) -> Font {
 }
 
 fn Font.width_of(self, char: Char) -> Int {
-  if char == '.' { @stroke } else { @width }
+  if char is '.' | ' ' { @stroke } else { @width }
 }
 
 fn Font.gap(self) -> Int { @stroke + @height / 16 }
@@ -39,8 +39,10 @@ fn Font.text_width(self, text: Str) -> Int {
   text.char_list().sum(char => @width_of(char) + @gap()) - @gap()
 }
 
+// A block is drawn solid.
 fn Font.has_dot(self, char: Char, x: Int, y: Int) -> Bool {
   if y >= @height { return false }
+  if char == '█' { return true }
   if char == '.' { return y >= @height - @stroke }
 
   middle = (@height - @stroke) / 2

@@ -69,10 +69,6 @@ fn planned_ms(plan: Plan, exposure: Size) -> Size {
   if exposure == 0 { base } else { burn_ms(base, plan.burns[exposure - 1].twelfths) }
 }
 
-pub fn Job.noun(self) -> Str {
-  if self is :print(_) { "print" } else { "strip" }
-}
-
 pub fn Job.exposure_count(self) -> Size {
   match self {
     :print(plan) => plan.burns.size + 1

@@ -1,4 +1,5 @@
-// A run: what to do with the lamp, the countdown, and the dodge that's due.
+// A run: what to do with the lamp, the countdown, and the dodge that's due or the patches to
+// cover.
 import extra/tui { Frame }
 import ./digits
 import ./paint
@@ -6,17 +7,24 @@ import ./plan { Area }
 import ./run { Run }
 import ./safelight { Ink }
 import ./seconds
+import ./strip { Strip }
 
 const heading_rows = 3
-const dodge_rows = 6
 
-// With fewer rows than this, the dodge gets one line and no digits of its own.
-const min_rows_for_dodge_digits = 16
+// The task is what the printer's hands have to do: a dodge, or covering a strip's patches.
+const task_rows = 6
+
+// With fewer rows than this, the task gets one line and no digits of its own.
+const min_rows_for_task_digits = 16
 
 pub fn draw(edit frame: Frame, run: Run) {
-  has_dodges = run.job is :print(plan) and run.exposure == 0 and not plan.dodges.is_empty()
-  is_roomy = frame.rows >= min_rows_for_dodge_digits
-  below = if not has_dodges { 0 } else if is_roomy { dodge_rows } else { 1 }
+  has_task = match run.job {
+    :print(plan) => run.exposure == 0 and not plan.dodges.is_empty()
+    :strip(_) => not run.is_finished()
+  }
+
+  is_roomy = frame.rows >= min_rows_for_task_digits
+  below = if not has_task { 0 } else if is_roomy { task_rows } else { 1 }
   top = min(heading_rows, frame.rows - below - 1)
 
   // On a short screen the exposure's line gives way to the countdown, and then the lamp's order.
@@ -27,13 +35,17 @@ pub fn draw(edit frame: Frame, run: Run) {
   }
 
   draw_countdown(edit frame, top, frame.rows - top - below, run)
-  if has_dodges and run.job is :print(plan) {
-    draw_dodge(edit frame, frame.rows - below, run, plan.dodges, is_roomy)
+  if not has_task { return }
+  match run.job {
+    :print(plan) => draw_dodge(edit frame, frame.rows - below, run, plan.dodges, is_roomy)
+    :strip(strip) => draw_cover(edit frame, frame.rows - below, strip, run.exposure, is_roomy)
   }
 }
 
 fn exposure_line(run: Run) -> Text {
-  if run.is_finished() { return "The {run.job.noun()} is finished" }
+  if run.is_finished() {
+    return if run.job is :strip(_) { "The strip is finished" } else { "The print is finished" }
+  }
 
   name = match run.job {
     :print(_) if run.exposure == 0 => "base"
@@ -108,6 +120,30 @@ fn draw_dodge(edit frame: Frame, top: Int, run: Run, dodges: [Area], is_roomy: B
   next = if dodges.get(due.index + 1) is some(dodge) { ", then {dodge.name}" } else { "" }
   paint.centered(edit frame, row, " DODGE {left} s: {dodges[due.index].name}{next} ", ink)
   if is_roomy {
-    digits.draw(edit frame, row + 1, dodge_rows - 2, left, left, :text)
+    digits.draw(edit frame, row + 1, task_rows - 2, left, left, :text)
   }
+}
+
+// Says what to cover, above a picture of the strip in which a card hides those patches' numbers.
+fn draw_cover(edit frame: Frame, top: Int, strip: Strip, exposure: Size, is_roomy: Bool) {
+  (verb, noun, numbers) = match (strip.layout.method, exposure) {
+    (:separate, _) => ("EXPOSE ONLY", "PATCH ", "{exposure + 1}")
+    (:covering, 0) => ("COVER", "", "NOTHING")
+    (:covering, 1) => ("COVER", "PATCH ", "1")
+    (:covering, 2) => ("COVER", "PATCHES ", "1 AND 2")
+    (:covering, _) => ("COVER", "PATCHES ", "1 TO {exposure}")
+  }
+
+  // On a narrow screen, the noun gives way to the numbers.
+  whole = " {verb} {noun}{numbers} "
+  line = if whole.size <= frame.columns { whole } else { "{verb} {numbers}" }
+  paint.centered(edit frame, if is_roomy { top + 1 } else { top }, line, :marked)
+  if not is_roomy { return }
+
+  picture = List
+    .filled_by(strip.patches.size, patch => {
+      if strip.exposes(exposure, patch) { "{patch + 1}" } else { "█" }
+    })
+    .join(" ")
+  digits.draw(edit frame, top + 2, task_rows - 2, picture, picture, :text)
 }

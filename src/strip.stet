@@ -88,6 +88,14 @@ pub fn Strip.new(layout: Layout) -> Strip {
   Strip { layout, patches }
 }
 
+// Returns whether a patch is uncovered during an exposure.
+pub fn Strip.exposes(self, exposure: Size, patch: Size) -> Bool {
+  match @layout.method {
+    :covering => patch >= exposure
+    :separate => patch == exposure
+  }
+}
+
 pub fn Strip.exposure_ms(self, index: Size) -> Size {
   require index < @patches.size
 

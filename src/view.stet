@@ -6,6 +6,7 @@ import ./app { App, Entry, Question }
 import ./backlog { Backlog }
 import ./paint
 import ./plan_screen
+import ./run { Run }
 import ./run_screen
 import ./safelight { Ink }
 import ./seconds
@@ -36,6 +37,7 @@ const planning_keys = [
 ]
 
 const setup_keys = [
+  "space run",
   "left/right fewer/more patches",
   "f step size",
   "m method",
@@ -143,7 +145,9 @@ fn question_text(question: Question, app: App) -> Text {
     :quit if app.has_changes() =>
       "Put your paper away: the terminal will be bright again. Quit without saving this plan?"
     :quit => "Put your paper away: the terminal will be bright again. Quit?"
-    :abandon_print => "This print isn't finished. Abandon it?"
+    :abandon_run if app.mode is :running(Run { job: :strip(_), .. }) =>
+      "This strip isn't finished. Abandon it?"
+    :abandon_run => "This print isn't finished. Abandon it?"
     :begin_again(left_ms) => "This exposure has {seconds.text(left_ms)} s to go. Begin it again?"
     :skip_rest(left_ms) => "This exposure has {seconds.text(left_ms)} s to go. Skip the rest of it?"
     :replace_saved(name) => "There's already a plan called {name}. Replace it?"
@@ -170,6 +174,11 @@ fn key_help(app: App) -> List<Str> {
     :opening(_) => ["up/down select", "enter open", "esc cancel"]
     :setting_up => copy setup_keys[..]
     :running(run) if run.is_counting() => ["p or esc pause"]
+    :running(run) if run.job is :strip(_) and run.is_finished() => [
+      "esc back to the plan",
+      "q quit",
+    ]
+    :running(run) if run.job is :strip(_) => ["space start", "esc back to the setup", "q quit"]
     :running(run) if run.is_finished() => ["space back to the plan", "left go back", "q quit"]
     :running(_) => ["space start", "left go back", "right skip", "esc back to the plan", "q quit"]
   }

@@ -505,6 +505,8 @@ test "a strip that can't be made says at once which patch or exposure is at faul
     ("t1\r{whole_steps}{"+".repeat(9)}e", "patch 6 would be over 10 stops from the time"),
   )
   expect screen_after(keys).contains("THIS STRIP CAN'T RUN: {reason}")
+  screen = screen_after("{keys}  ")
+  expect screen.contains("THIS STRIP CAN'T RUN: {reason}") and screen.contains("Not started")
 }
 
 test "dodges play no part in a strip's setup, even if they don't fit" {
@@ -514,6 +516,117 @@ test "dodges play no part in a strip's setup, even if they don't fit" {
 test "a small screen shows a patch's times before its stops" {
   var bench = Bench { session: ui.Session.new((each(16, 30), 4)) }
   expect bench.press("t160\re{left}{left}").ends_with("3 201.6 41.6")
+}
+
+// Sets up patches of 2, 4 and 8 seconds.
+const short_strip = "t4\re{whole_steps}{left}{left}"
+
+// Gives the waiting exposure, which has to take just this time, and waits until keys work again.
+fn Bench.expose(edit self, time: Duration) -> Text {
+  expect @press(" ").contains("Switch the lamp on in")
+  expect @wait(3s + time - 1ms).contains("LAMP ON")
+  expect @wait(20ms).contains("LAMP OFF")
+  @wait(500ms)
+}
+
+test "a strip says what to cover, while it waits for each Space and in the lead-in" {
+  (method, steps) = each(
+    ("", [("COVER NOTHING", 2s), ("COVER PATCH 1", 2s), ("COVER PATCHES 1 AND 2", 4s)]),
+    ("m", [("EXPOSE ONLY PATCH 1", 2s), ("EXPOSE ONLY PATCH 2", 4s), ("EXPOSE ONLY PATCH 3", 8s)]),
+  )
+  var bench = Bench {}
+  _ = bench.press("{short_strip}{method} ")
+  for index, (cover, time) in steps {
+    waiting = bench.wait(1h)
+    expect waiting.contains("{index + 1} of 3, {time.seconds()}.0 s: test strip")
+    expect waiting.contains("Space when you're ready") and waiting.contains("\n{cover}\n")
+    lead_in = bench.press(" ")
+    expect lead_in.contains("Switch the lamp on in") and lead_in.contains("\n{cover}\n")
+    _ = bench.press("p")
+    _ = bench.expose(time)
+  }
+
+  finished = bench.press("")
+  expect finished.contains("The strip is finished\nLAMP OFF")
+  expect not finished.contains("COVER") and not finished.contains("EXPOSE")
+  expect bench.press(escape).contains("Base 0 4.0")
+}
+
+test "a small screen still says what to cover, and a tall one draws it" {
+  (method, cover, picture) =
+    each(("", "COVER 1 TO 3", "█ █ █ 4 5 6 7"), ("m", "EXPOSE ONLY 4", "█ █ █ 4 █ █ █"))
+  var bench = Bench {}
+  _ = bench.press("t16\re{method} ")
+  for _ in 0..3 {
+    _ = bench.press(" ")
+    _ = bench.wait(1m)
+    _ = bench.wait(1s)
+  }
+
+  // These are too few columns for segments, so the picture is plain text.
+  for rows in 1..=30 {
+    bench.session.resize((16, rows))
+    expect bench.press("").contains(cover)
+  }
+
+  expect bench.press("").contains(picture)
+}
+
+test "a strip that one method or count refuses can run with another" {
+  expect screen_after("e{twelfth_steps} m").contains("Patch 1 -1/4 8.4 8.4")
+  expect screen_after("e{twelfth_steps} m").contains("Patch 7 +1/4 11.9 11.9")
+  expect screen_after("e{twelfth_steps} m ").contains("Exposure 1 of 7, 8.4 s")
+  expect screen_after("t2\re{whole_steps}{left} {left}{each("", "m")} ")
+    .contains("Exposure 1 of 3, 1.0 s")
+}
+
+test "a strip runs even if the dodges don't fit" {
+  expect screen_after("d\r++d\r+++b\re ") == screen_after("e ")
+}
+
+test "Left and Right only say that they can't be used in a strip" {
+  key = each(left, right)
+  var bench = Bench {}
+  _ = bench.press("{short_strip} ")
+  _ = bench.expose(2s)
+  waiting = bench.press(key)
+  expect waiting.contains("Left and Right can't be used") and waiting.contains("2 of 3, 2.0 s")
+
+  _ = bench.press(" ")
+  expect bench.press(key).contains("Left and Right can't be used")
+  _ = bench.wait(4s)
+  _ = bench.press("p")
+  _ = bench.wait(500ms)
+  paused = bench.press(key)
+  expect paused.contains("Left and Right can't be used") and not paused.contains("y yes")
+  expect bench.press("y").contains("2 of 3, 2.0 s: test strip\nLAMP OFF: paused with 1.0 s to go")
+  _ = bench.expose(1s)
+  _ = bench.expose(4s)
+  expect bench.press(key).contains("The strip is finished")
+}
+
+test "an unfinished strip goes back to its setup, after y if it has had any light" {
+  var bench = Bench {}
+  setup = bench.press(short_strip)
+  expect bench.press(" {escape}") == setup
+  _ = bench.press(" ")
+  waiting = bench.expose(2s)
+  expect bench.press(escape).contains("This strip isn't finished. Abandon it?")
+  expect bench.press(each("n", " ", escape)) == waiting
+  expect bench.press("q").contains("Put your paper away") and bench.press("n") == waiting
+  expect bench.press("{escape}y") == setup
+}
+
+test "a stall in a strip's lead-in holds OFF, and still says what to cover" {
+  var bench = Bench {}
+  _ = bench.press("{short_strip} ")
+  _ = bench.expose(2s)
+  _ = bench.press(" ")
+  off = if each(true, false) { bench.stall(3_500ms) } else { bench.freeze(3_500ms) }
+  expect off.contains("the lead-in was interrupted, with 2.0 s to go")
+  expect off.contains("COVER PATCH 1") and bench.press(each(" ", left, escape)) == off
+  _ = bench.wait(500ms)
+  expect bench.expose(2s).contains("COVER PATCHES 1 AND 2")
 }
 
 const every_key = [
@@ -615,6 +728,7 @@ test "a small screen never shows a number that a large one doesn't" {
     ("t875\r  ", 1s, "2"),
     ("sroll 4567\ro", 0s, ""),
     ("t875\re", 0s, ""),
+    ("t875\re  ", 4s, "436.5"),
   )
   var bench = Bench { session: ui.Session.new((100, 30)) }
   _ = bench.press(keys)

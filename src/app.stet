@@ -23,7 +23,16 @@ pub data Entry { field: Field, text: Text = "" }
 // The names of the saved plans, to choose from.
 pub data Listing { names: List<Text>, selected: Size } where selected < names.size
 
-pub type Mode = planning | typing(Entry) | opening(Listing) | setting_up | running(Run)
+// A finished test strip, and the patch of it that's selected.
+pub data Reading { strip: Strip, selected: Size } where selected < strip.patches.size
+
+pub type Mode =
+  | planning
+  | typing(Entry)
+  | opening(Listing)
+  | setting_up  // A test strip, which `App.layout` returns.
+  | running(Run)
+  | reading(Reading)
 
 // A plan as it was saved or opened. A new one has no name.
 pub data Original { name: Text = "", plan: Plan = Plan.new() }
@@ -46,6 +55,7 @@ pub type App {
   pub readonly has_quit: Bool = false,
   patch_count: Count = 7,
   method: Method = :covering,
+  last_strip: Strip? = none,  // The last one that was finished.
   clock_ms: Int = 0,
 }
   // No question can swallow the key that pauses a countdown.
@@ -55,6 +65,13 @@ pub type App {
   claim if @question is some(:begin_again(left_ms) | :skip_rest(left_ms)) {
     @mode is :running(run) and run.is_paused() and left_ms == run.left_ms()
   }
+
+  // A strip is remembered as soon as it's finished, and no other is ever read.
+  claim if @mode is :running(run) and run.job is :strip(strip) and run.is_finished() {
+    @last_strip == strip
+  }
+
+  claim if @mode is :reading(reading) { @last_strip == reading.strip }
 
 pub fn App.new() -> App { App {} }
 
@@ -100,12 +117,17 @@ pub fn App.tick(edit self, elapsed: Duration, was_behind: Bool) {
     @mode is :running(run) and is_same_place(was, run)
   }
 
+  // The strip that's remembered only gives way to another that's finished.
+  claim @last_strip == old @last_strip
+    or @mode is :running(run) and run.job is :strip(_) and run.is_finished()
+
   claim @clock_ms == elapsed.ms()
   claim @editor == old @editor and @question == old @question and @has_quit == old @has_quit
 
   if edit @mode is :running(run) {
     run.advance(elapsed.ms() - @clock_ms, was_behind)
     if not run.is_counting() { @notice.clear() }  // So that nothing covers OFF.
+    if run.job is :strip(strip) and run.is_finished() { @last_strip = strip }
   }
 
   @clock_ms = elapsed.ms()
@@ -241,6 +263,20 @@ pub fn App.handle(edit self, event: Event, folder: Path) {
 
   claim if old @mode is :running(was) and @mode is :running(run) { run.job == was.job }
 
+  // No key forgets the last finished strip, and r shows it.
+  claim @last_strip == old @last_strip
+  claim if old @mode is :planning and old @question is none and event is :key(:char('r'), :plain) {
+    (@mode is :reading(_)) == (@last_strip is not none)
+  }
+
+  // Enter makes the selected patch the base, and changes nothing else in the plan.
+  claim if old @mode is :reading(reading)
+      and old @question is none
+      and event is :key(:enter, :plain) {
+    @mode is :planning
+      and @editor.plan == Plan { ..old @editor.plan, base: reading.strip.patches[reading.selected] }
+  }
+
   // A key can't make the next tick lose or gain time.
   claim @clock_ms == old @clock_ms
 
@@ -278,6 +314,7 @@ fn App.press(edit self, key: Key, folder: Path) {
     :opening(_) => @press_opening(command, folder)
     :setting_up => @press_setting_up(command)
     :running(_) => @press_running(command)
+    :reading(_) => @press_reading(command)
   }
 }
 
@@ -317,6 +354,7 @@ fn App.press_planning(edit self, key: Key, folder: Path) {
     :char('x') | :delete => @editor.remove()
     :char(' ') => @begin_run()
     :char('e') => @mode = :setting_up
+    :char('r') => @begin_reading()
     :char('s') => @mode = :typing(Entry { field: :plan_name, text: @original.name })
     :char('o') => @list_saved(folder)
     :char('c') => @ask_to_switch(Original {})
@@ -375,6 +413,7 @@ fn App.press_running(edit self, key: Key) {
 
   :running(run) = edit @mode else return
   match key {
+    :char(' ') if run.is_finished() and run.job is :strip(_) => @begin_reading()
     :char(' ') if run.is_finished() => @mode = :planning
     :char(' ') => run.start()
     :char('p') | :escape if run.is_counting() => run.pause()
@@ -395,6 +434,32 @@ fn App.leave_run(edit self) {
 
   :running(run) = @mode else return
   @mode = if run.job is :strip(_) and not run.is_finished() { :setting_up } else { :planning }
+}
+
+fn App.begin_reading(edit self) {
+  proved require @question is none
+
+  strip =
+    @last_strip else return @notice.add("There's no finished strip to read. Press e to make one.")
+  @mode = :reading(Reading { strip, selected: strip.patches.size / 2 })
+}
+
+// Space does nothing here, since the one that ended the run may still be held down.
+fn App.press_reading(edit self, key: Key) {
+  proved require @question is none
+
+  :reading(reading) = edit @mode else return
+  match key {
+    :up => if reading.selected > 0 { reading.selected -= 1 }
+    :down => if reading.selected + 1 < reading.strip.patches.size { reading.selected += 1 }
+    :enter => {
+      @editor.replace_base(reading.strip.patches[reading.selected])
+      @mode = :planning
+    }
+    :escape => @mode = :planning
+    :char('q') => @ask_to_quit()
+    else => {}
+  }
 }
 
 fn App.press_typing(edit self, key: Key, folder: Path) {

@@ -54,6 +54,8 @@ pub fn Editor.set_base(edit self, ms: BaseMs) {
   @plan.base = Base { start_ms: ms }
 }
 
+pub fn Editor.replace_base(edit self, base: Base) { @plan.base = base }
+
 // Makes the selected row's time longer or shorter by one increment.
 pub fn Editor.adjust(edit self, is_longer: Bool) {
   claim if fails { self == old self }

@@ -1,4 +1,4 @@
-// A test strip's patches, with the stops and the seconds of each.
+// A test strip's patches, as it's set up and as it's read, with the stops and the seconds of each.
 import extra/tui { Frame }
 import ./paint
 import ./plan { max_base_ms, min_base_ms }
@@ -34,10 +34,36 @@ pub fn draw_setup(edit frame: Frame, layout: Layout) {
 
   for index in 0..min(layout.count, frame.rows - top) {
     times = [time_text(layout.patch_ms(index)), time_text(layout.exposure_ms(index))]
-    row = line("Patch {index + 1}", stops.signed_text(layout.twelfths(index)), times, frame.columns)
+    row = patch_line(layout, index, times, frame.columns)
     ink: Ink = if layout.problem_at(index) is none { :text } else { :marked }
     paint.text(edit frame, 0, top + index, row, ink)
   }
+}
+
+pub fn draw_reading(edit frame: Frame, strip: Strip, selected: Size) {
+  top = if frame.rows >= 6 { heading_rows } else { 0 }
+  if top > 0 {
+    paint.text(edit frame, 1, 0, "The last strip: which patch looks best?", :text)
+    paint.text(edit frame, 0, 2, line("", "stops", ["seconds"], frame.columns), :faint)
+  }
+
+  height = frame.rows - top
+  first = paint.first_visible(strip.patches.size, selected, height)
+  for index in first..min(first + height, strip.patches.size) {
+    times = [seconds.text(strip.patches[index].ms())]
+    row = patch_line(strip.layout, index, times, frame.columns)
+    paint.text(
+      edit frame,
+      0,
+      top + index - first,
+      row,
+      if index == selected { :marked } else { :text },
+    )
+  }
+}
+
+fn patch_line(layout: Layout, index: Size, times: [Text], columns: Size) -> Text {
+  line("Patch {index + 1}", stops.signed_text(layout.twelfths(index)), times, columns)
 }
 
 fn time_text(ms: Size?) -> Text {

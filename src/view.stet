@@ -30,6 +30,7 @@ const planning_keys = [
   "n rename",
   "x remove",
   "e test strip",
+  "r read strip",
   "s save",
   "o open",
   "c clear",
@@ -86,6 +87,7 @@ fn draw(edit frame: Frame, app: App) {
     :opening(listing) => shelf_screen.draw(edit body, listing.names, listing.selected)
     :setting_up => strip_screen.draw_setup(edit body, app.layout())
     :running(run) => run_screen.draw(edit body, run)
+    :reading(reading) => strip_screen.draw_reading(edit body, reading.strip, reading.selected)
   }
 
   frame.put_frame(0, 0, body)
@@ -122,7 +124,7 @@ fn warning(app: App) -> Text? {
   match app.mode {
     :planning | :typing(_) | :opening(_) => plan_screen.warning(app.editor.plan)
     :setting_up => strip_screen.warning(app.layout())
-    :running(_) => none
+    :running(_) | :reading(_) => none
   }
 }
 
@@ -175,12 +177,14 @@ fn key_help(app: App) -> List<Str> {
     :setting_up => copy setup_keys[..]
     :running(run) if run.is_counting() => ["p or esc pause"]
     :running(run) if run.job is :strip(_) and run.is_finished() => [
+      "space read the strip",
       "esc back to the plan",
       "q quit",
     ]
     :running(run) if run.job is :strip(_) => ["space start", "esc back to the setup", "q quit"]
     :running(run) if run.is_finished() => ["space back to the plan", "left go back", "q quit"]
     :running(_) => ["space start", "left go back", "right skip", "esc back to the plan", "q quit"]
+    :reading(_) => ["up/down select", "enter make it the base", "esc back to the plan", "q quit"]
   }
 }
 

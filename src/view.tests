@@ -8,6 +8,7 @@ import ./emulator { is_dim }
 with Fs, Disk, FileInfo, FileControl = FakeDisk.new()
 
 const up = "\x1b[A"
+const down = "\x1b[B"
 const right = "\x1b[C"
 const left = "\x1b[D"
 const escape = "\x1b"
@@ -549,7 +550,9 @@ test "a strip says what to cover, while it waits for each Space and in the lead-
   finished = bench.press("")
   expect finished.contains("The strip is finished\nLAMP OFF")
   expect not finished.contains("COVER") and not finished.contains("EXPOSE")
+  expect bench.press(" ").contains("Patch 1 -1 2.0\nPatch 2 0 4.0\nPatch 3 +1 8.0")
   expect bench.press(escape).contains("Base 0 4.0")
+  expect bench.press("") == screen_after("t4\r{whole_steps}")
 }
 
 test "a small screen still says what to cover, and a tall one draws it" {
@@ -603,6 +606,7 @@ test "Left and Right only say that they can't be used in a strip" {
   _ = bench.expose(1s)
   _ = bench.expose(4s)
   expect bench.press(key).contains("The strip is finished")
+  expect bench.press(" ").contains("Patch 1 -1 2.0\nPatch 2 0 4.0\nPatch 3 +1 8.0")
 }
 
 test "an unfinished strip goes back to its setup, after y if it has had any light" {
@@ -629,6 +633,75 @@ test "a stall in a strip's lead-in holds OFF, and still says what to cover" {
   expect bench.expose(2s).contains("COVER PATCHES 1 AND 2")
 }
 
+// A base of 16 seconds, a one-stop dodge and a one-stop burn, with their strip just finished.
+fn after_a_strip() -> Bench {
+  var bench = Bench {}
+  _ = bench.press("t16\rdface\r++bsky\r++e ")
+  for ms in [8_000, 2_079, 2_620, 3_301, 4_159, 5_239, 6_602] {
+    _ = bench.expose(Duration.from_ms(ms))
+  }
+
+  bench
+}
+
+const patches_around_16 = """
+  Patch 1 -1 8.0
+  Patch 2 -2/3 10.1
+  Patch 3 -1/3 12.7
+  Patch 4 0 16.0
+  Patch 5 +1/3 20.2
+  Patch 6 +2/3 25.4
+  Patch 7 +1 32.0
+  """
+
+test "a patch becomes the base, whatever has changed since, and the dodges and burns follow" {
+  var bench = after_a_strip()
+  reading = bench.press(" ")
+  expect reading.contains(patches_around_16) and bench.press("  ") == reading
+  expect bench.press("{down}\r")
+    .contains("Base from 16.0 s +1/3 20.2\nDodge face -1 10.1\nBurn sky +1 20.2")
+  expect bench.press("t30\rfr") == reading
+  screen = bench.press("{up}\r")
+  expect screen.contains("Base from 16.0 s -1/3 12.7\nDodge face -1 6.3\nBurn sky +1 12.7")
+  expect screen.starts_with("New plan (not saved) steps of 1/4 stop")
+}
+
+test "the reading starts at the middle patch, and stops at each end" {
+  (keys, base) = each(("", "0 16.0"), (up.repeat(9), "-1 8.0"), (down.repeat(9), "+1 32.0"))
+  var bench = after_a_strip()
+  bench.session.resize((30, each(1, 6, 24)))
+  expect bench.press(" {keys}").contains(base)
+  bench.session.resize((80, 24))
+  expect bench.press("\r").contains("{base}\nDodge face")
+}
+
+test "a finished strip is remembered however it's left, and whatever plan is opened" {
+  _ = screen_after("t20\rsabbey\r")
+  var bench = after_a_strip()
+  expect bench.press(each(escape, " {escape}")).contains("Base 0 16.0")
+  expect not bench.press(each("cy", "o\ry")).contains("sky")
+  expect bench.press("e{left}m{escape}r").contains(patches_around_16)
+}
+
+test "the next strip is remembered only once it's finished" {
+  var bench = after_a_strip()
+  _ = bench.press("{escape}{short_strip} ")
+  _ = bench.expose(2s)
+  expect bench.press("{escape}y{escape}r").contains(patches_around_16)
+  _ = bench.press("{escape}e ")
+  for time in [2s, 2s, 4s] { _ = bench.expose(time) }
+  expect bench.press("{escape}r").contains("Patch 1 -1 2.0\nPatch 2 0 4.0\nPatch 3 +1 8.0\n\n")
+}
+
+test "r says when there's no strip, even after a print" {
+  var bench = Bench {}
+  expect bench.press("r").contains("There's no finished strip")
+    and bench.press("").contains("r read")
+  _ = bench.press(" ")
+  _ = bench.expose(10s)
+  expect bench.press(" r").contains("There's no finished strip")
+}
+
 const every_key = [
   "s",
   "o",
@@ -652,6 +725,7 @@ const every_key = [
   "q",
   "e",
   "m",
+  "r",
   "7",
   "空",
 ]

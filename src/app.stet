@@ -2,7 +2,7 @@
 import io
 import unicode
 import extra/tui { Event, Key }
-import ./editor { Editor, Kind }
+import ./editor { Editor, NewArea }
 import ./plan { BaseMs, Plan, max_base_ms, min_base_ms }
 import ./run { Run }
 import ./seconds
@@ -16,7 +16,7 @@ const fog_reminder = "Test this screen for fogging before you trust it: leave a 
 const base_range = "A base is from {min_base_ms / 1000} to {max_base_ms / 1000} seconds"
 
 // What a line that's being typed is for.
-pub type Field = base_seconds | new_area(Kind) | area_name | plan_name
+pub type Field = base_seconds | new_area(NewArea) | area_name | plan_name
 
 pub data Entry { field: Field, text: Text = "" }
 
@@ -346,8 +346,8 @@ fn App.press_planning(edit self, key: Key, folder: Path) {
     :right | :char('+' | '=') => @adjust(is_longer: true)
     :char('f') => @editor.next_increment()
     :char('t') => @mode = :typing(Entry { field: :base_seconds })
-    :char('d') => @mode = :typing(Entry { field: :new_area(:dodge) })
-    :char('b') => @mode = :typing(Entry { field: :new_area(:burn) })
+    :char('d') => @ask_for_name(@editor.area_of_one_step(:dodge))
+    :char('b') => @ask_for_name(@editor.area_of_one_step(:burn))
     :char('n') => if @editor.selected_area() is some(area) {
       @mode = :typing(Entry { field: :area_name, text: area.name })
     }
@@ -361,6 +361,12 @@ fn App.press_planning(edit self, key: Key, folder: Path) {
     :char('q') => @ask_to_quit()
     else => {}
   }
+}
+
+fn App.ask_for_name(edit self, area: NewArea) {
+  proved require @question is none
+
+  @mode = :typing(Entry { field: :new_area(area) })
 }
 
 fn App.adjust(edit self, is_longer: Bool) {
@@ -449,17 +455,32 @@ fn App.press_reading(edit self, key: Key) {
   proved require @question is none
 
   :reading(reading) = edit @mode else return
+  patch = reading.strip.patches[reading.selected]
   match key {
     :up => if reading.selected > 0 { reading.selected -= 1 }
     :down => if reading.selected + 1 < reading.strip.patches.size { reading.selected += 1 }
     :enter => {
-      @editor.replace_base(reading.strip.patches[reading.selected])
+      @editor.replace_base(patch)
       @mode = :planning
     }
+    :char('a') => @begin_area(patch.ms())
     :escape => @mode = :planning
     :char('q') => @ask_to_quit()
     else => {}
   }
+}
+
+fn App.begin_area(edit self, patch_ms: BaseMs) {
+  proved require @question is none
+
+  area = @editor.area_lit_for(patch_ms) catch reason {
+    return @notice.add(match reason {
+      :too_close => "Not added: to the nearest twelfth of a stop, that patch is the base."
+      :too_far => "Not added: that patch is over {max_stops} stops from the base."
+    })
+  }
+
+  @ask_for_name(area)
 }
 
 fn App.press_typing(edit self, key: Key, folder: Path) {
@@ -485,7 +506,7 @@ fn App.submit(edit self, entry: Entry, folder: Path) {
       ms = seconds.parse(text).map(typed => BaseMs.of(typed)) else none
       @editor.set_base(ms else return @notice.add("{base_range}, such as 12.5."))
     }
-    :new_area(kind) => @editor.add(kind, if text.is_empty() { @spare_name() } else { text })
+    :new_area(area) => @editor.add(area, if text.is_empty() { @spare_name() } else { text })
     :area_name => if not text.is_empty() { @editor.rename(text) }
     :plan_name if text.is_empty() => return @notice.add("A saved plan needs a name.")
     :plan_name => return @save(text, folder, may_replace: false)

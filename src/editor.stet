@@ -7,6 +7,9 @@ pub type Row = base | dodge(Size) | burn(Size)
 
 pub type Kind = dodge | burn
 
+// A dodge or a burn that has no name yet.
+pub data NewArea { kind: Kind, twelfths: Strength }
+
 pub type Editor {
   pub readonly plan: Plan = Plan.new(),
   pub readonly selected: Size = 0,
@@ -15,6 +18,9 @@ pub type Editor {
   claim @selected <= @plan.dodges.size + @plan.burns.size
 
 pub data OutOfRange {}
+
+// Why no dodge or burn gives an area some time.
+pub type Unreachable = too_close | too_far
 
 pub fn Editor.new() -> Editor { Editor {} }
 
@@ -72,10 +78,27 @@ fn strengthen(edit area: Area, change: Int) {
   area.twelfths = Strength.of(area.twelfths + change) else fail OutOfRange {}
 }
 
-// Adds an area of one increment after the others of its kind, and selects it.
-pub fn Editor.add(edit self, kind: Kind, name: Str) {
-  area = Area { name, twelfths: @increment.twelfths }
-  match kind {
+pub fn Editor.area_of_one_step(self, kind: Kind) -> NewArea {
+  NewArea { kind, twelfths: @increment.twelfths }
+}
+
+// Returns the dodge or the burn that comes nearest to giving an area this much light in all.
+pub fn Editor.area_lit_for(self, ms: BaseMs) -> NewArea {
+  claim if succeeds { (result.kind is :burn) == (ms > @plan.base.ms()) }
+
+  base = @plan.base.ms()
+  twelfths = stops.twelfths_apart(ms, base)
+  if twelfths == 0 { fail Unreachable.too_close }
+  NewArea {
+    kind: if ms > base { :burn } else { :dodge },
+    twelfths: Strength.of(twelfths) else fail Unreachable.too_far,
+  }
+}
+
+// Adds an area after the others of its kind, and selects it.
+pub fn Editor.add(edit self, new: NewArea, name: Str) {
+  area = Area { name, twelfths: new.twelfths }
+  match new.kind {
     :dodge => {
       @plan.dodges.push(area)
       @selected = @plan.dodges.size

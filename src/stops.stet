@@ -41,6 +41,15 @@ pub fn factor(twelfths: Twelfths) -> Int {
   (factor_within_stop(steps % one_stop) << (steps / one_stop)) >> max_stops
 }
 
+// Returns how many twelfths of a stop two times are apart, to the nearest. It's never a tie, since
+// no ratio of whole numbers is just half a twelfth from one.
+pub fn twelfths_apart(a_ms: Size, b_ms: Size) -> Int {
+  require a_ms > 0 and b_ms > 0
+
+  exact = (F64(a_ms) / F64(b_ms)).log2() * F64(one_stop)
+  exact.abs().round().to_int() else panic("both times are above zero")
+}
+
 // How far one press of a key moves a time.
 pub table Increment | twelfths: Int {
   whole             | 12

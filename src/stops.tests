@@ -19,3 +19,11 @@ test "the increments get finer, and then start again" {
   expect Increment.all.map(increment => fraction_text(increment.next().twelfths))
     == ["1/2", "1/3", "1/4", "1/6", "1/12", "1"]
 }
+
+type Ms = Int where 1_000 <= it <= 9_999_000
+
+test "two times are within half a twelfth of the stops between them" (a: Ms, b: Ms) {
+  twelfths = F64(twelfths_apart(a, b))
+  ratio = F64(max(a, b)) / F64(min(a, b))
+  expect F64(2).pow((twelfths - 0.5) / 12.0) < ratio < F64(2).pow((twelfths + 0.5) / 12.0)
+}

@@ -46,6 +46,14 @@ const setup_keys = [
   "q quit",
 ]
 
+const reading_keys = [
+  "up/down select",
+  "enter make it the base",
+  "a dodge or burn an area to match",
+  "esc back to the plan",
+  "q quit",
+]
+
 data Line { text: Text, ink: Ink }
 
 pub fn show(edit app: App, folder: Path) {
@@ -161,7 +169,7 @@ fn question_text(question: Question, app: App) -> Text {
 fn entry_line(entry: Entry, columns: Size) -> Text {
   label = match entry.field {
     :base_seconds => "Base time in seconds"
-    :new_area(kind) => "Area to {kind.name}"
+    :new_area(area) => "Area to {area.kind.name}"
     :area_name => "New name"
     :plan_name => "Save as"
   }
@@ -184,7 +192,7 @@ fn key_help(app: App) -> List<Str> {
     :running(run) if run.job is :strip(_) => ["space start", "esc back to the setup", "q quit"]
     :running(run) if run.is_finished() => ["space back to the plan", "left go back", "q quit"]
     :running(_) => ["space start", "left go back", "right skip", "esc back to the plan", "q quit"]
-    :reading(_) => ["up/down select", "enter make it the base", "esc back to the plan", "q quit"]
+    :reading(_) => copy reading_keys[..]
   }
 }
 

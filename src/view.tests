@@ -702,6 +702,52 @@ test "r says when there's no strip, even after a print" {
   expect bench.press(" r").contains("There's no finished strip")
 }
 
+// Goes on from a strip around 16 seconds to a base of 12.7, and gives it three more areas.
+fn after_matching_areas() -> Bench {
+  var bench = after_a_strip()
+  _ = bench.press(" {up}\r")
+  expect bench.press("r{down}{down}{down}a").contains("Area to burn: ")
+  expect bench.press("cloud\r").contains("Burn sky +1 12.7\nBurn cloud +1 1/3 19.3")
+  expect bench.press("r{up}{up}{up}a").contains("Area to dodge: ")
+  expect bench.press("\r").contains("Dodge face -1 6.3\nDodge area 1 -2/3 4.7")
+  refused = bench.press("r{up}a")
+  expect refused.contains("Not added: to the nearest twelfth") and not refused.contains("Area to")
+  expect bench.press("{escape}t30\rrahat\r").contains("Dodge hat -11/12 14.1")
+  bench
+}
+
+test "a adds the dodge or the burn that takes an area from the present base to a patch" {
+  var bench = after_matching_areas()
+  screen = bench.press("")
+  expect screen.contains("THE DODGES DON'T FIT") and screen.contains("Base 0 30.0")
+  expect bench.app.editor.plan.dodges.size == 3 and bench.app.editor.plan.burns.size == 2
+}
+
+test "an area that's too far from the base, or whose name is canceled, isn't added" {
+  var bench = after_a_strip()
+  plan = bench.press("{escape}t9999\r")
+  refused = bench.press("r{up}{up}{up}a")
+  expect refused.contains("Not added: that patch is over 10 stops") and refused.contains("Patch 1")
+  expect bench.press("{down}a").contains("Area to dodge: ")
+  expect bench.press("hat{escape}") == plan
+}
+
+test "an abandoned strip changes nothing, and no strip is saved with the plan" {
+  var bench = after_matching_areas()
+  plan = bench.press("")
+  _ = bench.press("e ")
+  _ = bench.expose(15s)
+  expect bench.press(escape).contains("Abandon it?")
+  expect bench.press("y{escape}") == plan
+  expect bench.press("r").contains(patches_around_16)
+  _ = bench.press("{escape}sabbey\rqy")
+  expect bench.session.has_quit()
+
+  var again = Bench {}
+  expect again.press("o\rr").contains("There's no finished strip")
+  expect again.app.editor.plan == bench.app.editor.plan
+}
+
 const every_key = [
   "s",
   "o",
@@ -726,6 +772,7 @@ const every_key = [
   "e",
   "m",
   "r",
+  "a",
   "7",
   "空",
 ]

@@ -66,12 +66,17 @@ pub type App {
     @mode is :running(run) and run.is_paused() and left_ms == run.left_ms()
   }
 
+  // No question about a saved plan comes up in a run, or over a strip.
+  claim if @question is some(:replace_saved(_) | :drop_changes(_)) { is_at_plan(@mode) }
+
   // A strip is remembered as soon as it's finished, and no other is ever read.
   claim if @mode is :running(run) and run.job is :strip(strip) and run.is_finished() {
     @last_strip == strip
   }
 
   claim if @mode is :reading(reading) { @last_strip == reading.strip }
+
+spec fn is_at_plan(mode: Mode) -> Bool { mode is :planning | :typing(_) | :opening(_) }
 
 pub fn App.new() -> App { App {} }
 
@@ -277,6 +282,20 @@ pub fn App.handle(edit self, event: Event, folder: Path) {
       and @editor.plan == Plan { ..old @editor.plan, base: reading.strip.patches[reading.selected] }
   }
 
+  // No other key changes the plan while a strip is set up, run or read.
+  claim if not is_at_plan(old @mode) and @editor.plan != old @editor.plan {
+    old @mode is :reading(_) and old @question is none and event is :key(:enter, _)
+  }
+
+  // An unfinished strip is left for its setup, and Space goes from a finished one to its reading.
+  claim if old @mode is :running(was) and was.job is :strip(strip) {
+    if not was.is_finished() {
+      @mode is :running(_) | :setting_up
+    } else if was.is_waiting() and old @question is none and event is :key(:char(' '), :plain) {
+      @mode is :reading(reading) and reading.strip == strip
+    }
+  }
+
   // A key can't make the next tick lose or gain time.
   claim @clock_ms == old @clock_ms
 
@@ -325,6 +344,7 @@ fn App.ask_to_quit(edit self) {
 
 fn App.confirm(edit self, question: Question, folder: Path) {
   proved require @question is none and not @is_counting()
+  proved require if question is :replace_saved(_) { is_at_plan(@mode) }
 
   match question {
     :quit => @has_quit = true
@@ -337,7 +357,7 @@ fn App.confirm(edit self, question: Question, folder: Path) {
 }
 
 fn App.press_planning(edit self, key: Key, folder: Path) {
-  proved require @question is none and not @is_counting()
+  proved require @question is none and is_at_plan(@mode)
 
   match key {
     :up => @editor.select_previous()
@@ -498,7 +518,7 @@ fn App.press_typing(edit self, key: Key, folder: Path) {
 
 // An entry that's refused stays open, to be corrected.
 fn App.submit(edit self, entry: Entry, folder: Path) {
-  proved require @question is none and not @is_counting()
+  proved require @question is none and is_at_plan(@mode)
 
   text = unicode.trim(entry.text)
   match entry.field {
@@ -524,7 +544,7 @@ fn App.spare_name(self) -> Text {
 }
 
 fn App.save(edit self, name: Str, folder: Path, may_replace: Bool) {
-  proved require @question is none and not @is_counting()
+  proved require @question is none and is_at_plan(@mode)
 
   shelf.save(folder, name, @editor.plan, may_replace) catch e {
     match e {
@@ -567,14 +587,14 @@ fn App.press_opening(edit self, key: Key, folder: Path) {
 }
 
 fn App.open(edit self, name: Str, folder: Path) {
-  proved require @question is none and not @is_counting()
+  proved require @question is none and is_at_plan(@mode)
 
   plan = shelf.load(folder, name) catch e { return @notice.add("Can't open {name}: {e}") }
   @ask_to_switch(Original { name, plan })
 }
 
 fn App.ask_to_switch(edit self, next: Original) {
-  proved require @question is none and not @is_counting()
+  proved require @question is none and is_at_plan(@mode)
 
   if @has_changes() { @question = :drop_changes(next) } else { @switch_to(next) }
 }

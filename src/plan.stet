@@ -50,6 +50,14 @@ pub fn Base.ms(self) -> BaseMs {
 
 // Returns the base moved by some twelfths, or none if that's out of range.
 pub fn Base.moved(self, change: Twelfths) -> Base? {
+  claim if result is some(moved) {
+    moved.start_ms == @start_ms and moved.twelfths == @twelfths + change
+  }
+
+  claim (result is not none)
+    == (-120 <= @twelfths + change <= 120
+      and 1_000 <= scaled(@start_ms, @twelfths + change) <= 9_999_000)
+
   twelfths = try Twelfths.of(@twelfths + change)
   if BaseMs.of(scaled(@start_ms, twelfths)) is none { return none }
   Base { start_ms: @start_ms, twelfths }

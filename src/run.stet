@@ -46,6 +46,13 @@ pub type Run {
     @exposure == @job.exposure_count() and @given_ms == 0 and @phase is :ready | :stopped(_, _)
   }
 
+// How much light has been counted for a patch of the strip that's being made.
+spec fn Run.light_ms(self, strip: Strip, patch: Size) -> Int {
+  require @job == :strip(strip) and patch < strip.patches.size
+
+  strip.light_ms(patch, @exposure) + if strip.exposes(@exposure, patch) { @given_ms } else { 0 }
+}
+
 pub data DodgesDontFit {}
 
 fn planned_ms(plan: Plan, exposure: Size) -> Size {
@@ -103,6 +110,7 @@ pub fn Run.new(plan: Plan) -> Run {
 pub fn Run.of_strip(strip: Strip) -> Run {
   claim result.job == :strip(strip) and result.exposure == 0 and result.given_ms == 0
   claim result.phase is :ready
+  claim every patch in 0..strip.patches.size { result.light_ms(strip, patch) == 0 }
 
   Run { job: :strip(strip) }
 }
@@ -216,6 +224,17 @@ pub fn Run.advance(edit self, ms: Size, was_behind: Bool = false) {
   // Then it stops, and waits at the beginning of the next exposure.
   claim if old @is_lit(was_behind) and ms >= old @left_ms() {
     @exposure == old @exposure + 1 and @given_ms == 0 and @phase == :stopped(settle_ms, :completed)
+  }
+
+  // A strip's patches gain just the time that the lamp is on while they're uncovered, and each ends
+  // up with exactly its listed time.
+  claim if @job is :strip(strip) {
+    every index, patch in strip.patches {
+      is_exposed = old @is_lit(was_behind) and strip.exposes(old @exposure, index)
+      gained = if is_exposed { min(ms, old @left_ms()) } else { 0 }
+      @light_ms(strip, index) == (old self).light_ms(strip, index) + gained
+        and (not @is_finished() or @light_ms(strip, index) == patch.ms())
+    }
   }
 
   // OFF stays up, and only the time that has passed counts toward its hold.

@@ -105,3 +105,20 @@ pub fn Strip.exposure_ms(self, index: Size) -> Size {
   has_had = if @layout.method is :covering and index > 0 { @patches[index - 1].ms() } else { 0 }
   @patches[index].ms() - has_had
 }
+
+// How much light a patch gets from the first `count` exposures.
+pub spec fn Strip.light_ms(self, patch: Size, count: Size) -> Int {
+  require patch < @patches.size and count <= @patches.size
+
+  // It has its own time once its exposure is complete, and never gets more.
+  claim if count > patch {
+    result == @patches[patch].ms()
+  } else if count > 0 and @layout.method is :covering {
+    result == @patches[count - 1].ms()
+  } else {
+    result == 0
+  }
+
+  if count == 0 { return 0 }
+  @light_ms(patch, count - 1) + if @exposes(count - 1, patch) { @exposure_ms(count - 1) } else { 0 }
+}

@@ -787,6 +787,20 @@ test "any keys on a screen of any size draw only in dim red" (keys: List<u8>, si
   expect bench.render().runs().all(row => row.all(run => is_dim(run.style)))
 }
 
+test "any keys in a strip's setup, run or reading draw only in dim red" (
+  keys: Presses,
+  size: (u8, u8),
+) {
+  var bench = after_a_strip()
+  bench.session.resize((Int(size.0 % 100), Int(size.1 % 30)))
+  _ = bench.press(each(" ", "{escape}e", "{escape}e  "))
+  for key in keys {
+    expect bench.render().runs().all(row => row.all(run => is_dim(run.style)))
+    _ = bench.press(every_key[key % every_key.size])
+    _ = bench.wait(20ms * Int(key))
+  }
+}
+
 // Each of these brings up a message, a question or a line to type, or answers one.
 const prompting_keys = ["d\r+++d\r+++", " ", "t0\r", "sabbey\r", "c", "o\r", "b", "\x03", escape]
 
@@ -886,4 +900,51 @@ test "however it stalls, the light that's counted is the time that LAMP ON was u
     if lit_ms >= 10_000 { return }
     expect bench.app.mode is :running(run) and run.given_ms == lit_ms
   }
+}
+
+// The patches that the screen says to leave uncovered, in a strip of three.
+fn uncovered(screen: Str) -> List<Int> {
+  for (words, first, last) in [
+    ("COVER NOTHING", 0, 2),
+    ("COVER PATCH 1", 1, 2),
+    ("COVER PATCHES 1 AND 2", 2, 2),
+    ("EXPOSE ONLY PATCH 1", 0, 0),
+    ("EXPOSE ONLY PATCH 2", 1, 1),
+    ("EXPOSE ONLY PATCH 3", 2, 2),
+  ] {
+    if screen.contains(words) {
+      return List.filled_by(last - first + 1, index => first + index)
+    }
+  }
+
+  panic("it doesn't say what to cover")
+}
+
+test "a printer who follows the screen gives each patch its listed time, however it stalls" (
+  steps: Steps,
+  is_separate: Bool,
+) {
+  var bench = Bench { session: ui.Session.new((40, 6)) }
+  var screen = bench.press("{short_strip}{if is_separate { "m" } else { "" }} ")
+  var was_told = false, light = [0, 0, 0], at = 0
+  while not screen.contains("finished") {
+    step: Step = steps.get(at) else if at % 2 == 0 { :space } else { :stall(1_700) }
+    was_told = screen.contains("LAMP ON") and (was_told or step is not :freeze(_))
+
+    // Light past an exposure's end is the stall's doing, and isn't counted.
+    if was_told and step is :stall(ms) | :freeze(ms) and bench.app.mode is :running(run) {
+      for patch in uncovered(screen) { light[patch] += min(ms, run.left_ms()) }
+    }
+
+    screen = match step {
+      :space => bench.press(" ")
+      :pause => bench.press("p{left}y{right}y")
+      :stall(ms) => bench.stall(Duration.from_ms(ms))
+      :freeze(ms) => bench.freeze(Duration.from_ms(ms))
+    }
+
+    at += 1
+  }
+
+  expect light == [2_000, 4_000, 8_000]
 }

@@ -225,11 +225,12 @@ def the_usual_folder():
     assert Darkroom([], "HOME", TERM="xterm", HOME="", XDG_DATA_HOME="").finish()[0] == 2
 
 
-a_print_in_real_time()
-a_stall_in_the_lead_in()
-a_frozen_terminal_in_the_lead_in()
-errors_and_the_largest_plan()
-the_limit_on_a_file()
-signals()
-help_and_errors_at_the_start()
-the_usual_folder()
+if __name__ == "__main__":
+    a_print_in_real_time()
+    a_stall_in_the_lead_in()
+    a_frozen_terminal_in_the_lead_in()
+    errors_and_the_largest_plan()
+    the_limit_on_a_file()
+    signals()
+    help_and_errors_at_the_start()
+    the_usual_folder()

@@ -1,0 +1,31 @@
+#!/usr/bin/env python3
+"""Makes and reads a test strip on a real terminal device, with the largest plan open.
+
+As it quits, dark.py checks that every byte was dim.
+"""
+import json, os, time
+from dark import Darkroom, write_plan
+
+os.mkdir("plans")
+areas = [{"name": "", "twelfths": 1}] * 199_500
+plan = {"base": {"start_ms": 2000}, "dodges": areas, "burns": areas}
+write_plan("largest", json.dumps(plan, separators=",:").ljust(10_000_000))
+
+darkroom = Darkroom(TERM="xterm")
+darkroom.press("o\r", "row 1 of 399001")
+darkroom.press("effff ", "Not started")
+darkroom.press("\x1b[D\x1b[D ", "Press Space")
+for cover, seconds in [("COVER NOTHING", 1), ("COVER PATCH 1", 1), ("COVER PATCHES 1 AND 2", 2)]:
+    darkroom.press("\x1b[C", cover)
+    pressed = time.monotonic()
+    lamp_on = darkroom.press(" ", "LAMP ON")
+    lamp_off = darkroom.press("x", "OFF")
+
+    # A busy machine can only make these late. The simulated tests check the exact times.
+    assert 2.99 <= lamp_on - pressed < 4 and 2.99 <= lamp_off - pressed - seconds < 4
+    time.sleep(0.6)  # No key works while OFF is held.
+
+darkroom.press(" ", "which patch looks best?")
+darkroom.press("\x1b[B\r", "from 2.0 s")
+darkroom.press("raface\r", "row 199502 of 399002")
+darkroom.quit()

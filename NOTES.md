@@ -67,6 +67,8 @@ None.
   such row is marked, and the warning names the first. A patch that's more than 10 stops from the
   typed time is listed without a time.
 - The count of patches stops at 3 and at 9. It and the method are kept until I quit.
+- On a short screen, a strip's setup leaves out the keys, and then its last patches. In its run, OFF
+  and LAMP ON with its countdown come before what to cover.
 - The warning about dodges isn't shown while a strip is set up, run or read.
 - In a strip, Left and Right only say that they can't be used, even in a countdown or once it's
   finished.

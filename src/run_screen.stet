@@ -4,7 +4,7 @@ import extra/tui { Frame }
 import ./digits
 import ./paint
 import ./plan { Area }
-import ./run { Run }
+import ./run { Phase, Run }
 import ./safelight { Ink }
 import ./seconds
 import ./strip { Strip }
@@ -17,10 +17,17 @@ const task_rows = 6
 // With fewer rows than this, the task gets one line and no digits of its own.
 const min_rows_for_task_digits = 16
 
+// Saying what to cover never takes the room for LAMP ON and its countdown, or for OFF.
+table min_rows_for_cover(phase: Phase) -> Int {
+  :exposing(_)          => 3
+  :stopped(_, _)        => 2
+  :ready or :lead_in(_) => 1
+}
+
 pub fn draw(edit frame: Frame, run: Run) {
   has_task = match run.job {
     :print(plan) => run.exposure == 0 and not plan.dodges.is_empty()
-    :strip(_) => not run.is_finished()
+    :strip(_) => not run.is_finished() and frame.rows >= min_rows_for_cover(run.phase)
   }
 
   is_roomy = frame.rows >= min_rows_for_task_digits

@@ -124,7 +124,10 @@ fn footer_lines(app: App, columns: Size, rows: Size) -> List<Line> {
   if app.question is not none { return lines }
 
   keys = [Line { text: gap, ink: :text }] + key_lines(key_help(app), columns)
-  if rows - lines.size - keys.size >= min_body_rows { lines + keys } else { lines }
+
+  // A strip's setup doesn't scroll, so its heading and all of its patches come before the keys.
+  body_rows = if app.mode is :setting_up { 1 + app.layout().count } else { min_body_rows }
+  if rows - lines.size - keys.size >= body_rows { lines + keys } else { lines }
 }
 
 // Dodges play no part in a test strip, and nothing runs that has a warning.

@@ -510,6 +510,19 @@ test "a strip that can't be made says at once which patch or exposure is at faul
   expect screen.contains("THIS STRIP CAN'T RUN: {reason}") and screen.contains("Not started")
 }
 
+// Returns the numbers of the patches whose rows are marked.
+fn Bench.marked_patches(edit self) -> List<Int> {
+  marked = @render().runs().flat_map(row => row.filter(run => run.style == Ink.marked.style()))
+  marked.filter_map(run => (try run.text.strip_prefix(" Patch ")).first_bytes(1).to_int())
+}
+
+test "every row that keeps a strip from being made is marked" {
+  (keys, rows): (Text, List<Int>) = each(("e", []), ("t4\re", [2, 3, 4]), ("t8000\re", [5, 6, 7]))
+  var bench = Bench {}
+  _ = bench.press(keys)
+  expect bench.marked_patches() == rows
+}
+
 test "dodges play no part in a strip's setup, even if they don't fit" {
   expect screen_after("d\r++d\r+++b\re") == screen_after("e")
 }
@@ -567,12 +580,29 @@ test "a small screen still says what to cover, and a tall one draws it" {
   }
 
   // These are too few columns for segments, so the picture is plain text.
-  for rows in 1..=30 {
+  for rows in 2..=30 {
     bench.session.resize((16, rows))
     expect bench.press("").contains(cover)
   }
 
   expect bench.press("").contains(picture)
+  bench.session.resize((16, 1))
+  expect bench.press(" ") == cover
+}
+
+test "a short screen shows a strip's countdown, LAMP ON and OFF as it does a print's" {
+  rows = each(1..=4)
+  var bench = Bench { session: ui.Session.new((40, rows)) }
+  _ = bench.press("{short_strip}  ")
+  lit = bench.wait(3_500ms)
+  expect lit.contains("1.5") and (rows == 1 or lit.contains("LAMP ON"))
+  expect bench.wait(1_500ms).contains("OFF")
+}
+
+test "a short screen shows all of a strip's patches before the keys" {
+  var bench = Bench { session: ui.Session.new((80, each(10..=16))) }
+  screen = bench.press("t16\re{right}")
+  expect screen.starts_with("Test strip: 9 patches") and screen.contains("Patch 9 +1 1/3 40.3 8.3")
 }
 
 test "a strip that one method or count refuses can run with another" {
@@ -660,7 +690,7 @@ test "a patch becomes the base, whatever has changed since, and the dodges and b
   expect reading.contains(patches_around_16) and bench.press("  ") == reading
   expect bench.press("{down}\r")
     .contains("Base from 16.0 s +1/3 20.2\nDodge face -1 10.1\nBurn sky +1 20.2")
-  expect bench.press("t30\rfr") == reading
+  expect bench.press("t30\rfr") == reading and bench.marked_patches() == [4]
   screen = bench.press("{up}\r")
   expect screen.contains("Base from 16.0 s -1/3 12.7\nDodge face -1 6.3\nBurn sky +1 12.7")
   expect screen.starts_with("New plan (not saved) steps of 1/4 stop")

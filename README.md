@@ -1,7 +1,8 @@
 # Dim red darkroom timer
 
 Plans a base exposure, its dodges and its burns in fractions of a stop, and counts them down in
-huge, dim red digits while you switch the enlarger's lamp by hand.
+huge, dim red digits while you switch the enlarger's lamp by hand. It also times test strips, and
+builds the plan from their patches.
 
     stet build
     tmp/main           # keeps plans in ~/.local/share/darkroom, or $XDG_DATA_HOME/darkroom
@@ -22,6 +23,7 @@ full-screen terminal with 256 colors, and turn off notifications, the screen sav
 | `t` | Type the base time in seconds |
 | `d`, `b` | Add a dodge or a burn |
 | `n`, `x` | Rename or remove it |
+| `e`, `r` | Set up a test strip, or read the last one |
 | `s`, `o`, `c` | Save the plan, open another, or clear it |
 | Space | Go to the run |
 | `q`, then `y` | Quit |
@@ -40,6 +42,37 @@ the lead-in again.
 
 For example, type `t16` Enter, `dface` Enter `++`, and `bsky` Enter `++`. That's a base of 16
 seconds, with the face shaded for 8 of them, and 16 more for the sky.
+
+## Test strips
+A strip is centered on the base, with its patches one step size apart. Patch 1 is the shortest.
+Dodges and burns play no part. There are two methods:
+
+- **Covering,** the default. The whole strip gets patch 1's time. Before each later exposure you
+  cover one more patch, and the rest get the difference between the next patch's time and the last
+  one's. Patches of 2, 4 and 8 seconds take exposures of 2, 2 and 4.
+- **Separate.** Each patch is exposed alone, for its whole time. The same patches take exposures of
+  2, 4 and 8. Use this when the differences are too short to switch by hand.
+
+A strip doesn't run if a patch couldn't be a base, or if an exposure would be under 1 second.
+
+| Setting up | |
+|-|-|
+| Left, Right | Choose 3, 5, 7 or 9 patches |
+| `f`, `m` | Change the plan's step size, or the method |
+| Space | Go to the run |
+| Esc | Return to the plan |
+
+It runs as a print does, but can't go back or skip, and Esc leaves an unfinished one for its setup.
+Below the countdown it says what to cover, over a picture of the strip: a block is a patch to cover,
+and a number is one to expose. Once it's finished, Space goes on to reading it. It's remembered until
+you quit or finish another, and isn't saved with the plan.
+
+| Reading | |
+|-|-|
+| Up, Down | Select a patch |
+| Enter | Make it the base. The dodges and burns keep their stops |
+| `a` | Add the dodge or burn that takes an area from the present base to that patch |
+| Esc | Return to the plan |
 
 ## What's proved, and where each proof stops
 The proofs are about calls that finish, so they don't rule out a crash.
@@ -79,9 +112,9 @@ Editing a plan, and drawing its times and its warning, are only tested.
   exposure keeps its place.
 - From then, a countdown uses up just the time that the clock says has passed, and stops when its
   exposure is complete. `p` and Esc pause it and keep its place, and no other key disturbs it.
-- While it waits, only Left and Right change its place. They ask first exactly when the exposure has
-  had part of its time, and then no key but `y` changes it. Once it's part of the way through the
-  plan, only `y`, in answer to a question, leaves it.
+- While a print waits, only Left and Right change its place. They ask first exactly when the
+  exposure has had part of its time, and then no key but `y` changes it. Once a print or a strip is
+  part of the way through, only `y`, in answer to a question, leaves it.
 - When an exposure ends or is paused with the lamp on, or a lead-in is interrupted, the digits are
   given OFF to draw, and no key changes anything for half a second. The order for the lamp is LAMP
   ON exactly while an exposure is under way.
@@ -90,6 +123,21 @@ It's only tested that the clock is read every 20 ms, that keys are read correctl
 which holds up a frame is noticed, and that the words, digits and questions reach the screen, even a
 small one. The time that it takes to draw LAMP ON does count as light, and the program can't tell if
 a terminal takes that frame but shows it late.
+
+**Test strips**
+- All that's said above of brightness, Space, pausing, LAMP ON and OFF holds for a strip too.
+- The patches are one step apart and centered on the base, and each is the base moved by its stops.
+- There's a warning, and Space is refused, exactly when a patch couldn't be a base or an exposure
+  would be under 1 second. Otherwise Space goes to a run of the strip that was set up.
+- A patch is counted just the time that the lamp is on while it should be uncovered. In a finished
+  strip that's exactly its own time, by either method. No key goes back or skips.
+- A strip is remembered as soon as it's finished, and only gives way to another finished one. That's
+  the one that `r` shows.
+- Enter makes the selected patch the base, with its typed time and its stops, and leaves the dodges
+  and burns alone. No other key changes the plan while a strip is set up, run or read.
+
+These are only tested: the keys that choose the count, the method and the patch, that the screen
+shows the right times and the right patches to cover, and the area that `a` adds.
 
 **Saved plans**
 - Two names never get the same file name, and a plan's file name reads back as the plan's name.

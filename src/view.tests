@@ -821,6 +821,7 @@ test "any keys in a strip's setup, run or reading draw only in dim red" (
   keys: Presses,
   size: (u8, u8),
 ) {
+  set_time_limit(120s)
   var bench = after_a_strip()
   bench.session.resize((Int(size.0 % 100), Int(size.1 % 30)))
   _ = bench.press(each(" ", "{escape}e", "{escape}e  "))

@@ -63,20 +63,18 @@ None.
   alone, and so is the plan on the screen.
 - A plan whose file would be larger than that isn't saved. It says so without asking to replace
   anything, and a saved plan of that name stays as it was.
-- A strip doesn't run if a patch couldn't be a base, or an exposure would be under 1 second. Each
-  such row is marked, and the warning names the first. A patch that's more than 10 stops from the
-  typed time is listed without a time.
+- Each row that keeps a strip from running is marked, and the warning names the first. A patch that's
+  more than 10 stops from the typed time has ? for its time.
 - The count of patches stops at 3 and at 9. It and the method are kept until I quit.
 - On a short screen, a strip's setup leaves out the keys, and then its last patches. In its run, OFF
   and LAMP ON with its countdown come before what to cover.
 - The warning about dodges isn't shown while a strip is set up, run or read.
 - In a strip, Left and Right only say that they can't be used, even in a countdown or once it's
   finished.
-- A strip is remembered from the moment that its last exposure ends, until I quit or finish another.
-  Esc then goes to the plan, and Space to the reading, where Space does nothing.
+- A strip is remembered from the moment that its last exposure ends, even if Esc then goes straight
+  to the plan. Space does nothing in the reading.
 - The reading gives each patch's stops from the base that the strip was made with.
 - `a` measures from the present base's time to the patch's, and rounds to a twelfth before it refuses
   zero or more than 10 stops. Its name is asked for over the plan, and Esc there adds nothing and
   stays at the plan.
-- Only Enter and `a`, in the reading, let a strip change the plan. A saved plan holds nothing of
-  strips.
+- Only Enter and `a`, in the reading, let a strip change the plan.

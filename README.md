@@ -134,10 +134,11 @@ a terminal takes that frame but shows it late.
 - A strip is remembered as soon as it's finished, and only gives way to another finished one. That's
   the one that `r` shows.
 - Enter makes the selected patch the base, with its typed time and its stops, and leaves the dodges
-  and burns alone. No other key changes the plan while a strip is set up, run or read.
+  and burns alone. No other key changes the plan while a strip is set up, run or read. `a` leaves
+  the reading before it adds anything.
 
 These are only tested: the keys that choose the count, the method and the patch, that the screen
-shows the right times and the right patches to cover, and the area that `a` adds.
+shows the right times, the warning and the patches to cover, and the area that `a` adds.
 
 **Saved plans**
 - Two names never get the same file name, and a plan's file name reads back as the plan's name.

@@ -1,13 +1,15 @@
 # Notes
 
 ## Open questions
-None.
+- Should a plan run if its dodges only fit without their gaps? The ticket for gaps doesn't say. The
+  lamp would go off before the last dodge was over, so by rule 3 it gets the warning and doesn't run.
 
 ## Rules that must always hold
 1. Nothing bright ever appears, not even an error message.
 2. A one-stop burn adds as much time again as the base, and a one-stop dodge shades its area for
    half the base. Every time follows the base when it changes.
-3. If my dodges can't fit one after another inside the base, I'm told before I start.
+3. If my dodges can't fit one after another inside the base, with the gaps between them, I'm told
+   before I start.
 4. Each exposure counts down for just the time that was planned, and none starts until I press
    Space.
 5. A saved plan comes back as I saved it, and is never replaced unless I say so. Two names never
@@ -19,12 +21,19 @@ None.
    millisecond, by either method.
 10. Choosing a patch gives the base exactly that time, whatever I've changed since.
 11. Every rule about brightness, Space and LAMP ON holds for strips too.
+12. A gap never changes the seconds of the base, a dodge or a burn.
+13. With a gap of 0, every plan runs just as it did before there were gaps.
 
 ## Other rules
 - A dodge of n stops shades its area for base × (1 − 2^−n), and a burn adds base × (2^n − 1). Each
   is measured from the base alone, even if two burns cover the same area.
-- Dodges that take exactly the whole base fit. If they don't fit, it says so at once, and the plan
-  doesn't run.
+- Dodges and gaps that take exactly the whole base fit. If they don't fit, it says so at once, and
+  the plan doesn't run. Space then suggests a shorter gap, or a longer base, only if that could help.
+- A gap is from 0 to 10 seconds, and doesn't follow the base. It comes between each dodge and the
+  next, with the lamp on, and nowhere else. A pause in it keeps its place.
+- In a gap, the screen says MOVE TO and the next area's name, and can't be mistaken for a dodge.
+- The plan shows any gap but 0, even with fewer than two dodges, and even if it rounds to 0.0.
+- The gap is saved with the plan. A gap of 0 is left out of the file, and a file with none has 0.
 - A base is from 1 to 9,999 seconds, and within 10 stops of the time that was typed. A dodge or a
   burn is from 1/12 to 10 stops. A key that would go outside those is refused, with a message.
 - A new plan has a base of 10 seconds. `d` and `b` add an area that's one step size strong. A new

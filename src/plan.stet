@@ -1,5 +1,5 @@
 // The plan for one print: a base exposure, the dodges that happen inside it, and the burns that
-// follow it. A plan holds stops and not times, so every time follows the base.
+// follow it. Dodges and burns are held as stops and not times, so they follow the base.
 import json { Json }
 import ./stops { Twelfths, max_stops, one_stop, unit }
 
@@ -9,6 +9,11 @@ pub const min_base_ms = 1_000
 pub const max_base_ms = 9_999_000
 
 pub type BaseMs = Int where min_base_ms <= it <= max_base_ms
+
+pub const max_gap_ms = 10_000
+
+// The time for moving the tool from one dodge to the next. It doesn't follow the base.
+pub type GapMs = Int where 0 <= it <= max_gap_ms
 
 // How much a dodge takes away or a burn adds, in twelfths of a stop.
 pub type Strength = Int where 1 <= it <= max_stops * one_stop
@@ -21,9 +26,14 @@ pub data Base { start_ms: BaseMs, twelfths: Twelfths = 0 }
 // A part of the print that's dodged or burned.
 pub data Area { name: Text, twelfths: Strength }
 
-// These have no defaults, so that a file that lacks one is refused.
-pub data Plan { base: Base, dodges: List<Area>, burns: List<Area> }
-pub Plan is Json { is_saved = true }
+// Only the gap has a default, since older files have none. A file that lacks another is refused.
+pub data Plan { base: Base, dodges: List<Area>, burns: List<Area>, gap_ms: GapMs = 0 }
+
+// A gap of 0 isn't written, so a plan that was saved at the limit on size can be saved again.
+pub Plan is Json {
+  is_saved = true
+  omits_defaults = true
+}
 
 pub fn Plan.new() -> Plan {
   Plan { base: Base { start_ms: 10_000 }, dodges: [], burns: [] }

@@ -32,7 +32,7 @@ test "the largest plan that's saved opens again, and one more byte isn't saved" 
   expect load("plans", "print") == largest and names("plans") == ["print"]
 }
 
-test "a file in today's layout is read" {
+test "a file from before there were gaps is read, and has none" {
   io.make_folders("plans")
   io.save(
     "plans/portrait.json",
@@ -44,7 +44,13 @@ test "a file in today's layout is read" {
       }
       """,
   )
-  expect load("plans", "portrait") == portrait
+  expect load("plans", "portrait") == portrait and portrait.gap_ms == 0
+}
+
+test "a gap is written in milliseconds, and a plan with none is written as it always was" {
+  without_gap = `{"base":{"start_ms":10000,"twelfths":0},"dodges":[],"burns":[]}`
+  expect encode(Plan.new()) == json.pretty(without_gap) + "\n"
+  expect encode(Plan { ..Plan.new(), gap_ms: 1_500 }).contains(`"gap_ms": 1500`)
 }
 
 test "a name stays inside the folder, and is listed as it was typed" {
@@ -79,6 +85,8 @@ test "a file that's damaged or out of range is refused" {
       encode(portrait).replace("12500", "0"),
       encode(portrait).replace("-4", "120"),
       encode(portrait).replace("6", "-6"),
+      encode(Plan { ..portrait, gap_ms: 777 }).replace("777", "10001"),
+      encode(Plan { ..portrait, gap_ms: 777 }).replace("777", "-1"),
     ),
   )
   expect load("plans", "bad") fails json.Error { .. }

@@ -3,7 +3,7 @@ import io
 import unicode
 import extra/tui { Event, Key }
 import ./editor { Editor, NewArea }
-import ./plan { BaseMs, Plan, max_base_ms, min_base_ms }
+import ./plan { BaseMs, GapMs, Plan, max_base_ms, max_gap_ms, min_base_ms }
 import ./run { Run }
 import ./seconds
 import ./shelf
@@ -14,9 +14,10 @@ const fog_reminder = "Test this screen for fogging before you trust it: leave a 
   + " paper beside it for five minutes, and develop the scrap."
 
 const base_range = "A base is from {min_base_ms / 1000} to {max_base_ms / 1000} seconds"
+const gap_range = "A gap is from 0 to {max_gap_ms / 1000} seconds"
 
 // What a line that's being typed is for.
-pub type Field = base_seconds | new_area(NewArea) | area_name | plan_name
+pub type Field = base_seconds | gap_seconds | new_area(NewArea) | area_name | plan_name
 
 pub data Entry { field: Field, text: Text = "" }
 
@@ -366,6 +367,7 @@ fn App.press_planning(edit self, key: Key, folder: Path) {
     :right | :char('+' | '=') => @adjust(is_longer: true)
     :char('f') => @editor.next_increment()
     :char('t') => @mode = :typing(Entry { field: :base_seconds })
+    :char('g') => @mode = :typing(Entry { field: :gap_seconds })
     :char('d') => @ask_for_name(@editor.area_of_one_step(:dodge))
     :char('b') => @ask_for_name(@editor.area_of_one_step(:burn))
     :char('n') => if @editor.selected_area() is some(area) {
@@ -525,6 +527,10 @@ fn App.submit(edit self, entry: Entry, folder: Path) {
     :base_seconds => {
       ms = seconds.parse(text).map(typed => BaseMs.of(typed)) else none
       @editor.set_base(ms else return @notice.add("{base_range}, such as 12.5."))
+    }
+    :gap_seconds => {
+      ms = seconds.parse(text).map(typed => GapMs.of(typed)) else none
+      @editor.set_gap(ms else return @notice.add("{gap_range}, such as 1.5."))
     }
     :new_area(area) => @editor.add(area, if text.is_empty() { @spare_name() } else { text })
     :area_name => if not text.is_empty() { @editor.rename(text) }

@@ -1,5 +1,5 @@
 // A plan that's being edited, and the row of it that's selected.
-import ./plan { Area, Base, BaseMs, Plan, Strength }
+import ./plan { Area, Base, BaseMs, GapMs, Plan, Strength }
 import ./stops { Increment }
 
 // The base is the first row. The dodges follow it, and then the burns.
@@ -61,6 +61,8 @@ pub fn Editor.set_base(edit self, ms: BaseMs) {
 }
 
 pub fn Editor.replace_base(edit self, base: Base) { @plan.base = base }
+
+pub fn Editor.set_gap(edit self, ms: GapMs) { @plan.gap_ms = ms }
 
 // Makes the selected row's time longer or shorter by one increment.
 pub fn Editor.adjust(edit self, is_longer: Bool) {

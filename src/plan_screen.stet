@@ -15,14 +15,21 @@ pub fn draw(edit frame: Frame, editor: Editor, title: Str) {
   increment = "  steps of {stops.fraction_text(editor.increment.twelfths)} stop "
   heading = paint.fitted(" {title}", max(columns - increment.size, 0)) + increment
 
-  // On a short screen, the steps come before the headings.
-  top = if frame.rows >= 6 { 3 } else { 0 }
+  // On a short screen, the selected step comes first, then the gap, and the headings come last.
+  has_headings = frame.rows >= 6
+  has_gap = editor.plan.gap_ms > 0 and frame.rows >= 2
+  top = if has_headings { 3 } else if has_gap { 1 } else { 0 }
   count = editor.row_count()
   height = frame.rows - top
-  if top > 0 {
+  if has_headings {
     place = if count > height { "row {editor.selected + 1} of {count}" } else { "" }
     paint.text(edit frame, 0, 0, heading, :text)
     paint.text(edit frame, 0, 2, line(place, "", "stops", "seconds", columns), :faint)
+  }
+
+  if has_gap {
+    gap = " Gap {seconds.text(editor.plan.gap_ms)} s between dodges"
+    paint.text(edit frame, 0, if has_headings { 1 } else { 0 }, gap, :text)
   }
 
   first = paint.first_visible(count, editor.selected, height)

@@ -29,6 +29,7 @@ const planning_keys = [
   "b add burn",
   "n rename",
   "x remove",
+  "g gap",
   "e test strip",
   "r read strip",
   "s save",
@@ -172,6 +173,7 @@ fn question_text(question: Question, app: App) -> Text {
 fn entry_line(entry: Entry, columns: Size) -> Text {
   label = match entry.field {
     :base_seconds => "Base time in seconds"
+    :gap_seconds => "Gap between dodges in seconds"
     :new_area(area) => "Area to {area.kind.name}"
     :area_name => "New name"
     :plan_name => "Save as"

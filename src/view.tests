@@ -778,6 +778,72 @@ test "an abandoned strip changes nothing, and no strip is saved with the plan" {
   expect again.app.editor.plan == bench.app.editor.plan
 }
 
+// A base of 16 seconds, with dodges of one stop and a third, and a gap of 2 seconds.
+const face_and_hand = "t16\rdface\r++dhand\rg2\r"
+
+test "the plan shows its gap unless that's 0, and its times stay as they were" {
+  expect screen_after("").contains("g gap")
+  var bench = Bench {}
+  screen = bench.press(face_and_hand)
+  expect screen.contains("Gap 2.0 s between dodges")
+  expect screen.contains("Base 0 16.0\nDodge face -1 8.0\nDodge hand -1/3 3.3")
+  expect bench.press("G0\r") == screen.replace("Gap 2.0 s between dodges", "")
+}
+
+test "a gap is typed as a base is, from 0 to 10 seconds" {
+  var bench = Bench {}
+  expect bench.app.editor.plan.gap_ms == 0
+  for (typed, ms) in [("0.5", 500), ("10", 10_000), (" 1.234 ", 1_234), ("0", 0)] {
+    expect bench.press("g{typed}").contains("Gap between dodges in seconds: ")
+    expect bench.press("\r").contains("space run") and bench.app.editor.plan.gap_ms == ms
+  }
+}
+
+test "any other gap is refused with a message, and Esc leaves it as it was" {
+  var bench = Bench {}
+  plan = bench.press(each("+", "g3\r"))
+  refused = bench.press("g{each("10.001", "-1", "two", "", "1.2345", "9".repeat(30))}\r")
+  expect refused.contains("A gap is from 0 to 10 seconds") and refused.contains("esc cancel")
+  expect bench.press(escape) == plan and bench.press("g7{escape}") == plan
+}
+
+test "the gap stays in sight on a long plan or a short screen, and so does the selected row" {
+  var bench = Bench {}
+  _ = bench.press("g1.5\r{"b\r".repeat(40)}")
+  for rows in 2..=24 {
+    bench.session.resize((80, rows))
+    screen = bench.press("")
+    expect screen.contains("Gap 1.5 s") and screen.contains("Burn area 40 +")
+  }
+}
+
+test "a strip leaves the gap alone, and so does making a patch the base" {
+  expect screen_after("{face_and_hand}e ") == screen_after("t16\re ")
+  var bench = after_a_strip()
+  screen = bench.press("{escape}g2\rr{down}\r")
+  expect screen.contains("Base from 16.0 s +1/3 20.2") and screen.contains("Gap 2.0 s")
+}
+
+test "the gap is saved with the plan, and changing it is an unsaved edit" {
+  _ = screen_after("{face_and_hand}sabbey\rqy")
+  io.save(
+    "plans/older.json",
+    `{"base":{"start_ms":20000,"twelfths":0},"dodges":[{"name":"face","twelfths":12}],"burns":[]}`,
+  )
+
+  var bench = Bench {}
+  expect bench.press("o\r").contains("Gap 2.0 s")
+  expect bench.press("g3\r").starts_with("abbey (not saved)")
+  expect bench.press("c").contains("Drop the changes?")
+  cleared = bench.press("y")
+  expect cleared.starts_with("New plan steps") and not cleared.contains("Gap")
+
+  expect bench.press("g4\ro{down}\r").contains("Drop the changes?")
+  older = bench.press("y")
+  expect older.contains("Base 0 20.0\nDodge face -1 10.0") and not older.contains("Gap")
+  expect bench.press("c") == cleared
+}
+
 const every_key = [
   "s",
   "o",
@@ -803,6 +869,7 @@ const every_key = [
   "m",
   "r",
   "a",
+  "g",
   "7",
   "空",
 ]
@@ -889,6 +956,7 @@ test "a small screen never shows a number that a large one doesn't" {
   // A large screen draws the countdown in segments, and doesn't count the rows.
   (keys, time, others) = each(
     ("t875\rdface\r++bsky\r", 0s, "1 2 3"),
+    ("t875\rg10\r", 0s, ""),
     ("t875\rdface\r++  ", 4s, "874.0"),
     ("t875\r  ", 4s, "874.0"),
     ("t875\r  ", 1s, "2"),

@@ -28,7 +28,7 @@
 - A dodge of n stops shades its area for base × (1 − 2^−n), and a burn adds base × (2^n − 1). Each
   is measured from the base alone, even if two burns cover the same area.
 - Dodges and gaps that take exactly the whole base fit. If they don't fit, it says so at once, and
-  the plan doesn't run. Space then suggests a shorter gap, or a longer base, only if that could help.
+  the plan doesn't run. Space then suggests a shorter gap, if they'd fit with none.
 - A gap is from 0 to 10 seconds, and doesn't follow the base. It comes between each dodge and the
   next, with the lamp on, and nowhere else. A pause in it keeps its place.
 - In a gap, the screen says MOVE TO and the next area's name, and can't be mistaken for a dodge.

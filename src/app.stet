@@ -405,7 +405,14 @@ fn App.begin_run(edit self) {
   proved require @question is none
 
   run = Run(@editor.plan) catch _ {
-    return @notice.add("Not started. Weaken or remove a dodge: a longer base won't help.")
+    fits_without_gaps = Plan { ..@editor.plan, gap_ms: 0 }.overrun_ms() is none
+    return @notice.add(
+      if fits_without_gaps {
+        "Not started. Shorten the gap, or weaken or remove a dodge."
+      } else {
+        "Not started. Weaken or remove a dodge: a longer base won't help."
+      }
+    )
   }
 
   @mode = :running(run)

@@ -104,13 +104,20 @@ pub fn burn_ms(base: BaseMs, strength: Strength) -> Size {
   scaled(base, strength) - base
 }
 
-// Returns how far the dodges, one after another, would run past the end of the base exposure, or
-// none if they fit.
+// Returns how long all of the gaps take. There's one between each dodge and the next.
+pub fn Plan.gaps_ms(self) -> Int {
+  claim result == if @dodges.is_empty() { 0 } else { (@dodges.size - 1) * @gap_ms }
+
+  max(@dodges.size - 1, 0) * @gap_ms
+}
+
+// Returns how far the dodges, one after another with their gaps, would run past the end of the base
+// exposure, or none if they fit.
 pub fn Plan.overrun_ms(self) -> Int? {
   claim (result is none)
-    == (@dodges.sum(dodge => dodge_ms(@base.ms(), dodge.twelfths)) <= @base.ms())
+    == (@dodges.sum(dodge => dodge_ms(@base.ms(), dodge.twelfths)) + @gaps_ms() <= @base.ms())
 
   base = @base.ms()
-  needed = @dodges.sum(dodge => dodge_ms(base, dodge.twelfths))
+  needed = @dodges.sum(dodge => dodge_ms(base, dodge.twelfths)) + @gaps_ms()
   if needed > base { needed - base } else { none }
 }

@@ -45,3 +45,19 @@ test "the overrun is the time that's missing" {
   expect dodging(10_000, []).overrun_ms() is none
   expect dodging(10_000, [12, 24]).overrun_ms() == 2_500
 }
+
+fn with_gap(gap_ms: GapMs, strengths: [Strength]) -> Plan {
+  Plan { ..dodging(10_000, strengths), gap_ms }
+}
+
+test "the gaps between the dodges have to fit too, to the millisecond" {
+  // A dodge of a third of a stop takes 2,063 ms.
+  expect with_gap(2_937, [12, 4]).overrun_ms() is none
+  expect with_gap(2_938, [12, 4]).overrun_ms() == 1
+  expect with_gap(1, [12, 12]).overrun_ms() == 1
+  expect with_gap(2_000, [4, 4, 4]).overrun_ms() == 189
+}
+
+test "there's no gap before the first dodge or after the last" {
+  expect with_gap(10_000, []).overrun_ms() is none and with_gap(10_000, [120]).overrun_ms() is none
+}

@@ -75,10 +75,13 @@ fn line(kind: Str, name: Str, stops_text: Str, seconds_text: Str, columns: Size)
 // Returns the warning for a plan whose dodges don't fit.
 pub fn warning(plan: Plan) -> Text? {
   claim (result is none)
-    == (plan.dodges.sum(dodge => dodge_ms(plan.base.ms(), dodge.twelfths)) <= plan.base.ms())
+    == (plan.dodges.sum(dodge => dodge_ms(plan.base.ms(), dodge.twelfths)) + plan.gaps_ms()
+      <= plan.base.ms())
 
   overrun = try plan.overrun_ms()
 
   // This rounds up, since "0.0 s too long" would make no sense.
-  "THE DODGES DON'T FIT: they take {seconds.text(overrun.round_up(100))} s longer than the base."
+  excess = seconds.text(overrun.round_up(100))
+  they = if plan.gaps_ms() > 0 { "with their gaps, they" } else { "they" }
+  "THE DODGES DON'T FIT: {they} take {excess} s longer than the base."
 }

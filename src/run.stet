@@ -36,8 +36,8 @@ pub type Run {
   pub readonly given_ms: Size = 0,
   pub readonly phase: Phase = :ready,
 }
-  // No print is ever started with dodges that don't fit.
-  claim if @job is :print(plan) { dodging_ms(plan, plan.dodges.size) <= plan.base.ms() }
+  // No print is ever started with dodges that don't fit, along with their gaps.
+  claim if @job is :print(plan) { last_end_ms(plan) <= plan.base.ms() }
 
   // The paper never gets more than was planned.
   claim if @exposure < @job.exposure_count() {
@@ -96,7 +96,7 @@ pub fn Job.exposure_ms(self, exposure: Size) -> Size {
 }
 
 pub fn Run.new(plan: Plan) -> Run {
-  claim fails == (dodging_ms(plan, plan.dodges.size) > plan.base.ms())
+  claim fails == (last_end_ms(plan) > plan.base.ms())
   claim if succeeds {
     result.job == :print(plan) and result.exposure == 0 and result.given_ms == 0
   }
@@ -293,6 +293,15 @@ pub data Shading { index: Size, left_ms: Size }
 // How long the first `count` dodges take, one after another.
 spec fn dodging_ms(plan: Plan, count: Int) -> Int {
   plan.dodges[..count].sum(dodge => dodge_ms(plan.base.ms(), dodge.twelfths))
+}
+
+// When a dodge ends, from the start of the base. Each one before it has a gap after it.
+spec fn dodge_end_ms(plan: Plan, index: Int) -> Int {
+  dodging_ms(plan, index + 1) + index * plan.gap_ms
+}
+
+spec fn last_end_ms(plan: Plan) -> Int {
+  if plan.dodges.is_empty() { 0 } else { dodge_end_ms(plan, plan.dodges.size - 1) }
 }
 
 // Returns the dodge that's due. They begin with the base exposure, and follow in the plan's order.

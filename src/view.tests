@@ -817,6 +817,24 @@ test "the gap stays in sight on a long plan or a short screen, and so does the s
   }
 }
 
+test "gaps that push a dodge past the base are warned of at once, and keep a run from starting" {
+  var bench = Bench {}
+  expect not bench.press("{face_and_hand}g4.699\r").contains("DON'T FIT")
+  expect bench.press("g4.7\r")
+    .contains("THE DODGES DON'T FIT: with their gaps, they take 0.1 s longer than the base.")
+  refused = bench.press(" ")
+  expect refused.contains("Not started. Shorten the gap") and not refused.contains("won't help")
+
+  // The gap doesn't grow with the base, so a longer one does make room.
+  expect not bench.press("t17\r").contains("DON'T FIT")
+  expect bench.press(" ").contains("Exposure 1 of 1, 17.0 s: base")
+}
+
+test "a shorter gap isn't suggested for dodges that wouldn't fit with none" {
+  expect screen_after("d\r++d\r+++{each("", "g1\r")} ")
+    .contains("Not started. Weaken or remove a dodge: a longer base won't help.")
+}
+
 test "a strip leaves the gap alone, and so does making a patch the base" {
   expect screen_after("{face_and_hand}e ") == screen_after("t16\re ")
   var bench = after_a_strip()
@@ -900,7 +918,19 @@ test "any keys in a strip's setup, run or reading draw only in dim red" (
 }
 
 // Each of these brings up a message, a question or a line to type, or answers one.
-const prompting_keys = ["d\r+++d\r+++", " ", "t0\r", "sabbey\r", "c", "o\r", "b", "\x03", escape]
+const prompting_keys = [
+  "d\r+++d\r+++",
+  " ",
+  "t0\r",
+  "g11\r",
+  "g2\r",
+  "sabbey\r",
+  "c",
+  "o\r",
+  "b",
+  "\x03",
+  escape,
+]
 
 type Presses = List<u8> where it.size <= 100
 

@@ -39,10 +39,11 @@ fn Font.text_width(self, text: Str) -> Int {
   text.char_list().sum(char => @width_of(char) + @gap()) - @gap()
 }
 
-// A block is drawn solid.
+// A block is drawn solid, and > as a solid arrowhead.
 fn Font.has_dot(self, char: Char, x: Int, y: Int) -> Bool {
   if y >= @height { return false }
   if char == '█' { return true }
+  if char == '>' { return x <= min(y, @height - 1 - y) }
   if char == '.' { return y >= @height - @stroke }
 
   middle = (@height - @stroke) / 2

@@ -12,6 +12,8 @@ test "the smallest digits" {
   ]
 }
 
+test "an arrowhead points to the right" { expect drawn(">", 5, 3) == [" █▄", " ██▀", " ▀"] }
+
 test "digits grow to fill the height or the width" {
   expect drawn("8.8", 200, 40).count(line => not line.is_blank()) == 40
   expect 72 <= (drawn("888.8", 80, 40).map(line => line.char_count()).max() else 0) <= 80

@@ -1,5 +1,5 @@
-// A run: what to do with the lamp, the countdown, and the dodge that's due or the patches to
-// cover.
+// A run: what to do with the lamp, the countdown, and the dodge or the gap that's due or the
+// patches to cover.
 import extra/tui { Frame }
 import ./digits
 import ./paint
@@ -11,7 +11,8 @@ import ./strip { Strip }
 
 const heading_rows = 3
 
-// The task is what the printer's hands have to do: a dodge, or covering a strip's patches.
+// The task is what the printer's hands have to do: a dodge, moving to the next, or covering a
+// strip's patches.
 const task_rows = 6
 
 // With fewer rows than this, the task gets one line and no digits of its own.
@@ -122,13 +123,30 @@ fn draw_dodge(edit frame: Frame, top: Int, run: Run, dodges: [Area], is_roomy: B
   row = if is_roomy { top + 1 } else { top }
   due = run.shading() else return paint.centered(edit frame, row, "No more dodging", :text)
 
-  ink: Ink = if run.phase is :exposing(_) { :marked } else { :text }
   left = seconds.text(due.left_ms)
+  if due.is_gap {
+    return draw_gap(edit frame, row, dodges[due.index].name, left, is_roomy)
+  }
+
+  ink: Ink = if run.phase is :exposing(_) { :marked } else { :text }
   next = if dodges.get(due.index + 1) is some(dodge) { ", then {dodge.name}" } else { "" }
   paint.centered(edit frame, row, " DODGE {left} s: {dodges[due.index].name}{next} ", ink)
   if is_roomy {
     digits.draw(edit frame, row + 1, task_rows - 2, left, left, :text)
   }
+}
+
+// So that a gap can't pass for a dodge, its line is never marked, and its digits are faint and
+// between arrows. A long name gives way to the seconds.
+fn draw_gap(edit frame: Frame, row: Int, name: Str, left: Str, is_roomy: Bool) {
+  (verb, time) = ("MOVE TO ", ": {left} s")
+  room = max(frame.columns - verb.size - time.size, 0)
+  shown = paint.fitted(name, min(paint.width(name), room))
+  paint.centered(edit frame, row, "{verb}{shown}{time}", :text)
+  if not is_roomy { return }
+
+  picture = "> {left} >"
+  digits.draw(edit frame, row + 1, task_rows - 2, picture, picture, :faint)
 }
 
 // Says what to cover, above a picture of the strip in which a card hides those patches' numbers.

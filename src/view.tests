@@ -862,6 +862,122 @@ test "the gap is saved with the plan, and changing it is an unsaved edit" {
   expect bench.press("c") == cleared
 }
 
+// Returns the line that says what to do with the dodging tool, and "" if there's none.
+fn tool_line(screen: Str) -> Text {
+  starts = ["DODGE ", "MOVE TO ", "No more dodging"]
+  found = screen.lines().filter(line => starts.any(start => line.starts_with(start)))
+  found.join("\n")
+}
+
+// Returns the screen after just this time. A stray key brings it up to date between two ticks.
+fn Bench.exactly(edit self, time: Duration) -> Text {
+  @session.advance(time)
+  @press("z")
+}
+
+// Lets time pass until the exposure has had this much light, and returns the tool's line.
+fn Bench.tool_at(edit self, ms: Int) -> Text {
+  :running(run) = @app.mode else panic("it isn't running")
+  lead_in = if run.phase is :lead_in(left_ms) { left_ms } else { 0 }
+  rest = ms - run.given_ms
+  _ = @exactly(Duration.from_ms(lead_in))
+  screen = @exactly(Duration.from_ms(rest))
+  expect screen.contains("LAMP ON")
+  tool_line(screen)
+}
+
+test "a gap comes between two dodges, with the lamp on, and the next dodge begins by itself" {
+  var bench = Bench {}
+  _ = bench.press("{face_and_hand}  ")
+  for (ms, line) in [
+    (0, "DODGE 8.0 s: face, then hand"),
+    (7_999, "DODGE 0.0 s: face, then hand"),
+    (8_000, "MOVE TO hand: 2.0 s"),
+    (9_500, "MOVE TO hand: 0.5 s"),
+    (9_999, "MOVE TO hand: 0.0 s"),
+    (10_000, "DODGE 3.3 s: hand"),
+    (13_300, "DODGE 0.0 s: hand"),
+    (13_301, "No more dodging"),
+    (15_999, "No more dodging"),
+  ] {
+    expect bench.tool_at(ms) == line
+  }
+
+  expect bench.exactly(1ms).contains("The print is finished\nLAMP OFF")
+}
+
+test "a pause in a gap keeps its place" {
+  var bench = Bench {}
+  _ = bench.press("{face_and_hand}  ")
+  _ = bench.tool_at(9_000)
+  expect bench.press(each("p", escape)).contains("LAMP OFF: paused with 7.0 s to go")
+  expect tool_line(bench.wait(1h)) == "MOVE TO hand: 1.0 s"
+  _ = bench.press(" ")
+  lead_in = bench.wait(2_980ms)
+  expect lead_in.contains("Switch the lamp on in") and tool_line(lead_in) == "MOVE TO hand: 1.0 s"
+  expect bench.tool_at(9_000) == "MOVE TO hand: 1.0 s"
+  expect bench.tool_at(10_000) == "DODGE 3.3 s: hand"
+  expect bench.tool_at(13_300) == "DODGE 0.0 s: hand" and bench.tool_at(13_301) == "No more dodging"
+}
+
+test "the gap stays the same when the base changes" {
+  (keys, dodge_ms, starts) =
+    each(("", 4_126, [0, 5_626, 11_252]), ("{up.repeat(3)}+++", 8_252, [0, 9_752, 19_504]))
+  var bench = Bench {}
+  expect bench.press("t20\rda\rdb\rdc\rg1.5\r{keys}").contains("Gap 1.5 s")
+  _ = bench.press("  ")
+  for index, start in starts {
+    if index > 0 { expect bench.tool_at(start - 1).starts_with("MOVE TO") }
+    expect bench.tool_at(start)
+      .starts_with("DODGE {seconds.text(dodge_ms)} s: {"abc"[index..=index]}")
+    expect bench.tool_at(start + dodge_ms - 1).starts_with("DODGE 0.0 s")
+    expect bench.tool_at(start + dodge_ms)
+      == ["MOVE TO b: 1.5 s", "MOVE TO c: 1.5 s", "No more dodging"][index]
+  }
+}
+
+test "a lone dodge and the burns have no gaps" {
+  var bench = Bench {}
+  _ = bench.press("dface\r++bsky\r++broad\r++g3\r ")
+  for exposure in 1..=3 {
+    waiting = bench.wait(1h)
+    expect waiting.contains("{exposure} of 3, 10.0 s") and waiting.contains("when you're ready")
+    _ = bench.press(" ")
+    for ms in [0, 2_999, 4_999, 5_000, 7_999, 9_999] {
+      line = bench.tool_at(ms)
+      if exposure > 1 {
+        expect line == ""
+      } else {
+        expect line.starts_with(if ms < 5_000 { "DODGE" } else { "No more dodging" })
+      }
+    }
+
+    expect bench.exactly(1ms).contains("LAMP OFF")
+  }
+}
+
+fn Bench.marked_text(edit self) -> Text {
+  marked = @render().runs().flat_map(row => row.filter(run => run.style == Ink.marked.style()))
+  marked.map(run => run.text.trim()).join("\n")
+}
+
+test "on a screen of any height, a dodge is marked and a gap isn't" {
+  var bench = Bench { session: ui.Session.new((40, each(3..=24))) }
+  _ = bench.press("{face_and_hand}  ")
+  _ = bench.wait(10s)
+  expect bench.marked_text() == "LAMP ON\nDODGE 1.0 s: face, then hand"
+  expect tool_line(bench.wait(2s)) == "MOVE TO hand: 1.0 s" and bench.marked_text() == "LAMP ON"
+}
+
+test "a narrow screen shows a gap's seconds before the name, and the base's countdown goes on" {
+  // These are too few columns for segments, so the digits are plain text.
+  var bench = Bench { session: ui.Session.new((18, 24)) }
+  _ = bench.press("t160\rdface\r++dleft hand\rg10\r  ")
+  screen = bench.wait(84s)
+  expect screen.contains("\n79.0\n") and screen.contains("\nMOVE TO le…: 9.0 s\n")
+  expect screen.contains("\n> 9.0 >\n")
+}
+
 const every_key = [
   "s",
   "o",
@@ -988,6 +1104,7 @@ test "a small screen never shows a number that a large one doesn't" {
     ("t875\rdface\r++bsky\r", 0s, "1 2 3"),
     ("t875\rg10\r", 0s, ""),
     ("t875\rdface\r++  ", 4s, "874.0"),
+    ("t875\rdface\r++dhand\rg10\r  ", 440_500ms, "437.5"),
     ("t875\r  ", 4s, "874.0"),
     ("t875\r  ", 1s, "2"),
     ("sroll 4567\ro", 0s, ""),

@@ -244,7 +244,18 @@ pub fn App.handle(edit self, event: Event, folder: Path) {
       or old @question is some(:drop_changes(_)) and event is :key(:char('y' | 'Y'), _)
   }
 
-  // Space goes from the plan to a run exactly when the dodges fit.
+  // The gap only changes when one is typed, or with the whole plan, so it never follows the base.
+  claim if @editor.plan.gap_ms != old @editor.plan.gap_ms {
+    old @mode is :typing(Entry { field: :gap_seconds, .. }) and event is :key(:enter, _)
+      or Editor.replace_plan called
+  }
+
+  // Typing a gap changes nothing else in the plan.
+  claim if old @mode is :typing(Entry { field: :gap_seconds, .. }) and old @question is none {
+    @editor.plan == Plan { ..old @editor.plan, gap_ms: @editor.plan.gap_ms }
+  }
+
+  // Space goes from the plan to a run exactly when the dodges fit, with their gaps.
   claim if old @mode is :planning and old @question is none and event is :key(:char(' '), :plain) {
     (@mode is :running(_)) == (@editor.plan.overrun_ms() is none)
   }

@@ -1,6 +1,6 @@
 // Making one print from a plan, or one test strip. There's no clock here, so the caller says how
 // much time has passed.
-import ./plan { Plan, burn_ms, dodge_ms }
+import ./plan { GapMs, Plan, burn_ms, dodge_ms }
 import ./strip { Strip }
 
 pub const lead_in_ms = 3_000
@@ -93,6 +93,15 @@ pub fn Job.exposure_ms(self, exposure: Size) -> Size {
     :print(plan) => planned_ms(plan, exposure)
     :strip(strip) => strip.exposure_ms(exposure)
   }
+}
+
+// A gap adds no exposure, and changes the time of none.
+pub proof fn gap_changes_no_exposure(plan: Plan, gap_ms: GapMs, exposure: Size) {
+  require exposure <= plan.burns.size
+
+  spec (job, gapped) = (Job.print(plan), Job.print(Plan { ..plan, gap_ms }))
+  claim gapped.exposure_count() == job.exposure_count()
+  claim gapped.exposure_ms(exposure) == job.exposure_ms(exposure)
 }
 
 pub fn Run.new(plan: Plan) -> Run {
@@ -327,6 +336,25 @@ pub fn Run.shading(self) -> Shading? {
       }
   }
 
+  // Whatever the gap, each area is shaded for the whole of its own time, and that's over before the
+  // lamp goes off.
+  claim if @job is :print(plan) and @exposure == 0 {
+    every index, dodge in plan.dodges {
+      start = dodge_start_ms(plan, index)
+      end = start + dodge_ms(plan.base.ms(), dodge.twelfths)
+      end <= plan.base.ms()
+        and (result is some(due) and due.index == index and not due.is_gap)
+          == (start <= @given_ms < end)
+    }
+  }
+
+  // With a gap of 0, each dodge begins the moment that the one before it ends.
+  claim if @job is :print(plan) and plan.gap_ms == 0 and result is some(due) {
+    not due.is_gap
+      and dodging_ms(plan, due.index) <= @given_ms
+      and due.left_ms == dodging_ms(plan, due.index + 1) - @given_ms
+  }
+
   // The lamp never goes off in the middle of a dodge or a gap.
   claim if result is some(due) { due.left_ms <= @left_ms() }
 
@@ -334,6 +362,9 @@ pub fn Run.shading(self) -> Shading? {
   if @exposure > 0 { return none }
   var end_ms = 0
   for index, dodge in plan.dodges {
+    invariant end_ms == if index == 0 { 0 } else { dodge_end_ms(plan, index - 1) }
+    invariant end_ms <= @given_ms
+
     if index > 0 { end_ms += plan.gap_ms }
     if @given_ms < end_ms {
       return Shading { index, left_ms: end_ms - @given_ms, is_gap: true }

@@ -4,6 +4,7 @@ import system { FakeDisk }
 import extra/tui { Key }
 import ./backlog { Backlog }
 import ./emulator { is_dim }
+import ./plan { GapMs }
 
 with Fs, Disk, FileInfo, FileControl = FakeDisk.new()
 
@@ -1193,4 +1194,69 @@ test "a printer who follows the screen gives each patch its listed time, however
   }
 
   expect light == [2_000, 4_000, 8_000]
+}
+
+type Twelfths = Int where 1 <= it <= 6
+type FewDodges = List<Twelfths> where 1 <= it.size <= 4
+
+// A plain model of a base of 20 seconds: each dodge or gap in turn, as (is_gap, area, ms).
+fn spans(dodges: [Twelfths], gap_ms: Int) -> List<(Bool, Int, Int)> {
+  var all = List<(Bool, Int, Int)>()
+  for index, twelfths in dodges {
+    shaded_ms = 20_000.0 * (1.0 - F64(2).pow(-F64(twelfths) / 12.0))
+    if index > 0 { all.push((true, index + 1, gap_ms)) }
+    all.push((false, index + 1, shaded_ms.round().to_int() else panic("it's small")))
+  }
+
+  all
+}
+
+// Returns how the tool's line begins, by that model, once the paper has had this much light.
+fn expected_line(spans: [(Bool, Int, Int)], lit_ms: Int) -> Text {
+  var passed = lit_ms
+  for (is_gap, area, ms) in spans {
+    if passed < ms {
+      time = seconds.text(ms - passed)
+      return if is_gap { "MOVE TO area {area}: {time} s" } else { "DODGE {time} s: area {area}" }
+    }
+
+    passed -= ms
+  }
+
+  "No more dodging"
+}
+
+test "however it's paused or stalls, dodges and gaps follow the light, and are drawn dim" (
+  dodges: FewDodges,
+  gap_ms: GapMs,
+  steps: Steps,
+) {
+  set_time_limit(120s)
+  planned = spans(dodges, gap_ms)
+  var bench = Bench { session: ui.Session.new((60, 18)) }
+  _ = bench.press("t20\r{twelfth_steps}g{gap_ms / 1000}.{(gap_ms % 1000).zero_pad(3)}\r")
+  for twelfths in dodges { _ = bench.press("d\r{"+".repeat(twelfths - 1)}") }
+  var screen = bench.press("  "), was_told = false, lit_ms = 0, at = 0
+  expect screen.contains("Not started") == (planned.sum(span => span.2) > 20_000)
+  if screen.contains("Not started") { return }
+
+  while lit_ms < 20_000 {
+    expect not screen.contains("finished")
+    expect tool_line(screen).starts_with(expected_line(planned, lit_ms))
+    expect bench.render().runs().all(row => row.all(run => is_dim(run.style)))
+
+    step: Step = steps.get(at) else if at % 2 == 0 { :space } else { :stall(1_700) }
+    was_told = screen.contains("LAMP ON") and (was_told or step is not :freeze(_))
+    if was_told and step is :stall(ms) | :freeze(ms) { lit_ms += ms }
+    screen = match step {
+      :space => bench.press(" ")
+      :pause => bench.press("p")
+      :stall(ms) => bench.stall(Duration.from_ms(ms))
+      :freeze(ms) => bench.freeze(Duration.from_ms(ms))
+    }
+
+    at += 1
+  }
+
+  expect screen.contains("The print is finished")
 }

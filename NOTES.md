@@ -7,7 +7,7 @@
 ## Rules that must always hold
 1. Nothing bright ever appears, not even an error message.
 2. A one-stop burn adds as much time again as the base, and a one-stop dodge shades its area for
-   half the base. Every time follows the base when it changes.
+   half the base. Every time but the gap follows the base when it changes.
 3. If my dodges can't fit one after another inside the base, with the gaps between them, I'm told
    before I start.
 4. Each exposure counts down for just the time that was planned, and none starts until I press
@@ -29,11 +29,12 @@
   is measured from the base alone, even if two burns cover the same area.
 - Dodges and gaps that take exactly the whole base fit. If they don't fit, it says so at once, and
   the plan doesn't run. Space then suggests a shorter gap, if they'd fit with none.
-- A gap is from 0 to 10 seconds, and doesn't follow the base. It comes between each dodge and the
-  next, with the lamp on, and nowhere else. A pause in it keeps its place.
-- In a gap, the screen says MOVE TO and the next area's name, and can't be mistaken for a dodge.
-- The plan shows any gap but 0, even with fewer than two dodges, and even if it rounds to 0.0.
-- The gap is saved with the plan. A gap of 0 is left out of the file, and a file with none has 0.
+- A gap that's refused stays on its line to be corrected, as a base does.
+- The plan shows any gap but 0, even with fewer than two dodges, and even if it rounds to 0.0. Only
+  the selected step gets its room before it.
+- On a narrow screen, the name after MOVE TO gives way to the gap's seconds. On a short one, a gap
+  has just that line, as a dodge does.
+- A gap of 0 is left out of the plan's file.
 - A base is from 1 to 9,999 seconds, and within 10 stops of the time that was typed. A dodge or a
   burn is from 1/12 to 10 stops. A key that would go outside those is refused, with a message.
 - A new plan has a base of 10 seconds. `d` and `b` add an area that's one step size strong. A new

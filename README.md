@@ -23,6 +23,7 @@ full-screen terminal with 256 colors, and turn off notifications, the screen sav
 | `t` | Type the base time in seconds |
 | `d`, `b` | Add a dodge or a burn |
 | `n`, `x` | Rename or remove it |
+| `g` | Type the gap between dodges in seconds, from 0 to 10 |
 | `e`, `r` | Set up a test strip, or read the last one |
 | `s`, `o`, `c` | Save the plan, open another, or clear it |
 | Space | Go to the run |
@@ -42,6 +43,19 @@ the lead-in again.
 
 For example, type `t16` Enter, `dface` Enter `++`, and `bsky` Enter `++`. That's a base of 16
 seconds, with the face shaded for 8 of them, and 16 more for the sky.
+
+## A gap between dodges
+To get time to move the tool, press `g` and type a gap. It comes between each dodge and the next,
+with none before the first or after the last, and none in burns or test strips. The lamp stays on,
+and the base's countdown carries on.
+
+A dodge is a line in black on red. In a gap, that gives way to a plain MOVE TO with the next area's
+name, over a faint countdown between two arrows. The next dodge then begins by itself.
+
+The gap stays the same when the base changes, and is saved with the plan. It's 0 in a new plan, and
+in one that was saved before there were gaps. **The gaps have to fit inside the base along with the
+dodges,** or you get the warning and the plan doesn't run. So two one-stop dodges leave no room for
+one.
 
 ## Test strips
 A strip is centered on the base, with its patches one step size apart. Patch 1 is the shortest.
@@ -97,14 +111,20 @@ cursor for an instant before the blackout. Nothing checks how a real screen show
   light again. A one-stop dodge takes half of the base, rounded down to a millisecond.
 - For any stops, an area's light is the base's times the factor for those stops, to the nearest
   millisecond.
-- There's a warning, and a run is refused, exactly when the dodges add up to more than the base.
+- There's a warning, and a run is refused, exactly when the dodges and the gaps between them add up
+  to more than the base.
+- Typing a gap changes nothing else in the plan. The gap only changes when one is typed, or when the
+  plan is cleared or another is opened.
 
 The factors for other stops are tested, all 241 of them, against floating-point powers of two.
-Editing a plan, and drawing its times and its warning, are only tested.
+Reading the gap that's typed, the rest of editing a plan, and drawing its times, its gap and its
+warning, are only tested.
 
 **The countdown**
 - A print uses the plan that was being edited. The base comes first, and then each burn, for its
   own time. The dodges are due one after another, each for its own time, and none outlasts the base.
+- The plan's gap is due between each dodge and the next, and nowhere else. It changes the time of no
+  exposure or dodge. With a gap of 0, each dodge begins the moment that the one before it ends.
 - Space starts the exposure that's waiting, after a whole lead-in. No other key does, and nor does
   time alone.
 - No time counts as light before LAMP ON is ordered, or while the terminal is known to be holding
@@ -121,8 +141,8 @@ Editing a plan, and drawing its times and its warning, are only tested.
 
 It's only tested that the clock is read every 20 ms, that keys are read correctly, that a terminal
 which holds up a frame is noticed, and that the words, digits and questions reach the screen, even a
-small one. The time that it takes to draw LAMP ON does count as light, and the program can't tell if
-a terminal takes that frame but shows it late.
+small one. So is how a gap looks. The time that it takes to draw LAMP ON does count as light, and the
+program can't tell if a terminal takes that frame but shows it late.
 
 **Test strips**
 - All that's said above of brightness, Space, pausing, LAMP ON and OFF holds for a strip too.
@@ -148,10 +168,10 @@ shows the right times, the warning and the patches to cover, and the area that `
   after `y`.
 - No file of more than 10,000,000 bytes is written, and a plan is read with just that limit.
 
-Putting the files in their folder, listing and opening them, refusing a huge one without reading it,
-saving the largest plan, and saving during a crash, on a full disk or from two copies are only
-tested. A disk that ignores case takes "Sky" and "sky" for one plan, and then you're asked before
-it's replaced.
+Putting the files in their folder, listing and opening them, opening one from before there were gaps,
+refusing a huge one without reading it, saving the largest plan, and saving during a crash, on a full
+disk or from two copies are only tested. A disk that ignores case takes "Sky" and "sky" for one plan,
+and then you're asked before it's replaced.
 
 ## What's checked as it runs
 A saved plan's ranges are checked whenever it's opened.

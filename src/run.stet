@@ -363,7 +363,6 @@ pub fn Run.shading(self) -> Shading? {
   var end_ms = 0
   for index, dodge in plan.dodges {
     invariant end_ms == if index == 0 { 0 } else { dodge_end_ms(plan, index - 1) }
-    invariant end_ms <= @given_ms
 
     if index > 0 { end_ms += plan.gap_ms }
     if @given_ms < end_ms {

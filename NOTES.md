@@ -2,7 +2,8 @@
 
 ## Open questions
 - Should a plan run if its dodges only fit without their gaps? The ticket for gaps doesn't say. The
-  lamp would go off before the last dodge was over, so by rule 3 it gets the warning and doesn't run.
+  lamp would go off before the last dodge was over, so by rule 3 it gets the warning and doesn't
+  run.
 
 ## Rules that must always hold
 1. Nothing bright ever appears, not even an error message.

@@ -141,8 +141,8 @@ warning, are only tested.
 
 It's only tested that the clock is read every 20 ms, that keys are read correctly, that a terminal
 which holds up a frame is noticed, and that the words, digits and questions reach the screen, even a
-small one. So is how a gap looks. The time that it takes to draw LAMP ON does count as light, and the
-program can't tell if a terminal takes that frame but shows it late.
+small one. So is how a gap looks. The time that it takes to draw LAMP ON does count as light, and
+the program can't tell if a terminal takes that frame but shows it late.
 
 **Test strips**
 - All that's said above of brightness, Space, pausing, LAMP ON and OFF holds for a strip too.
@@ -168,10 +168,10 @@ shows the right times, the warning and the patches to cover, and the area that `
   after `y`.
 - No file of more than 10,000,000 bytes is written, and a plan is read with just that limit.
 
-Putting the files in their folder, listing and opening them, opening one from before there were gaps,
-refusing a huge one without reading it, saving the largest plan, and saving during a crash, on a full
-disk or from two copies are only tested. A disk that ignores case takes "Sky" and "sky" for one plan,
-and then you're asked before it's replaced.
+Putting the files in their folder, listing and opening them, opening one from before there were
+gaps, refusing a huge one without reading it, saving the largest plan, and saving during a crash, on
+a full disk or from two copies are only tested. A disk that ignores case takes "Sky" and "sky" for
+one plan, and then you're asked before it's replaced.
 
 ## What's checked as it runs
 A saved plan's ranges are checked whenever it's opened.

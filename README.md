@@ -92,9 +92,8 @@ you quit or finish another, and isn't saved with the plan.
 The proofs are about calls that finish, so they don't rule out a crash.
 
 **Nothing bright**
-- Whatever the screen's filter is given, it lets out only black and two dim reds, and no cursor,
-  bell or emoji. Every frame that reaches the terminal is that dim. src/darkness.stet says just what
-  counts as dim.
+- Every frame goes through a filter that lets out only black and two dim reds, and no cursor, bell
+  or emoji. src/darkness.stet says just what counts as dim.
 - The help and errors that the program prints on a terminal are dim too. It sends a blackout before
   the screen opens, leaves another for the runtime to send at a crash, and only gives the colors
   back after a quit.
@@ -125,37 +124,43 @@ warning, are only tested.
   own time. The dodges are due one after another, each for its own time, and none outlasts the base.
 - The plan's gap is due between each dodge and the next, and nowhere else. It changes the time of no
   exposure or dodge. With a gap of 0, each dodge begins the moment that the one before it ends.
-- Space starts the exposure that's waiting, after a whole lead-in. No other key does, and nor does
-  time alone.
+- Space starts the exposure that's waiting, after a three-second lead-in. No other key does, and nor
+  does time alone.
 - No time counts as light before LAMP ON is ordered, or while the terminal is known to be holding
   that order up. If it would be half a second late or more, the lead-in is interrupted, and the
   exposure keeps its place.
 - From then, a countdown uses up just the time that the clock says has passed, and stops when its
   exposure is complete. `p` and Esc pause it and keep its place, and no other key disturbs it.
 - While a print waits, only Left and Right change its place. They ask first exactly when the
-  exposure has had part of its time, and then no key but `y` changes it. Once a print or a strip is
-  part of the way through, only `y`, in answer to a question, leaves it.
-- When an exposure ends or is paused with the lamp on, or a lead-in is interrupted, the digits are
-  given OFF to draw, and no key changes anything for half a second. The order for the lamp is LAMP
-  ON exactly while an exposure is under way.
+  exposure has had part of its time, and then no key but `y` changes it.
+- You can only leave a print or a strip part of the way through by answering `y`. That doesn't cover
+  a print that you've taken back to its start, or skipped to its end.
+- The order for the lamp is LAMP ON exactly while an exposure is under way. When one ends or is
+  paused, or a lead-in is interrupted, the order is OFF, and no key changes anything for half a
+  second.
 
 It's only tested that the clock is read every 20 ms, that keys are read correctly, that a terminal
-which holds up a frame is noticed, and that the words, digits and questions reach the screen, even a
-small one. So is how a gap looks. The time that it takes to draw LAMP ON does count as light, and
-the program can't tell if a terminal takes that frame but shows it late.
+which holds up a frame is noticed, and that the right words, digits and questions reach the screen,
+even a small one. So is how a gap looks.
+
+**These proofs follow the program's clock, and not what you see.** The time that it takes to draw
+LAMP ON counts as light, and the program can't tell if a terminal takes that frame but shows it
+late. A stall can hide most of a lead-in, or make a pause or OFF late, with no warning. Light after
+the planned end isn't counted. If the terminal is frozen as an exposure ends, the half second can
+run out unseen, and a key can then skip OFF altogether. That's a bug, which REVIEWS.md describes.
 
 **Test strips**
 - All that's said above of brightness, Space, pausing, LAMP ON and OFF holds for a strip too.
 - The patches are one step apart and centered on the base, and each is the base moved by its stops.
 - There's a warning, and Space is refused, exactly when a patch couldn't be a base or an exposure
   would be under 1 second. Otherwise Space goes to a run of the strip that was set up.
-- A patch is counted just the time that the lamp is on while it should be uncovered. In a finished
-  strip that's exactly its own time, by either method. No key goes back or skips.
+- In a finished strip, the countdowns for which a patch should be uncovered add up to exactly its
+  own time, by either method. No key goes back or skips.
 - A strip is remembered as soon as it's finished, and only gives way to another finished one. That's
   the one that `r` shows.
 - Enter makes the selected patch the base, with its typed time and its stops, and leaves the dodges
-  and burns alone. No other key changes the plan while a strip is set up, run or read. `a` leaves
-  the reading before it adds anything.
+  and burns alone. No other key changes the plan while a strip is set up, run or read. `a` only adds
+  its area once you're back at the plan.
 
 These are only tested: the keys that choose the count, the method and the patch, that the screen
 shows the right times, the warning and the patches to cover, and the area that `a` adds.
@@ -164,9 +169,12 @@ shows the right times, the warning and the patches to cover, and the area that `
 - Two names never get the same file name, and a plan's file name reads back as the plan's name.
 - What's written is the plan that's being edited, as text that reads back as that plan.
 - Nothing replaces a saved plan but `y`, and then only the one that the question named.
-- A plan that differs from the one last saved or opened is only cleared, or swapped for another,
+- A plan that the program counts as having unsaved changes is only cleared, or swapped for another,
   after `y`.
-- No file of more than 10,000,000 bytes is written, and a plan is read with just that limit.
+- Saving and opening have the same limit on a file's size, 10,000,000 bytes.
+
+It isn't proved that a plan has really been written whenever the program counts it as saved, or says
+"Saved".
 
 Putting the files in their folder, listing and opening them, opening one from before there were
 gaps, refusing a huge one without reading it, saving the largest plan, and saving during a crash, on

@@ -8,10 +8,12 @@ const short_wait = 20ms
 
 pub shared port Backlog = Frames { add, remove, note_delay, was_behind }
 
-default Backlog = Frames {}
+default Backlog = Frames.new()
 
 // How many frames the terminal has yet to take, and whether it has held one up.
 pub type Frames { count: Size = 0, was_delayed: Bool = false }
+
+pub fn Frames.new() -> Frames { Frames {} }
 
 pub fn Frames.add(edit self) { @count += 1 }
 

@@ -13,3 +13,14 @@ test "a freeze or a stop in the middle of an exposure doesn't move its end" {
   outcome = play(each(Script { ..script, freezes: [middle] }, Script { ..script, stops: [middle] }))
   expect outcome.orders() == [(:lead_in, 0), (:on, 3_000), (:off, 7_000)]
 }
+
+test "Ctrl-L on a frozen terminal doesn't stretch an exposure" {
+  outcome = play(Script {
+    setup: "t4\r  ",
+    end: 10_000,
+    freezes: [Span { from: 4_000, to: 6_000 }],
+    presses: [Press { at: 4_010, keys: "\x0c" }],
+  })
+
+  expect outcome.orders() == [(:lead_in, 0), (:on, 3_000), (:off, 7_000)]
+}

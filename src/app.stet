@@ -106,13 +106,13 @@ fn advanced(run: Run, ms: Size, was_behind: Bool) -> Run {
   later
 }
 
-// Brings a run up to the present. `elapsed` is from a clock that never goes back. A countdown
+// Brings a run up to the present. `now_ms` is from a clock that never goes back. A countdown
 // follows that clock and not the number of calls, so a slow terminal can't stretch it. `was_behind`
 // says that the terminal has held up a frame since the last tick.
-pub fn App.tick(edit self, elapsed: Duration, was_behind: Bool) {
+pub fn App.tick(edit self, now_ms: Int, was_behind: Bool) {
   // A run gets all of the time since the last tick, and gets it once.
   claim if old @mode is :running(run) {
-    @mode == :running(advanced(run, elapsed.ms() - old @clock_ms, was_behind))
+    @mode == :running(advanced(run, now_ms - old @clock_ms, was_behind))
   } else {
     @mode == old @mode
   }
@@ -127,16 +127,16 @@ pub fn App.tick(edit self, elapsed: Duration, was_behind: Bool) {
   claim @last_strip == old @last_strip
     or @mode is :running(run) and run.job is :strip(_) and run.is_finished()
 
-  claim @clock_ms == elapsed.ms()
+  claim @clock_ms == now_ms
   claim @editor == old @editor and @question == old @question and @has_quit == old @has_quit
 
   if edit @mode is :running(run) {
-    run.advance(elapsed.ms() - @clock_ms, was_behind)
+    run.advance(now_ms - @clock_ms, was_behind)
     if not run.is_counting() { @notice.clear() }  // So that nothing covers OFF.
     if run.job is :strip(strip) and run.is_finished() { @last_strip = strip }
   }
 
-  @clock_ms = elapsed.ms()
+  @clock_ms = now_ms
 }
 
 // Whether two runs are just as far through the same job.

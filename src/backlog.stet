@@ -6,23 +6,41 @@ import tasks
 // A frame that's written sooner than this wasn't held up.
 const short_wait = 20ms
 
-pub shared port Backlog = Frames { add, remove, note_delay, was_behind }
+pub shared port Backlog = Frames { add, remove, note_delay, was_behind, time_of }
 
 default Backlog = Frames.new()
 
 // How many frames the terminal has yet to take, and whether it has held one up.
-pub type Frames { count: Size = 0, was_delayed: Bool = false }
+pub type Frames {
+  count: Size = 0,
+  was_delayed: Bool = false,
+  turn: Duration? = none,  // The turn of the event loop that's under way, and when it began.
+  turn_ms: Int = 0,
+}
 
 pub fn Frames.new() -> Frames { Frames {} }
 
 pub fn Frames.add(edit self) { @count += 1 }
 
-pub fn Frames.remove(edit self) { @count -= 1 }
+pub fn Frames.remove(edit self) { (@count, @turn) = (@count - 1, none) }
 
 pub fn Frames.note_delay(edit self) { @was_delayed = true }
 
 // Returns whether a frame is waiting, or one has been held up since the last call.
 pub fn Frames.was_behind(edit self) -> Bool { replace(edit @was_delayed, false) or @count > 0 }
+
+pub fn clock_ms() -> Int { Clock.monotonic_micros() / 1000 }
+
+// Returns when a turn of the event loop began, so that keys which were read together count as
+// pressed together, however long they take to handle. `turn` is `ui.elapsed`, which tells one turn
+// from the next. It's no good as a clock, since it leaves out the time that Ctrl-L takes.
+pub fn Frames.time_of(edit self, turn: Duration, now_ms: Int) -> Int {
+  claim result == if old @turn == turn { old @turn_ms } else { now_ms }
+  claim @turn == turn and @turn_ms == result
+
+  if @turn != turn { (@turn, @turn_ms) = (turn, now_ms) }
+  @turn_ms
+}
 
 // Stands between the interface library and the real screen.
 pub data Watched {}

@@ -24,7 +24,10 @@ pub data Script {
 
 // Returns the presses of a key that's held down.
 pub fn held(keys: Str, span: Span, period: Size = 33) -> List<Press> {
-  List.filled_by((span.to - span.from) / period + 1, n => Press { at: span.from + n * period, keys })
+  List.filled_by((span.to - span.from) / period + 1, n => Press {
+    at: span.from + n * period,
+    keys,
+  })
 }
 
 // What a screen tells the printer to do with the lamp.
@@ -50,9 +53,13 @@ pub fn Outcome.orders(self) -> List<(Told, Int)> {
 
 fn now() -> Int { Device.since_start(Clock.monotonic()) }
 
-fn sleep_until(at: Int) -> Bool { at <= now() or tasks.sleep(Duration.from_ms(at - now())) is :woke }
+fn sleep_until(at: Int) -> Bool {
+  at <= now() or tasks.sleep(Duration.from_ms(at - now())) is :woke
+}
 
-fn block_until(at: Int) { if at > now() { sim.block_core(Duration.from_ms(at - now())) } }
+fn block_until(at: Int) {
+  if at > now() { sim.block_core(Duration.from_ms(at - now())) }
+}
 
 shared port Device = DeviceState { since_start, next_press, take_keys, show, all_spells }
 

@@ -59,7 +59,8 @@ data Line { text: Text, ink: Ink }
 
 pub fn show(edit app: App, folder: Path) {
   // The app is told the clock's time, and is brought up to it before it gets a key.
-  claim before App.tick(_, elapsed, _) { last ui.elapsed returned now and now == elapsed }
+  claim before App.tick(_, now_ms, _) { last Backlog.time_of returned time and time == now_ms }
+  claim before Backlog.time_of(_, now_ms) { last backlog.clock_ms returned time and time == now_ms }
   claim before App.handle(_, _, _) { App.tick.calls.size > App.handle.calls.size }
 
   // It's also told whether the terminal has been behind.
@@ -73,17 +74,19 @@ pub fn show(edit app: App, folder: Path) {
   // Every key but Ctrl-L is taken, since the library would show the shell at Ctrl-C or Ctrl-Z.
   ui.intercept_keys(event => {
     if event is :key(:char('l'), :ctrl) { return false }
-    app.tick(ui.elapsed(), Backlog.was_behind())
+    catch_up(edit app)
     app.handle(event, folder)
     if app.has_quit { ui.quit() }
     true
   })
 
-  if app.is_counting() and ui.every("countdown", tick) {
-    app.tick(ui.elapsed(), Backlog.was_behind())
-  }
+  if app.is_counting() and ui.every("countdown", tick) { catch_up(edit app) }
 
   ui.canvas((edit frame) => draw(edit frame, app))
+}
+
+fn catch_up(edit app: App) {
+  app.tick(Backlog.time_of(ui.elapsed(), backlog.clock_ms()), Backlog.was_behind())
 }
 
 fn draw(edit frame: Frame, app: App) {

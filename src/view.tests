@@ -14,10 +14,30 @@ const right = "\x1b[C"
 const left = "\x1b[D"
 const escape = "\x1b"
 
-type Bench { app: App = App.new(), session: ui.Session = ui.Session.new((80, 24)) }
+// Each Bench has a clock of its own, so that two can be compared.
+data Stopwatch { time: Duration = 0s }
+
+Stopwatch is Clock {
+  fn monotonic_micros(self) -> Int { @time.micros() }
+
+  forward now, monotonic
+}
+
+type Bench {
+  app: App = App.new(),
+  session: ui.Session = ui.Session.new((80, 24)),
+  clock: Stopwatch = Stopwatch {},
+}
 
 fn Bench.render(edit self) -> Frame {
-  @session.render((edit provider) => with ui.View = edit provider { show(edit @app, "plans") })
+  with Clock = @clock {
+    @session.render((edit provider) => with ui.View = edit provider { show(edit @app, "plans") })
+  }
+}
+
+fn Bench.advance(edit self, time: Duration) {
+  @session.advance(time)
+  @clock.time += time
 }
 
 // Types the keys, and returns the screen with single spaces between its words.
@@ -28,7 +48,7 @@ fn Bench.press(edit self, keys: Str) -> Text {
 
 // Lets time pass while the program can't run, and returns the screen that it then draws.
 fn Bench.stall(edit self, time: Duration) -> Text {
-  @session.advance(time)
+  @advance(time)
   @press("")
 }
 
@@ -243,7 +263,7 @@ test "after a late LAMP ON, the exposure and its dodge get their whole time" {
 test "LAMP ON isn't ordered half a second late, even if it's a key that wakes the program" {
   var bench = Bench {}
   _ = bench.press("  ")
-  bench.session.advance(3_500ms)
+  bench.advance(3_500ms)
   expect bench.press(each("", " ", "p", escape, right)).contains("the lead-in was interrupted")
 }
 
@@ -368,7 +388,7 @@ test "a pause that comes after the end, but before OFF is drawn, leaves OFF up" 
   var bench = Bench {}
   _ = bench.press("  ")
   expect bench.wait(12_990ms).contains("LAMP ON")
-  bench.session.advance(each(10ms, 2s))
+  bench.advance(each(10ms, 2s))
   expect bench.press(escape).contains("The print is finished\nLAMP OFF")
 }
 
@@ -872,7 +892,7 @@ fn tool_line(screen: Str) -> Text {
 
 // Returns the screen after just this time. A stray key brings it up to date between two ticks.
 fn Bench.exactly(edit self, time: Duration) -> Text {
-  @session.advance(time)
+  @advance(time)
   @press("z")
 }
 

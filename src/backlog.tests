@@ -24,3 +24,43 @@ test "Ctrl-L on a frozen terminal doesn't stretch an exposure" {
 
   expect outcome.orders() == [(:lead_in, 0), (:on, 3_000), (:off, 7_000)]
 }
+
+// Sets up patches of 2, 4 and 8 seconds.
+const short_strip = "t4\reffff\x1b[D\x1b[D"
+
+// The terminal freezes as the lead-in ends, and the program is stopped for a moment.
+fn stalled_lead_in(plan: Str, presses: [Press], end: Int) -> Script {
+  Script {
+    setup: "{plan}  ",
+    end,
+    presses,
+    freezes: [Span { from: 2_700, to: 6_000 }],
+    stops: [Span { from: 2_700, to: 3_200 }],
+  }
+}
+
+test "a freeze interrupts a lead-in, even with a stop or stray keys at its end" {
+  stopped = stalled_lead_in("t2\r", [], 6_900)
+  typed = Script { ..stopped, stops: [], presses: held("xx", Span { from: 2_990, to: 3_010 }, 1) }
+  script = each(stopped, Script { ..stopped, is_signaled: true }, typed)
+  expect play(script).screen().contains("LAMP OFF: the lead-in was interrupted, with 2.0 s to go")
+
+  presses = script.presses + [Press { at: 7_000, keys: " " }]
+  expect play(Script { ..script, presses, end: 13_000 }).orders().last_items(4)
+    == [(:off, 6_000), (:lead_in, 7_000), (:on, 10_000), (:off, 12_000)]
+}
+
+test "a dodge keeps its whole time after a freeze, a stop and a Space" {
+  presses = [Press { at: 3_000, keys: " " }, Press { at: 7_000, keys: " " }]
+  plan = "t8\rdface\r++"
+  expect play(stalled_lead_in(plan, presses[..1], 6_900))
+    .screen()
+    .contains("interrupted, with 8.0 s to go")
+  expect play(stalled_lead_in(plan, presses, 13_910)).screen().contains("DODGE 0.1 s: face")
+}
+
+test "a strip keeps its first exposure after a freeze, a stop and a Space" {
+  outcome = play(stalled_lead_in(short_strip, [Press { at: 3_000, keys: " " }], 6_900))
+  expect outcome.screen().contains("exposure 1 of 3")
+  expect outcome.screen().contains("interrupted, with 2.0 s to go")
+}

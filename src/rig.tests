@@ -19,6 +19,8 @@ pub data Script {
   presses: List<Press> = [],
   freezes: List<Span> = [],  // The terminal takes no output.
   stops: List<Span> = [],    // The program doesn't get to run.
+  is_signaled: Bool = false,  // Each stop ends in SIGCONT, which opens the screen again.
+  reads_late: Bool = false,  // After a stop, the timer is noticed a turn before the keys are.
   size: (Dimension, Dimension) = (70, 5),
 }
 
@@ -124,13 +126,16 @@ FakeScreen is ScreenIo {
   }
 
   fn read(self, _max_bytes: Size) -> ScreenIo.read {
-    if not sleep_until(Device.next_press() else @script.end) { return :canceled }
+    due = Device.next_press() else @script.end
+    if not sleep_until(due) and (due > now() or @script.reads_late) { return :canceled }
     if Device.next_press() is none { :closed } else { :bytes(Device.take_keys(now())) }
   }
 
   fn wait_for_resize(self) -> ScreenIo.wait_for_resize {
-    _ = tasks.sleep(forever)
-    :canceled
+    stop = @script.stops.filter(span => @script.is_signaled and span.to > now()).min_by(span => span.to)
+    if not sleep_until(stop?.to else Int.max_value()) { return :canceled }
+    block_until(@thaw())
+    :resized
   }
 
   fn size(self) -> (Int, Int) { @script.size }

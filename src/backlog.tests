@@ -64,3 +64,59 @@ test "a strip keeps its first exposure after a freeze, a stop and a Space" {
   expect outcome.screen().contains("exposure 1 of 3")
   expect outcome.screen().contains("interrupted, with 2.0 s to go")
 }
+
+table Key | keys: Str {
+  space   | " "
+  stray   | "xx"
+  pause   | "p"
+  left    | "\x1b[D"
+  right   | "\x1b[C"
+  escape  | "\x1b"
+  quit    | "q"
+  redraw  | "\x0c"
+}
+
+type Tenths = Int where 0 <= it <= 30
+type Mishap = freeze | stop | freeze_and_stop | press(Key) | hold(Key)
+
+// A mishap begins this long after the one before it does, so they often overlap.
+data Event { mishap: Mishap, after: Tenths, length: Tenths }
+type Events = List<Event> where it.size <= 8
+
+data Trouble { events: Events, is_strip: Bool, is_signaled: Bool, reads_late: Bool }
+
+// Either job begins with two exposures of 2 seconds, and the trouble begins late in its lead-in.
+fn Trouble.script(self) -> Script {
+  var script = Script {
+    setup: if @is_strip { "{short_strip}  " } else { "t2\rdface\r++bsky\r++  " },
+    end: 6_000,
+    is_signaled: @is_signaled,
+    reads_late: @reads_late,
+  }
+
+  var at = 2_710
+  for event in @events {
+    at += 100 * event.after
+    span = Span { from: at, to: at + 100 * event.length }
+    script.end = max(script.end, span.to + 3_000)
+    if event.mishap is :freeze | :freeze_and_stop { script.freezes.push(span) }
+    match event.mishap {
+      :freeze => {}
+      :stop => script.stops.push(span)
+      :freeze_and_stop => script.stops.push(Span { from: at, to: (at + span.to) / 2 })
+      :press(key) => script.presses.push(Press { at, keys: key.keys })
+      :hold(key) => script.presses += held(key.keys, span)
+    }
+  }
+
+  script
+}
+
+test "whatever goes wrong, light is only counted for time that the terminal showed LAMP ON" (
+  trouble: Trouble,
+) {
+  set_time_limit(120s)
+  for spell in play(trouble.script()).spells {
+    expect spell.light_ms <= if spell.told is :on { spell.to - spell.from } else { 0 }
+  }
+}

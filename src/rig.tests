@@ -41,8 +41,9 @@ fn told_by(screen: Str) -> Told {
   if screen.lower_ascii().contains("lamp on in") { :lead_in } else { :nothing }
 }
 
-// A time for which the terminal showed one order, and its last screen in that time.
-pub data Spell { told: Told, from: Int, to: Int, screen: Text }
+// A time for which the terminal showed one order, and its last screen in that time. `light_ms`
+// is how much the program counted as given to the paper meanwhile.
+pub data Spell { told: Told, from: Int, to: Int, screen: Text, light_ms: Int = 0 }
 
 pub data Outcome { spells: List<Spell>, app: App }
 
@@ -63,7 +64,7 @@ fn block_until(at: Int) {
   if at > now() { sim.block_core(Duration.from_ms(at - now())) }
 }
 
-shared port Device = DeviceState { since_start, next_press, take_keys, show, all_spells }
+shared port Device = DeviceState { since_start, next_press, take_keys, show, count, all_spells }
 
 type DeviceState { start: MonotonicTime, unread: List<Press>, pane: Pane, spells: List<Spell> = [] }
 
@@ -94,6 +95,10 @@ fn DeviceState.show(edit self, output: Str, at: Int) {
   }
 
   @spells.push(Spell { told, from: at, to: at, screen })
+}
+
+fn DeviceState.count(edit self, light_ms: Int) {
+  if light_ms != 0 { @spells[@spells.size - 1].light_ms += light_ms }
 }
 
 fn DeviceState.all_spells(self) -> List<Spell> { @spells }
@@ -146,6 +151,14 @@ FakeScreen is ScreenIo {
   fn suspend(self) -> ScreenIo.suspend { :unavailable }
 }
 
+fn show_and_count(edit app: App) {
+  before = copy app.mode
+  view.show(edit app, "plans")
+  if before is :running(was) and was.is_counting() and app.mode is :running(run) {
+    Device.count(was.left_ms() - if run.exposure == was.exposure { run.left_ms() } else { 0 })
+  }
+}
+
 pub fn play(script: Script) -> Outcome {
   device = DeviceState {
     start: Clock.monotonic(),
@@ -160,7 +173,7 @@ pub fn play(script: Script) -> Outcome {
         options = ui.Options { uses_mouse: false, uses_alt: false }
         _ = tasks.cancel_when(
           () => ui.run(edit app, options, (edit draft, edit provider) => {
-            with ui.View = edit provider { view.show(edit draft, "plans") }
+            with ui.View = edit provider { show_and_count(edit draft) }
           }),
           () => {
             for stop in script.stops.sorted_by(span => span.from) {

@@ -15,7 +15,8 @@
    Space.
 5. A saved plan comes back as I saved it, and is never replaced unless I say so. Two names never
    share one.
-6. No time is counted as given to the paper before I've been told LAMP ON.
+6. No time is counted as given to the paper before the terminal has taken LAMP ON, however freezes,
+   stops and keys fall together.
 7. A paused exposure's place is only lost if I answer `y`.
 8. Any plan that the program saves, it can open again.
 9. In a finished test strip, each patch has been counted exactly its listed time, to the
@@ -41,8 +42,8 @@
 - A new plan has a base of 10 seconds. `d` and `b` add an area that's one step size strong. A new
   area is called "area 1" and so on if it isn't given a name.
 - Times are kept to the millisecond, and shown to the nearest tenth of a second.
-- An exposure and its dodges get their whole time from when LAMP ON is ordered. A stall after that
-  follows the clock, since the lamp is on.
+- An exposure and its dodges get their whole time from when the terminal takes LAMP ON. A stall
+  after that follows the clock, since the lamp is on.
 - If a stall would make LAMP ON half a second late or more, it isn't ordered. The screen shows OFF,
   says that the lead-in was interrupted, and waits for Space. The exposure keeps its place.
 - A terminal that stops taking output before it has taken LAMP ON counts as such a stall. If that

@@ -4,7 +4,7 @@ import unicode
 import extra/tui { Event, Key }
 import ./editor { Editor, NewArea }
 import ./plan { BaseMs, GapMs, Plan, max_base_ms, max_gap_ms, min_base_ms }
-import ./run { Run }
+import ./run { Display, Order, Run }
 import ./seconds
 import ./shelf
 import ./stops { max_stops }
@@ -99,28 +99,37 @@ pub fn App.is_counting(self) -> Bool {
   @mode is :running(run) and run.is_counting()
 }
 
+pub fn App.order(self) -> Order? {
+  if @mode is :running(run) { run.order() } else { none }
+}
+
 // Returns the run as it would be after some time. A claim can't call `advance`, since that edits.
-fn advanced(run: Run, ms: Size, was_behind: Bool) -> Run {
+fn advanced(run: Run, ms: Size, display: Display) -> Run {
   var later = run
-  later.advance(ms, was_behind)
+  later.advance(ms, display)
   later
 }
 
 // Brings a run up to the present. `now_ms` is from a clock that never goes back. A countdown
-// follows that clock and not the number of calls, so a slow terminal can't stretch it. `was_behind`
-// says that the terminal has held up a frame since the last tick.
-pub fn App.tick(edit self, now_ms: Int, was_behind: Bool) {
+// follows that clock and not the number of calls, so a slow terminal can't stretch it.
+pub fn App.tick(edit self, now_ms: Int, display: Display) {
   // A run gets all of the time since the last tick, and gets it once.
   claim if old @mode is :running(run) {
-    @mode == :running(advanced(run, now_ms - old @clock_ms, was_behind))
+    @mode == :running(advanced(run, now_ms - old @clock_ms, display))
   } else {
     @mode == old @mode
   }
 
-  // No time counts as light unless the order was LAMP ON before it passed, and the terminal has
-  // taken that order.
-  claim if old @mode is :running(was) and not was.is_lit(was_behind) {
-    @mode is :running(run) and is_same_place(was, run)
+  // An exposure only begins to count once the terminal has taken LAMP ON, and then it's given no
+  // more than the time since.
+  claim if old @mode is :running(was) and was.phase is not :exposing(:delivered) {
+    @mode is :running(run)
+      and if was.phase is :exposing(_) and display.order is some(:on) {
+        was.left_ms() - (if run.exposure == was.exposure { run.left_ms() } else { 0 })
+          <= display.age_ms
+      } else {
+        is_same_place(was, run) and run.phase is not :exposing(:delivered)
+      }
   }
 
   // The strip that's remembered only gives way to another that's finished.
@@ -131,7 +140,7 @@ pub fn App.tick(edit self, now_ms: Int, was_behind: Bool) {
   claim @editor == old @editor and @question == old @question and @has_quit == old @has_quit
 
   if edit @mode is :running(run) {
-    run.advance(now_ms - @clock_ms, was_behind)
+    run.advance(now_ms - @clock_ms, display)
     if not run.is_counting() { @notice.clear() }  // So that nothing covers OFF.
     if run.job is :strip(strip) and run.is_finished() { @last_strip = strip }
   }

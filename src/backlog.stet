@@ -1,33 +1,43 @@
-// Keeps track of whether the terminal is behind. The view isn't told when a frame has to wait to be
-// written, so having drawn LAMP ON doesn't mean that the printer has been told.
+// Keeps track of which order for the lamp the terminal has taken, and when. The view isn't told
+// when a frame is written, or whether it ever is, so having drawn an order doesn't mean that the
+// printer has been told.
 import screen_io { ScreenIo }
-import tasks
+import ./run { Display, Order }
 
-// A frame that's written sooner than this wasn't held up.
-const short_wait = 20ms
-
-pub shared port Backlog = Frames { add, remove, note_delay, was_behind, time_of }
+pub shared port Backlog = Frames { note_drawn, begin_write, end_write, display, time_of }
 
 default Backlog = Frames.new()
 
-// How many frames the terminal has yet to take, and whether it has held one up.
 pub type Frames {
-  count: Size = 0,
-  was_delayed: Bool = false,
+  drawn: Order? = none,    // The order in the last frame that the view drew.
+  sent: Order? = none,     // The order in the last one that was sent to the terminal.
+  taken_ms: Int? = none,   // When the terminal took that order, if it has.
   turn: Duration? = none,  // The turn of the event loop that's under way, and when it began.
   turn_ms: Int = 0,
 }
 
 pub fn Frames.new() -> Frames { Frames {} }
 
-pub fn Frames.add(edit self) { @count += 1 }
+pub fn Frames.note_drawn(edit self, order: Order?) {
+  // Drawing an order doesn't give it.
+  claim @sent == old @sent and @taken_ms == old @taken_ms
 
-pub fn Frames.remove(edit self) { (@count, @turn) = (@count - 1, none) }
+  @drawn = order
+}
 
-pub fn Frames.note_delay(edit self) { @was_delayed = true }
+pub fn Frames.begin_write(edit self) {
+  if @drawn != @sent { (@sent, @taken_ms) = (@drawn, none) }
+}
 
-// Returns whether a frame is waiting, or one has been held up since the last call.
-pub fn Frames.was_behind(edit self) -> Bool { replace(edit @was_delayed, false) or @count > 0 }
+pub fn Frames.end_write(edit self, now_ms: Int) {
+  if @taken_ms is none { @taken_ms = now_ms }
+  @turn = none
+}
+
+pub fn Frames.display(self, now_ms: Int) -> Display {
+  taken_ms = @taken_ms else return Display {}
+  Display { order: @sent, age_ms: now_ms - taken_ms }
+}
 
 pub fn clock_ms() -> Int { Clock.monotonic_micros() / 1000 }
 
@@ -47,18 +57,13 @@ pub data Watched {}
 
 pub Watched is ScreenIo {
   fn draw(self, text: Str) -> ScreenIo.draw {
-    Backlog.add()
+    // A frame only counts as taken once all of it has been written.
+    claim before Backlog.end_write(_) { ScreenIo.draw returned :done }
+    claim before clock_ms() { ScreenIo.draw returned :done }
 
-    // Reading the clock afterward would also count a stall that came just after the write, when the
-    // lamp is on. The second task only wakes if the write has to wait.
-    outcome = tasks.cancel_when(
-      () => ScreenIo.draw(text),
-      () => {
-        while tasks.sleep(short_wait) is :woke { Backlog.note_delay() }
-      },
-    )
-
-    Backlog.remove()
+    Backlog.begin_write()
+    outcome = ScreenIo.draw(text)
+    if outcome is :done { Backlog.end_write(clock_ms()) }
     outcome
   }
 

@@ -17,10 +17,10 @@ pub data Script {
   setup: Text,
   end: Int,
   presses: List<Press> = [],
-  freezes: List<Span> = [],  // The terminal takes no output.
-  stops: List<Span> = [],    // The program doesn't get to run.
+  freezes: List<Span> = [],   // The terminal takes no output.
+  stops: List<Span> = [],     // The program doesn't get to run.
   is_signaled: Bool = false,  // Each stop ends in SIGCONT, which opens the screen again.
-  reads_late: Bool = false,  // After a stop, the timer is noticed a turn before the keys are.
+  reads_late: Bool = false,   // After a stop, the timer is noticed a turn before the keys are.
   size: (Dimension, Dimension) = (70, 5),
 }
 
@@ -137,7 +137,8 @@ FakeScreen is ScreenIo {
   }
 
   fn wait_for_resize(self) -> ScreenIo.wait_for_resize {
-    stop = @script.stops.filter(span => @script.is_signaled and span.to > now()).min_by(span => span.to)
+    stop =
+      @script.stops.filter(span => @script.is_signaled and span.to > now()).min_by(span => span.to)
     if not sleep_until(stop?.to else Int.max_value()) { return :canceled }
     block_until(@thaw())
     :resized

@@ -12,8 +12,15 @@ pub const settle_ms = 500
 // LAMP ON isn't ordered this late or later, since the printer is no longer ready for it.
 const too_late_ms = 500
 
+// What a screen can tell the printer to do with the lamp.
+pub type Order = lead_in | on | off
+
+// The order that the terminal has taken, and how long ago it took it. There's none while the
+// terminal is holding up a different one.
+pub data Display { order: Order? = none, age_ms: Size = 0 }
+
 // LAMP ON has been drawn, this long after it was due, or is known to have reached the terminal.
-pub type Order = drawn(late_ms: Size) | delivered
+pub type Delivery = drawn(late_ms: Size) | delivered
 
 // Why a countdown stopped. It's interrupted if a stall made it too late to order LAMP ON.
 pub type Cause = completed | paused | interrupted
@@ -21,7 +28,7 @@ pub type Cause = completed | paused | interrupted
 pub type Phase =
   | ready                           // Waiting, and the lamp hasn't just been on.
   | lead_in(left_ms: Size)          // The lamp is about to go on.
-  | exposing(Order)                 // The lamp should be on.
+  | exposing(Delivery)              // The lamp should be on.
   | stopped(settling: Size, Cause)  // Waiting, with OFF on the screen.
 
 // A print's exposure 0 is the base, with its dodges, and the burns follow. A strip has an exposure
@@ -137,6 +144,16 @@ pub fn Run.is_counting(self) -> Bool {
   @phase is :lead_in(_) | :exposing(_)
 }
 
+// Returns the order that the run's screen gives.
+pub fn Run.order(self) -> Order? {
+  match @phase {
+    :lead_in(_) => :lead_in
+    :exposing(_) => :on
+    :ready if @given_ms == 0 and not @is_finished() => none
+    :ready | :stopped(_, _) => :off
+  }
+}
+
 pub fn Run.is_settling(self) -> Bool { @phase is :stopped(settling, _) and settling > 0 }
 
 // Returns whether the lamp is off, and the printer has had time to see that it should be.
@@ -190,9 +207,18 @@ pub fn Run.pause(edit self) {
   }
 }
 
-// Whether the printer could see LAMP ON during a step of `advance`.
-pub spec fn Run.is_lit(self, was_behind: Bool) -> Bool {
-  @phase is :exposing(order) and (order is :delivered or not was_behind)
+// How much of a step of `advance` came after the terminal took LAMP ON, if it has.
+spec fn Run.lit_ms(self, ms: Int, display: Display) -> Int {
+  if @phase is :exposing(:delivered) { ms } else { min(display.age_ms, ms) }
+}
+
+// Whether the terminal has taken LAMP ON by the end of that step, and less than half a second late.
+spec fn Run.is_lit(self, ms: Int, display: Display) -> Bool {
+  match @phase {
+    :exposing(:delivered) => true
+    :exposing(:drawn(late)) => display.order is some(:on) and late + ms - @lit_ms(ms, display) < 500
+    else => false
+  }
 }
 
 // Returns the phase for a LAMP ON that's this late.
@@ -207,11 +233,12 @@ fn ordered(late_ms: Size) -> Phase {
 }
 
 // Lets some time pass. The printer sees nothing of it until afterward, so a step that ends a
-// lead-in gives the paper no light, however long it is. `was_behind` says that the terminal spent
-// this step holding up what was drawn before it.
-pub fn Run.advance(edit self, ms: Size, was_behind: Bool = false) {
+// lead-in gives the paper no light, however long it is. `display` is as of the step's end.
+pub fn Run.advance(edit self, ms: Size, display: Display) {
+  spec is_lit = old @is_lit(ms, display)
+  spec lit_ms = old @lit_ms(ms, display)
   claim @job == old @job
-  claim if not old @is_lit(was_behind) { @exposure == old @exposure and @given_ms == old @given_ms }
+  claim if not is_lit { @exposure == old @exposure and @given_ms == old @given_ms }
 
   // Time alone never starts an exposure.
   claim if not old @is_counting() { not @is_counting() }
@@ -221,17 +248,17 @@ pub fn Run.advance(edit self, ms: Size, was_behind: Bool = false) {
     @phase == if ms < left { :lead_in(left - ms) } else { ordered(ms - left) }
   }
 
-  claim if was_behind and old @phase is :exposing(:drawn(late)) { @phase == ordered(late + ms) }
+  claim if old @phase is :exposing(:drawn(late)) and not is_lit { @phase == ordered(late + ms) }
 
   // An exposure is used up, a millisecond for each that passes.
-  claim if old @is_lit(was_behind) and ms < old @left_ms() {
+  claim if is_lit and lit_ms < old @left_ms() {
     @exposure == old @exposure
-      and @given_ms == old @given_ms + ms
+      and @given_ms == old @given_ms + lit_ms
       and @phase is :exposing(:delivered)
   }
 
   // Then it stops, and waits at the beginning of the next exposure.
-  claim if old @is_lit(was_behind) and ms >= old @left_ms() {
+  claim if is_lit and lit_ms >= old @left_ms() {
     @exposure == old @exposure + 1 and @given_ms == 0 and @phase == :stopped(settle_ms, :completed)
   }
 
@@ -239,8 +266,8 @@ pub fn Run.advance(edit self, ms: Size, was_behind: Bool = false) {
   // up with exactly its listed time.
   claim if @job is :strip(strip) {
     every index, patch in strip.patches {
-      is_exposed = old @is_lit(was_behind) and strip.exposes(old @exposure, index)
-      gained = if is_exposed { min(ms, old @left_ms()) } else { 0 }
+      is_exposed = is_lit and strip.exposes(old @exposure, index)
+      gained = if is_exposed { min(lit_ms, old @left_ms()) } else { 0 }
       @light_ms(strip, index) == (old self).light_ms(strip, index) + gained
         and (not @is_finished() or @light_ms(strip, index) == patch.ms())
     }
@@ -251,15 +278,25 @@ pub fn Run.advance(edit self, ms: Size, was_behind: Bool = false) {
     @phase == :stopped(max(settling - ms, 0), cause)
   }
 
+  (is_shown, shown_ms) = (display.order == @order(), min(display.age_ms, ms))
   match @phase {
     :ready => {}
     :stopped(settling, cause) => @phase = :stopped(max(settling - ms, 0), cause)
     :lead_in(left) if ms < left => @phase = :lead_in(left - ms)
     :lead_in(left) => @phase = ordered(ms - left)
-    :exposing(:drawn(late)) if was_behind => @phase = ordered(late + ms)
-    :exposing(_) if ms < @left_ms() => (@given_ms, @phase) = (@given_ms + ms, :exposing(:delivered))
-    :exposing(_) =>
-      (@exposure, @given_ms, @phase) = (@exposure + 1, 0, :stopped(settle_ms, :completed))
+    :exposing(:delivered) => @expose(ms)
+    :exposing(:drawn(late)) if is_shown and late + ms - shown_ms < too_late_ms => @expose(shown_ms)
+    :exposing(:drawn(late)) => @phase = ordered(late + ms)
+  }
+}
+
+fn Run.expose(edit self, ms: Size) {
+  proved require @phase is :exposing(_)
+
+  if ms < @left_ms() {
+    (@given_ms, @phase) = (@given_ms + ms, :exposing(:delivered))
+  } else {
+    (@exposure, @given_ms, @phase) = (@exposure + 1, 0, :stopped(settle_ms, :completed))
   }
 }
 

@@ -9,6 +9,9 @@ fn plan_of(base: BaseMs, dodges: [Strength], burns: [Strength]) -> Plan {
   }
 }
 
+// Lets time pass on a terminal that takes each order at once.
+fn Run.pass(edit self, ms: Size) { @advance(ms, Display { order: @order(), age_ms: ms }) }
+
 test "dodges that don't fit are refused" {
   expect Run.new(plan_of(8_000, [12, 12, 12], [])) fails DodgesDontFit {}
 }
@@ -16,26 +19,26 @@ test "dodges that don't fit are refused" {
 test "the dodges follow one another inside the base, and then it waits for the burn" {
   var run = Run.new(plan_of(16_000, [12, 6], [12]))
   run.start()
-  run.advance(2_999)
+  run.pass(2_999)
   expect run.phase == :lead_in(1)
-  run.advance(1)
+  run.pass(1)
   expect run.phase is :exposing(_) and run.shading() == Shading { index: 0, left_ms: 8_000 }
-  run.advance(8_000)
+  run.pass(8_000)
   expect run.shading() == Shading { index: 1, left_ms: 4_686 }
-  run.advance(4_686)
+  run.pass(4_686)
   expect run.shading() is none and run.left_ms() == 3_314
-  run.advance(3_600_000)
+  run.pass(3_600_000)
   expect not run.is_counting() and run.exposure == 1 and run.left_ms() == 16_000
 }
 
 test "Space can't hide the end of an exposure" {
   var run = Run.new(plan_of(1_000, [], [12]))
   run.start()
-  run.advance(3_000)
-  run.advance(1_000)
+  run.pass(3_000)
+  run.pass(1_000)
   run.start()
   expect not run.is_counting()
-  run.advance(500)
+  run.pass(500)
   run.start()
   expect run.phase == :lead_in(3_000)
 }
@@ -44,15 +47,15 @@ test "going back restarts a paused exposure, and then goes to the one before" {
   var run = Run.new(plan_of(8_000, [], [12, 24]))
   run.skip()
   run.start()
-  run.advance(3_000)
-  run.advance(1_000)
+  run.pass(3_000)
+  run.pass(1_000)
   run.skip()
   run.go_back()
   expect run.exposure == 1 and run.left_ms() == 7_000
   run.pause()
   run.go_back()
   expect run.exposure == 1 and run.left_ms() == 7_000
-  run.advance(500)
+  run.pass(500)
   run.go_back()
   expect run.exposure == 1 and run.left_ms() == 8_000
   run.go_back()
@@ -72,7 +75,7 @@ test "however it's paused, the lamp is on for just the planned times" (presses: 
     }
 
     if run.phase is :exposing(_) { lit[run.exposure] += 100 }
-    run.advance(100)
+    run.pass(100)
     step += 1
   }
 
@@ -99,7 +102,7 @@ test "whatever is tried, each patch of a strip gets just its time" (
           for patch in run.exposure..=last { light[patch] += 1 }
         }
 
-        run.advance(1)
+        run.pass(1)
       }
     }
 

@@ -63,9 +63,9 @@ pub fn show(edit app: App, folder: Path) {
   claim before Backlog.time_of(_, now_ms) { last backlog.clock_ms returned time and time == now_ms }
   claim before App.handle(_, _, _) { App.tick.calls.size > App.handle.calls.size }
 
-  // It's also told whether the terminal has been behind.
-  claim before App.tick(_, _, was_behind) {
-    last Backlog.was_behind returned answer and answer == was_behind
+  // It's also told what the terminal had taken by then.
+  claim before App.tick(_, now_ms, display) {
+    last Backlog.display(now_ms) returned answer and answer == display
   }
 
   // Quitting uncovers the shell, so only the printer's answer may do it.
@@ -82,11 +82,13 @@ pub fn show(edit app: App, folder: Path) {
 
   if app.is_counting() and ui.every("countdown", tick) { catch_up(edit app) }
 
+  Backlog.note_drawn(app.order())
   ui.canvas((edit frame) => draw(edit frame, app))
 }
 
 fn catch_up(edit app: App) {
-  app.tick(Backlog.time_of(ui.elapsed(), backlog.clock_ms()), Backlog.was_behind())
+  now_ms = Backlog.time_of(ui.elapsed(), backlog.clock_ms())
+  app.tick(now_ms, Backlog.display(now_ms))
 }
 
 fn draw(edit frame: Frame, app: App) {

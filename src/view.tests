@@ -1,6 +1,7 @@
 // A Session runs the view with no terminal.
 import io
 import system { FakeDisk }
+import tasks
 import extra/tui { Key }
 import ./backlog { Backlog }
 import ./emulator { is_dim }
@@ -14,30 +15,18 @@ const right = "\x1b[C"
 const left = "\x1b[D"
 const escape = "\x1b"
 
-// Each Bench has a clock of its own, so that two can be compared.
-data Stopwatch { time: Duration = 0s }
-
-Stopwatch is Clock {
-  fn monotonic_micros(self) -> Int { @time.micros() }
-
-  forward now, monotonic
-}
-
-type Bench {
-  app: App = App.new(),
-  session: ui.Session = ui.Session.new((80, 24)),
-  clock: Stopwatch = Stopwatch {},
-}
+type Bench { app: App = App.new(), session: ui.Session = ui.Session.new((80, 24)) }
 
 fn Bench.render(edit self) -> Frame {
-  with Clock = @clock {
-    @session.render((edit provider) => with ui.View = edit provider { show(edit @app, "plans") })
-  }
+  @session.render((edit provider) => with ui.View = edit provider { show(edit @app, "plans") })
 }
 
-fn Bench.advance(edit self, time: Duration) {
+// Sends the last frame to the terminal, and moves the clock on.
+fn Bench.advance(edit self, time: Duration, is_frozen: Bool = false) {
+  Backlog.begin_write()
+  if not is_frozen { Backlog.end_write(backlog.clock_ms()) }
   @session.advance(time)
-  @clock.time += time
+  _ = tasks.sleep(time)
 }
 
 // Types the keys, and returns the screen with single spaces between its words.
@@ -54,10 +43,8 @@ fn Bench.stall(edit self, time: Duration) -> Text {
 
 // Lets time pass while the terminal won't take the last frame, and returns the next one.
 fn Bench.freeze(edit self, time: Duration) -> Text {
-  Backlog.add()
-  screen = @stall(time)
-  Backlog.remove()
-  screen
+  @advance(time, is_frozen: true)
+  @press("")
 }
 
 // Lets time pass, and returns the screen. If a lead-in ends meanwhile, the program runs just then.
@@ -1108,15 +1095,17 @@ test "a stray key leaves all that a countdown draws as it was" (key: u8, size: (
   var calm = Bench { session: ui.Session.new((columns, rows)) }
   var bench = Bench { session: ui.Session.new((columns, rows)) }
   _ = calm.press("t2\rdface\rbsky\r  ")
+  calm_screens = [1s, 2_100ms, 1s].map(time => (time, calm.wait(time)))
+  calm_end = calm.wait(1s)
   _ = bench.press("t2\rdface\rbsky\r  {each(stray, "\x03")}")
 
   // A message may go on a row that was blank, for as long as the countdown lasts.
-  for time in [1s, 2_100ms, 1s] {
-    (expected, screen) = (calm.wait(time), bench.wait(time))
+  for (time, expected) in calm_screens {
+    screen = bench.wait(time)
     for row, line in expected.lines() { expect line.is_empty() or screen.lines().get(row) == line }
   }
 
-  expect bench.wait(1s) == calm.wait(1s)
+  expect bench.wait(1s) == calm_end
 }
 
 test "a small screen never shows a number that a large one doesn't" {

@@ -65,6 +65,51 @@ test "a strip keeps its first exposure after a freeze, a stop and a Space" {
   expect outcome.screen().contains("interrupted, with 2.0 s to go")
 }
 
+const with_a_burn = "t2\rbsky\r++  "
+
+test "a key on a frozen terminal doesn't skip OFF" {
+  (setup, heading) = each(
+    (with_a_burn, "Next is exposure 2 of 2, 2.0 s: burn sky"),
+    ("t2\r  ", "The print is finished"),
+    ("{short_strip}  ", "Next is exposure 2 of 3"),
+  )
+  outcome = play(Script {
+    setup,
+    end: 10_000,
+    freezes: [Span { from: 4_700, to: 6_000 }],
+    presses: [Press { at: 5_700, keys: each(Key.space, Key.left).keys }],
+  })
+
+  expect outcome.orders() == [(:lead_in, 0), (:on, 3_000), (:off, 6_000)]
+  expect outcome.screen().starts_with(heading)
+}
+
+test "Space on a frozen terminal doesn't hide an interrupted lead-in" {
+  outcome = play(Script {
+    setup: "t2\r  ",
+    end: 10_000,
+    freezes: [Span { from: 2_400, to: 6_000 }],
+    presses: held(" ", Span { from: 2_400, to: 3_300 }),
+  })
+
+  expect outcome.orders().last() == (:off, 6_000)
+  expect outcome.screen().contains("the lead-in was interrupted, with 2.0 s to go")
+}
+
+test "a key in OFF's half second isn't kept until a stop is over, but a fresh one then works" {
+  outcome = play(Script {
+    setup: with_a_burn,
+    end: 8_000,
+    stops: [Span { from: 5_100, to: 7_000 }],
+    presses: [Press { at: 5_300, keys: each(Key.all).keys }, Press { at: 7_600, keys: " " }],
+    is_signaled: each(true, false),
+    reads_late: each(true, false),
+  })
+
+  expect outcome.orders().last_items(2) == [(:off, 5_000), (:lead_in, 7_600)]
+  expect outcome.screen().contains("burn sky")
+}
+
 table Key | keys: Str {
   space   | " "
   stray   | "xx"

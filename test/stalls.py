@@ -65,9 +65,18 @@ def a_stalled_lead_in(events):
     assert "LAMP OFF: the lead-in was interrupted, with 2.0 s to go" in screen, screen
 
 
+def a_key_while_off_is_held_up(key):
+    orders, screen = play("t2\rbsky\r++", [(4.7, "freeze"), (5.7, key), (6, "thaw")], 8)
+    assert orders == ["lamp on in", "LAMP ON", "LAMP OFF"], orders
+    assert "Next is exposure 2 of 2" in screen, screen
+
+
 CASES = [
     (a_stalled_lead_in, [(2.4, "stop"), (3.2, "continue")]),
     (a_stalled_lead_in, [(2.95 + n / 1000, "xx") for n in range(100)]),
+    (a_stalled_lead_in, [(2.4 + n / 30, " ") for n in range(27)]),
+    (a_key_while_off_is_held_up, " "),
+    (a_key_while_off_is_held_up, "\x1b[D"),
 ]
 
 if __name__ == "__main__":

@@ -165,3 +165,22 @@ test "whatever goes wrong, light is only counted for time that the terminal show
     expect spell.light_ms <= if spell.told is :on { spell.to - spell.from } else { 0 }
   }
 }
+
+test "whatever goes wrong, OFF follows LAMP ON, and keys up to its half second do nothing" (
+  trouble: Trouble,
+) {
+  set_time_limit(120s)
+  script = trouble.script()
+  spells = play(script).spells
+  for index in 1..spells.size {
+    if spells[index - 1].told is not :on { continue }
+    off = spells[index]
+    expect off.told is :off and off.to >= min(off.from + 500, script.end)
+
+    // With no later key, OFF is there for good. The ticket's times are good to a tenth of a second.
+    presses = script.presses.filter(press => press.at <= off.from + 400)
+    outcome = play(Script { ..script, presses, end: script.end + 1_000 })
+    expect outcome.spells.size == index + 1
+    expect outcome.app.question is none and outcome.app.notice.is_empty()
+  }
+}

@@ -25,6 +25,8 @@
 11. Every rule about brightness, Space and LAMP ON holds for strips too.
 12. A gap never changes the seconds of the base, a dodge or a burn.
 13. With a gap of 0, every plan runs just as it did before there were gaps.
+14. After LAMP ON, the next order is always OFF, and it stays for at least half a second from when
+    the terminal takes it.
 
 ## Other rules
 - A dodge of n stops shades its area for base × (1 − 2^−n), and a burn adds base × (2^n − 1). Each
@@ -50,9 +52,11 @@
   very frame was being written, it can't be called back, so it shows for an instant before OFF.
 - The terminal isn't asked to confirm LAMP ON. If it takes that frame but shows it late, the delay
   counts as light.
-- During a lead-in or a countdown, only the keys that pause it have any effect on it. Every key is
-  ignored for half a second after the lamp's time ends or is paused, or a lead-in is interrupted, so
-  that OFF is always seen.
+- During a lead-in or a countdown, only the keys that pause it have any effect on it.
+- Any key that's pressed between a countdown's end, pause or interruption and the end of OFF's half
+  second is ignored, and isn't kept for later. Pausing a lead-in has no such half second.
+- A key doesn't say when it was pressed. So if a stall begins in that half second, all the keys that
+  waited through it are ignored, and OFF is held for at least a tenth of a second more.
 - If a print's waiting exposure has had part of its time, Left asks before it begins it again, and
   Right before it skips the rest. Both say how many seconds it has to go. Otherwise they act at once.
 - It also asks before it quits, replaces a saved plan, drops unsaved changes or abandons a print or

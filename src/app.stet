@@ -132,6 +132,18 @@ pub fn App.tick(edit self, now_ms: Int, display: Display) {
       }
   }
 
+  // After LAMP ON comes OFF, and its half second only runs while the terminal shows it.
+  claim if old @mode is :running(was) and was.phase is :exposing(_) {
+    @mode is :running(run) and run.phase is :exposing(_) | :stopped(500, _)
+  }
+
+  claim if old @mode is :running(was) and was.phase is :stopped(had, _) {
+    @mode is :running(run)
+      and run.phase is :stopped(left, _)
+      and had - left
+        <= if display.order is some(:off) { min(display.age_ms, now_ms - old @clock_ms) } else { 0 }
+  }
+
   // The strip that's remembered only gives way to another that's finished.
   claim @last_strip == old @last_strip
     or @mode is :running(run) and run.job is :strip(_) and run.is_finished()

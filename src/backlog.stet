@@ -9,9 +9,10 @@ pub shared port Backlog = Frames { note_drawn, begin_write, end_write, display, 
 default Backlog = Frames.new()
 
 pub type Frames {
-  drawn: Order? = none,    // The order in the last frame that the view drew.
-  sent: Order? = none,     // The order in the last one that was sent to the terminal.
-  taken_ms: Int? = none,   // When the terminal took that order, if it has.
+  drawn: Order? = none,   // The order in the last frame that the view drew.
+  sent: Order? = none,    // The order in the last one that was sent to the terminal.
+  taken_ms: Int? = none,  // When the terminal took that order, if it has.
+  is_writing: Bool = false,
   turn: Duration? = none,  // The turn of the event loop that's under way, and when it began.
   turn_ms: Int = 0,
 }
@@ -27,16 +28,17 @@ pub fn Frames.note_drawn(edit self, order: Order?) {
 
 pub fn Frames.begin_write(edit self) {
   if @drawn != @sent { (@sent, @taken_ms) = (@drawn, none) }
+  @is_writing = true
 }
 
 pub fn Frames.end_write(edit self, now_ms: Int) {
   if @taken_ms is none { @taken_ms = now_ms }
-  @turn = none
+  (@is_writing, @turn) = (false, none)
 }
 
 pub fn Frames.display(self, now_ms: Int) -> Display {
-  taken_ms = @taken_ms else return Display {}
-  Display { order: @sent, age_ms: now_ms - taken_ms }
+  taken_ms = @taken_ms else return Display { is_behind: @is_writing }
+  Display { order: @sent, age_ms: now_ms - taken_ms, is_behind: @is_writing }
 }
 
 pub fn clock_ms() -> Int { Clock.monotonic_micros() / 1000 }

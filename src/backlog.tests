@@ -36,13 +36,15 @@ fn stalled_lead_in(plan: Str, presses: [Press], end: Int) -> Script {
     presses,
     freezes: [Span { from: 2_700, to: 6_000 }],
     stops: [Span { from: 2_700, to: 3_200 }],
+    is_signaled: each(true, false),
+    reads_late: each(true, false),
   }
 }
 
 test "a freeze interrupts a lead-in, even with a stop or stray keys at its end" {
   stopped = stalled_lead_in("t2\r", [], 6_900)
   typed = Script { ..stopped, stops: [], presses: held("xx", Span { from: 2_990, to: 3_010 }, 1) }
-  script = each(stopped, Script { ..stopped, is_signaled: true }, typed)
+  script = each(stopped, typed)
   expect play(script).screen().contains("LAMP OFF: the lead-in was interrupted, with 2.0 s to go")
 
   presses = script.presses + [Press { at: 7_000, keys: " " }]

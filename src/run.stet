@@ -5,9 +5,14 @@ import ./strip { Strip }
 
 pub const lead_in_ms = 3_000
 
-// No key does anything for this long after a countdown stops. Otherwise one that's held, or hit by
-// reflex, could replace the order to switch off before it had been seen.
+// No key does anything for this long after the terminal takes OFF. Otherwise one that's held, or
+// hit by reflex, could replace the order to switch off before it had been seen.
 pub const settle_ms = 500
+
+// Keys wait unread through a stall, and don't say when they were pressed. So this last part of the
+// half second takes several steps, however long they are, and those keys are read in between.
+pub const last_part_ms = 160
+pub const max_step_ms = 40
 
 // LAMP ON isn't ordered this late or later, since the printer is no longer ready for it.
 const too_late_ms = 500
@@ -16,8 +21,9 @@ const too_late_ms = 500
 pub type Order = lead_in | on | off
 
 // The order that the terminal has taken, and how long ago it took it. There's none while the
-// terminal is holding up a different one.
-pub data Display { order: Order? = none, age_ms: Size = 0 }
+// terminal is holding up a different one. `is_behind` says that it's holding up any frame, and no
+// keys are read meanwhile.
+pub data Display { order: Order? = none, age_ms: Size = 0, is_behind: Bool = false }
 
 // LAMP ON has been drawn, this long after it was due, or is known to have reached the terminal.
 pub type Delivery = drawn(late_ms: Size) | delivered
@@ -25,11 +31,14 @@ pub type Delivery = drawn(late_ms: Size) | delivered
 // Why a countdown stopped. It's interrupted if a stall made it too late to order LAMP ON.
 pub type Cause = completed | paused | interrupted
 
+// An order to switch off, and whether the terminal has taken it.
+pub data Off { cause: Cause, is_delivered: Bool = false }
+
 pub type Phase =
-  | ready                           // Waiting, and the lamp hasn't just been on.
-  | lead_in(left_ms: Size)          // The lamp is about to go on.
-  | exposing(Delivery)              // The lamp should be on.
-  | stopped(settling: Size, Cause)  // Waiting, with OFF on the screen.
+  | ready                         // Waiting, and the lamp hasn't just been on.
+  | lead_in(left_ms: Size)        // The lamp is about to go on.
+  | exposing(Delivery)            // The lamp should be on.
+  | stopped(settling: Size, Off)  // Waiting, with OFF on the screen.
 
 // A print's exposure 0 is the base, with its dodges, and the burns follow. A strip has an exposure
 // for each patch.
@@ -52,6 +61,9 @@ pub type Run {
   } else {
     @exposure == @job.exposure_count() and @given_ms == 0 and @phase is :ready | :stopped(_, _)
   }
+
+  // OFF's half second doesn't begin until the terminal has taken it.
+  claim if @phase is :stopped(settling, off) and not off.is_delivered { settling == 500 }
 
 // How much light has been counted for a patch of the strip that's being made.
 spec fn Run.light_ms(self, strip: Strip, patch: Size) -> Int {
@@ -197,12 +209,12 @@ pub fn Run.start(edit self) {
 pub fn Run.pause(edit self) {
   claim @job == old @job and @exposure == old @exposure and @given_ms == old @given_ms
   claim not @is_counting()
-  claim if old @phase is :exposing(_) { @phase == :stopped(settle_ms, :paused) }
+  claim if old @phase is :exposing(_) { @phase == :stopped(settle_ms, Off { cause: :paused }) }
   claim if not old @is_counting() { self == old self }
 
   match @phase {
     :lead_in(_) => @phase = :ready
-    :exposing(_) => @phase = :stopped(settle_ms, :paused)
+    :exposing(_) => @phase = :stopped(settle_ms, Off { cause: :paused })
     :ready | :stopped(_, _) => {}
   }
 }
@@ -226,10 +238,19 @@ fn ordered(late_ms: Size) -> Phase {
   claim if late_ms < 500 {
     result == :exposing(:drawn(late_ms))
   } else {
-    result == :stopped(500, :interrupted)
+    result == :stopped(500, Off { cause: :interrupted })
   }
 
-  if late_ms < too_late_ms { :exposing(:drawn(late_ms)) } else { :stopped(settle_ms, :interrupted) }
+  if late_ms < too_late_ms {
+    :exposing(:drawn(late_ms))
+  } else {
+    :stopped(settle_ms, Off { cause: :interrupted })
+  }
+}
+
+// Returns what's left of OFF's half second after a step.
+fn settled(left_ms: Size, ms: Size) -> Size {
+  max(max(left_ms - ms, min(left_ms, last_part_ms) - max_step_ms), 0)
 }
 
 // Lets some time pass. The printer sees nothing of it until afterward, so a step that ends a
@@ -259,7 +280,9 @@ pub fn Run.advance(edit self, ms: Size, display: Display) {
 
   // Then it stops, and waits at the beginning of the next exposure.
   claim if is_lit and lit_ms >= old @left_ms() {
-    @exposure == old @exposure + 1 and @given_ms == 0 and @phase == :stopped(settle_ms, :completed)
+    @exposure == old @exposure + 1
+      and @given_ms == 0
+      and @phase == :stopped(settle_ms, Off { cause: :completed })
   }
 
   // A strip's patches gain just the time that the lamp is on while they're uncovered, and each ends
@@ -273,15 +296,33 @@ pub fn Run.advance(edit self, ms: Size, display: Display) {
     }
   }
 
-  // OFF stays up, and only the time that has passed counts toward its hold.
-  claim if old @phase is :stopped(settling, cause) {
-    @phase == :stopped(max(settling - ms, 0), cause)
+  // OFF stays up, and only time that has passed since the terminal took it counts toward its hold.
+  // That all counts, if the program keeps up and so does the terminal.
+  claim if old @phase is :stopped(settling, was) {
+    @phase is :stopped(left, off)
+      and off.cause == was.cause
+      and if display.order is some(:off) {
+        off.is_delivered
+          and settling - min(ms, display.age_ms) <= left <= settling
+          and (display.is_behind or left <= max(settling - min(min(ms, display.age_ms), 40), 0))
+      } else {
+        left == settling and off.is_delivered == was.is_delivered
+      }
+  }
+
+  // A stall leaves a tenth of a second to read the keys that were pressed in it.
+  claim if old @phase is :stopped(settling, _) and settling >= 140 {
+    @phase is :stopped(left, _) and left >= 100
   }
 
   (is_shown, shown_ms) = (display.order == @order(), min(display.age_ms, ms))
   match @phase {
     :ready => {}
-    :stopped(settling, cause) => @phase = :stopped(max(settling - ms, 0), cause)
+    :stopped(_, _) if not is_shown => {}
+    :stopped(settling, off) => {
+      left = if display.is_behind { settling } else { settled(settling, shown_ms) }
+      @phase = :stopped(left, Off { ..off, is_delivered: true })
+    }
     :lead_in(left) if ms < left => @phase = :lead_in(left - ms)
     :lead_in(left) => @phase = ordered(ms - left)
     :exposing(:delivered) => @expose(ms)
@@ -296,7 +337,8 @@ fn Run.expose(edit self, ms: Size) {
   if ms < @left_ms() {
     (@given_ms, @phase) = (@given_ms + ms, :exposing(:delivered))
   } else {
-    (@exposure, @given_ms, @phase) = (@exposure + 1, 0, :stopped(settle_ms, :completed))
+    (@exposure, @given_ms, @phase) =
+      (@exposure + 1, 0, :stopped(settle_ms, Off { cause: :completed }))
   }
 }
 

@@ -38,7 +38,7 @@ test "Space can't hide the end of an exposure" {
   run.pass(1_000)
   run.start()
   expect not run.is_counting()
-  run.pass(500)
+  for _ in 0..25 { run.pass(20) }
   run.start()
   expect run.phase == :lead_in(3_000)
 }
@@ -55,7 +55,7 @@ test "going back restarts a paused exposure, and then goes to the one before" {
   run.pause()
   run.go_back()
   expect run.exposure == 1 and run.left_ms() == 7_000
-  run.pass(500)
+  for _ in 0..25 { run.pass(20) }
   run.go_back()
   expect run.exposure == 1 and run.left_ms() == 8_000
   run.go_back()

@@ -78,7 +78,7 @@ fn order(run: Run) -> Text {
   match run.phase {
     :lead_in(_) => "Switch the lamp on in"
     :exposing(_) => "LAMP ON"
-    :stopped(_, :interrupted) =>
+    :stopped(_, off) if off.cause is :interrupted =>
       "LAMP OFF: the lead-in was interrupted, with {seconds.text(run.left_ms())} s to go"
     _ if run.is_finished() => "LAMP OFF"
     _ if run.given_ms > 0 => "LAMP OFF: paused with {seconds.text(run.left_ms())} s to go"

@@ -80,7 +80,9 @@ pub fn show(edit app: App, folder: Path) {
     true
   })
 
-  if app.is_counting() and ui.every("countdown", tick) { catch_up(edit app) }
+  if app.mode is :running(run) and not run.is_waiting() and ui.every("countdown", tick) {
+    catch_up(edit app)
+  }
 
   Backlog.note_drawn(app.order())
   ui.canvas((edit frame) => draw(edit frame, app))

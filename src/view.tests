@@ -6,6 +6,7 @@ import extra/tui { Key }
 import ./backlog { Backlog }
 import ./emulator { is_dim }
 import ./plan { GapMs }
+import ./run { last_part_ms, max_step_ms }
 
 with Fs, Disk, FileInfo, FileControl = FakeDisk.new()
 
@@ -47,12 +48,21 @@ fn Bench.freeze(edit self, time: Duration) -> Text {
   @press("")
 }
 
-// Lets time pass, and returns the screen. If a lead-in ends meanwhile, the program runs just then.
+// Lets time pass, and returns the screen. The program runs just as a lead-in ends, and as often as
+// OFF's half second needs.
 fn Bench.wait(edit self, time: Duration) -> Text {
   if @app.mode is :running(run) and run.phase is :lead_in(left_ms) and left_ms < time.ms() {
     lead_in = Duration.from_ms(left_ms)
     _ = @stall(lead_in)
     return @stall(time - lead_in)
+  }
+
+  if @app.mode is :running(run) and run.phase is :stopped(left_ms, _) and left_ms > 0 {
+    step = Duration.from_ms(max(left_ms - last_part_ms, max_step_ms))
+    if step < time {
+      _ = @stall(step)
+      return @wait(time - step)
+    }
   }
 
   @stall(time)

@@ -112,6 +112,14 @@ test "a key in OFF's half second isn't kept until a stop is over, but a fresh on
   expect outcome.screen().contains("burn sky")
 }
 
+test "a held Space runs one exposure, and a fresh one starts the next" {
+  (setup, next) = each((with_a_burn, "2 of 2, 2.0 s: burn sky"), ("{short_strip}  ", "2 of 3"))
+  presses = held(" ", Span { from: 0, to: 15_000 }) + [Press { at: 16_000, keys: " " }]
+  outcome = play(Script { setup, end: 17_000, presses })
+  expect outcome.orders() == [(:lead_in, 0), (:on, 3_000), (:off, 5_000), (:lead_in, 16_000)]
+  expect outcome.screen().contains(next)
+}
+
 table Key | keys: Str {
   space   | " "
   stray   | "xx"

@@ -381,6 +381,27 @@ test "no key wipes OFF in the half second after a countdown stops" {
   expect has_effect == not (keys == right and off.contains("finished"))
 }
 
+test "Space begins that half second again" {
+  var bench = Bench {}
+  _ = bench.press("b\r  ")
+  off = match each("completed", "paused", "interrupted") {
+    "completed" => bench.wait(13s)
+    "paused" => {
+      _ = bench.wait(5s)
+      bench.press("p")
+    }
+    else => bench.stall(5s)
+  }
+
+  for _ in 0..3 {
+    _ = bench.wait(499ms)
+    expect bench.press(" ") == off
+  }
+
+  _ = bench.wait(500ms)
+  expect bench.press(" ").contains("Switch the lamp on in")
+}
+
 test "a pause that comes after the end, but before OFF is drawn, leaves OFF up" {
   var bench = Bench {}
   _ = bench.press("  ")

@@ -71,12 +71,20 @@ def a_key_while_off_is_held_up(key):
     assert "Next is exposure 2 of 2" in screen, screen
 
 
+def a_held_space(events):
+    orders, screen = play("t1\rbsky\r++", [(n / 30, " ") for n in range(240)] + events, 10)
+    assert orders == ["lamp on in", "LAMP ON", "LAMP OFF"], orders
+    assert "Next is exposure 2 of 2" in screen, screen
+
+
 CASES = [
     (a_stalled_lead_in, [(2.4, "stop"), (3.2, "continue")]),
     (a_stalled_lead_in, [(2.95 + n / 1000, "xx") for n in range(100)]),
     (a_stalled_lead_in, [(2.4 + n / 30, " ") for n in range(27)]),
     (a_key_while_off_is_held_up, " "),
     (a_key_while_off_is_held_up, "\x1b[D"),
+    (a_held_space, []),
+    (a_held_space, [(5, "freeze"), (5, "stop"), (6, "continue"), (7, "thaw")]),
 ]
 
 if __name__ == "__main__":

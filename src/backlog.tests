@@ -194,3 +194,16 @@ test "whatever goes wrong, OFF follows LAMP ON, and keys up to its half second d
     expect outcome.app.question is none and outcome.app.notice.is_empty()
   }
 }
+
+type Period = Int where 30 <= it <= 400
+
+test "whatever goes wrong, a held Space starts one exposure at most" (
+  trouble: Trouble,
+  period: Period,
+) {
+  set_time_limit(120s)
+  script = trouble.script()
+  presses = held(" ", Span { from: 0, to: script.end }, period)
+  spells = play(Script { ..script, presses }).spells
+  expect spells.map(spell => spell.told) is [:lead_in, :on, :off] | [:lead_in, :off]
+}

@@ -27,6 +27,7 @@
 13. With a gap of 0, every plan runs just as it did before there were gaps.
 14. After LAMP ON, the next order is always OFF, and it stays for at least half a second from when
     the terminal takes it.
+15. Holding Space down starts one exposure at most.
 
 ## Other rules
 - A dodge of n stops shades its area for base × (1 − 2^−n), and a burn adds base × (2^n − 1). Each

@@ -180,9 +180,17 @@ pub fn App.handle(edit self, event: Event, folder: Path) {
       and (not may_replace or old @question is some(:replace_saved(asked)) and asked == name)
   }
 
-  // No key changes anything while OFF is being held on the screen.
-  claim if old @mode is :running(run) and run.phase is :stopped(left, _) and left > 0 {
-    self == old self
+  // No key changes anything while OFF is being held on the screen, except that Space begins the
+  // half second again. So one that's held down starts nothing more.
+  claim if old @mode is :running(was) and was.phase is :stopped(left, off) and left > 0 {
+    if event is :key(:char(' '), _) {
+      self == App { ..old self, mode: @mode }
+        and @mode is :running(run)
+        and is_same_place(was, run)
+        and run.phase == :stopped(500, off)
+    } else {
+      self == old self
+    }
   }
 
   // Only Space starts an exposure. It's the one that was waiting, and it gets a whole lead-in.
@@ -337,7 +345,11 @@ pub fn App.handle(edit self, event: Event, folder: Path) {
     old @question is some(:quit) and event is :key(:char('y' | 'Y'), _)
   }
 
-  if @mode is :running(run) and run.is_settling() { return }
+  if edit @mode is :running(run) and run.is_settling() {
+    if event is :key(:char(' '), _) { run.settle_again() }
+    return
+  }
+
   match event {
     :key(key, :plain | :shift) => @press(key, folder)
     :key(:char('h'), :ctrl) => @press(:backspace, folder)  // Some terminals send it as that.

@@ -205,6 +205,11 @@ pub fn Run.start(edit self) {
   @phase = :lead_in(lead_in_ms)
 }
 
+// Begins OFF's half second again.
+pub fn Run.settle_again(edit self) {
+  if @phase is :stopped(_, off) { @phase = :stopped(settle_ms, off) }
+}
+
 // Stops the countdown, and keeps its place.
 pub fn Run.pause(edit self) {
   claim @job == old @job and @exposure == old @exposure and @given_ms == old @given_ms

@@ -374,7 +374,7 @@ test "no key wipes OFF in the half second after a countdown stops" {
   expect off.contains("LAMP OFF") and bench.press(keys) == off
   _ = bench.wait(499ms)
   expect bench.press(keys) == off and not bench.session.has_quit()
-  _ = bench.wait(1ms)
+  _ = bench.wait(if keys == " " { 500ms } else { 1ms })
 
   // Then the keys work again, though a finished print has nothing to skip.
   has_effect = bench.press(keys) != off or bench.session.has_quit()
@@ -1170,6 +1170,11 @@ type Gap = Int where 20 <= it <= 4_000
 type Step = space | pause | stall(Gap) | freeze(Gap)
 type Steps = List<Step> where it.size <= 100
 
+// Space has to wait for OFF's half second, which it would otherwise begin again.
+fn Bench.finishing_step(self) -> Step {
+  if @app.mode is :running(run) and run.is_waiting() { :space } else { :stall(1_700) }
+}
+
 test "however it stalls, the light that's counted is the time that LAMP ON was up" (steps: Steps) {
   var bench = Bench { session: ui.Session.new((40, 4)) }
   var screen = bench.press("  "), was_told = false, lit_ms = 0
@@ -1215,7 +1220,7 @@ test "a printer who follows the screen gives each patch its listed time, however
   var screen = bench.press("{short_strip}{if is_separate { "m" } else { "" }} ")
   var was_told = false, light = [0, 0, 0], at = 0
   while not screen.contains("finished") {
-    step: Step = steps.get(at) else if at % 2 == 0 { :space } else { :stall(1_700) }
+    step = steps.get(at) else bench.finishing_step()
     was_told = screen.contains("LAMP ON") and (was_told or step is not :freeze(_))
 
     // Light past an exposure's end is the stall's doing, and isn't counted.
@@ -1285,7 +1290,7 @@ test "however it's paused or stalls, dodges and gaps follow the light, and are d
     expect tool_line(screen).starts_with(expected_line(planned, lit_ms))
     expect bench.render().runs().all(row => row.all(run => is_dim(run.style)))
 
-    step: Step = steps.get(at) else if at % 2 == 0 { :space } else { :stall(1_700) }
+    step = steps.get(at) else bench.finishing_step()
     was_told = screen.contains("LAMP ON") and (was_told or step is not :freeze(_))
     if was_told and step is :stall(ms) | :freeze(ms) { lit_ms += ms }
     screen = match step {

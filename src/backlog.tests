@@ -120,6 +120,38 @@ test "a held Space runs one exposure, and a fresh one starts the next" {
   expect outcome.screen().contains(next)
 }
 
+// A base of 4 seconds, with a stop or a freeze from 1 second after LAMP ON until this time.
+fn stalled_base(until: Int) -> Script {
+  (script, span) = (Script { setup: "t4\r  ", end: until + 5_000 }, Span { from: 4_000, to: until })
+  each(Script { ..script, stops: [span] }, Script { ..script, freezes: [span] })
+}
+
+test "a late OFF says how late it was, until the printer moves on" {
+  script = Script { ..stalled_base(9_500), presses: [Press { at: 11_000, keys: "xqn" }] }
+  expect play(script).screen().starts_with("The print is finished\nLAMP OFF was 2.5 s late\n")
+
+  reprint = play(Script { ..script, end: 20_000, presses: [Press { at: 11_000, keys: "   " }] })
+  expect reprint.orders().last_items(2) == [(:on, 14_000), (:off, 18_000)]
+  expect reprint.screen().starts_with("The print is finished\nLAMP OFF\n")
+}
+
+test "an OFF that's under half a second late doesn't say so" {
+  outcome = play(stalled_base(each(6_000, 7_200, 7_450)))
+  expect outcome.screen().starts_with("The print is finished\nLAMP OFF\n")
+}
+
+test "a late OFF leaves the next exposure as it was" {
+  outcome = play(Script {
+    setup: each(with_a_burn, "{short_strip}  "),
+    end: 8_000,
+    freezes: [Span { from: 4_700, to: 6_000 }],
+    presses: [Press { at: 5_700, keys: " " }],
+  })
+
+  expect outcome.screen().contains("LAMP OFF was 1.0 s late: press Space when you're ready")
+  expect outcome.app.mode is :running(run) and run.exposure == 1 and run.left_ms() == 2_000
+}
+
 table Key | keys: Str {
   space   | " "
   stray   | "xx"

@@ -69,6 +69,7 @@ def a_key_while_off_is_held_up(key):
     orders, screen = play("t2\rbsky\r++", [(4.7, "freeze"), (5.7, key), (6, "thaw")], 8)
     assert orders == ["lamp on in", "LAMP ON", "LAMP OFF"], orders
     assert "Next is exposure 2 of 2" in screen, screen
+    assert re.search(r"LAMP OFF was (0\.[5-9]|1\.\d) s late", screen), screen
 
 
 def a_held_space(events):

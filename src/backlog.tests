@@ -1,6 +1,7 @@
 // These tests judge the program by what the terminal took, and when. Each setup ends in the Space
 // that begins a lead-in, so LAMP ON is due at 3,000 ms.
-import ./rig { Press, Script, Span, held, play }
+import ./rig { Outcome, Press, Script, Span, Spell, held, play }
+import ./seconds
 
 test "on a terminal that keeps up, each order comes on time" {
   outcome = play(Script { setup: "t2\r  ", end: 6_000 })
@@ -208,6 +209,13 @@ test "whatever goes wrong, light is only counted for time that the terminal show
   }
 }
 
+// Plays it again with no key after this OFF's half second, so that OFF is there for good. The
+// ticket's times are good to a tenth of a second.
+fn left_at(script: Script, off: Spell) -> Outcome {
+  presses = script.presses.filter(press => press.at <= off.from + 400)
+  play(Script { ..script, presses, end: script.end + 1_000 })
+}
+
 test "whatever goes wrong, OFF follows LAMP ON, and keys up to its half second do nothing" (
   trouble: Trouble,
 ) {
@@ -219,11 +227,32 @@ test "whatever goes wrong, OFF follows LAMP ON, and keys up to its half second d
     off = spells[index]
     expect off.told is :off and off.to >= min(off.from + 500, script.end)
 
-    // With no later key, OFF is there for good. The ticket's times are good to a tenth of a second.
-    presses = script.presses.filter(press => press.at <= off.from + 400)
-    outcome = play(Script { ..script, presses, end: script.end + 1_000 })
+    outcome = left_at(script, off)
     expect outcome.spells.size == index + 1
     expect outcome.app.question is none and outcome.app.notice.is_empty()
+  }
+}
+
+test "whatever goes wrong, it says so if LAMP ON was up half a second too long, and by how much" (
+  trouble: Trouble,
+) {
+  set_time_limit(120s)
+  script = trouble.script()
+  spells = play(script).spells
+  for index in 1..spells.size {
+    (on, off) = (spells[index - 1], spells[index])
+    if on.told is not :on { continue }
+
+    outcome = left_at(script, off)
+    :running(run) = outcome.app.mode else panic("it left the run")
+    screen = outcome.screen()
+    planned_ms = on.light_ms + if screen.contains("paused") { run.left_ms() } else { 0 }
+    late_ms = off.from - on.from - planned_ms
+    if late_ms >= 500 and not screen.contains("interrupted") {
+      expect screen.contains("LAMP OFF was {seconds.text(late_ms)} s late")
+    } else {
+      expect not screen.contains("late")
+    }
   }
 }
 

@@ -58,6 +58,9 @@
   second is ignored, and isn't kept for later. Pausing a lead-in has no such half second.
 - A key doesn't say when it was pressed. So if a stall begins in that half second, all the keys that
   waited through it are ignored, and OFF is held for at least a tenth of a second more.
+- If the terminal takes OFF half a second or more after the exposure's planned end, its line says how
+  late it was, and no time or place changes. That goes for a pause's OFF too, but not for an
+  interrupted lead-in's. It stays until I start a lead-in, go back, skip or leave the run.
 - If a print's waiting exposure has had part of its time, Left asks before it begins it again, and
   Right before it skips the rest. Both say how many seconds it has to go. Otherwise they act at once.
 - It also asks before it quits, replaces a saved plan, drops unsaved changes or abandons a print or

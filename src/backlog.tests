@@ -153,6 +153,31 @@ test "a late OFF leaves the next exposure as it was" {
   expect outcome.app.mode is :running(run) and run.exposure == 1 and run.left_ms() == 2_000
 }
 
+test "a pause's OFF is only late if it comes after the exposure would have ended" {
+  // The digits don't change between the freeze and the key, so it's OFF that's held up.
+  (until, line) = each((7_400, "LAMP OFF"), (9_500, "LAMP OFF was 2.5 s late"))
+  outcome = play(Script {
+    setup: "t4\r  ",
+    end: 11_000,
+    freezes: [Span { from: 5_005, to: until }],
+    presses: [Press { at: 5_010, keys: "p" }],
+  })
+
+  expect outcome.screen().contains("{line}: paused with 2.0 s to go")
+}
+
+test "OFF isn't late if LAMP ON never came" {
+  outcome = play(Script {
+    setup: "t2\r  ",
+    end: 11_000,
+    freezes: [Span { from: 2_700, to: 9_000 }],
+    stops: [Span { from: 2_700, to: 3_200 }],
+    presses: [Press { at: 3_000, keys: each("", "p") }],
+  })
+
+  expect outcome.orders().last() == (:off, 9_000) and not outcome.screen().contains("late")
+}
+
 table Key | keys: Str {
   space   | " "
   stray   | "xx"

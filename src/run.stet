@@ -17,6 +17,9 @@ pub const max_step_ms = 40
 // LAMP ON isn't ordered this late or later, since the printer is no longer ready for it.
 const too_late_ms = 500
 
+// The printer is told of an OFF that's this late or later, since it may have spoiled the print.
+const late_off_ms = 500
+
 // What a screen can tell the printer to do with the lamp.
 pub type Order = lead_in | on | off
 
@@ -31,8 +34,10 @@ pub type Delivery = drawn(late_ms: Size) | delivered
 // Why a countdown stopped. It's interrupted if a stall made it too late to order LAMP ON.
 pub type Cause = completed | paused | interrupted
 
-// An order to switch off, and whether the terminal has taken it.
-pub data Off { cause: Cause, is_delivered: Bool = false }
+// An order to switch off, and whether the terminal has taken it. `past_end_ms` runs from the
+// exposure's planned end until then, so at a pause it's negative. It's none if the terminal never
+// took LAMP ON in time.
+pub data Off { cause: Cause, is_delivered: Bool = false, past_end_ms: Int? = none }
 
 pub type Phase =
   | ready                         // Waiting, and the lamp hasn't just been on.
@@ -166,6 +171,13 @@ pub fn Run.order(self) -> Order? {
   }
 }
 
+// Returns how late OFF was, if the printer has to be told.
+pub fn Run.late_ms(self) -> Size? {
+  :stopped(_, off) = @phase else return none
+  ms = try off.past_end_ms
+  if ms >= late_off_ms { ms } else { none }
+}
+
 pub fn Run.is_settling(self) -> Bool { @phase is :stopped(settling, _) and settling > 0 }
 
 // Returns whether the lamp is off, and the printer has had time to see that it should be.
@@ -214,12 +226,18 @@ pub fn Run.settle_again(edit self) {
 pub fn Run.pause(edit self) {
   claim @job == old @job and @exposure == old @exposure and @given_ms == old @given_ms
   claim not @is_counting()
-  claim if old @phase is :exposing(_) { @phase == :stopped(settle_ms, Off { cause: :paused }) }
+  claim if old @phase is :exposing(delivery) {
+    past_end_ms = if delivery is :delivered { some(-@left_ms()) } else { none }
+    @phase == :stopped(settle_ms, Off { cause: :paused, past_end_ms })
+  }
+
   claim if not old @is_counting() { self == old self }
 
   match @phase {
     :lead_in(_) => @phase = :ready
-    :exposing(_) => @phase = :stopped(settle_ms, Off { cause: :paused })
+    :exposing(:drawn(_)) => @phase = :stopped(settle_ms, Off { cause: :paused })
+    :exposing(:delivered) =>
+      @phase = :stopped(settle_ms, Off { cause: :paused, past_end_ms: -@left_ms() })
     :ready | :stopped(_, _) => {}
   }
 }
@@ -258,6 +276,11 @@ fn settled(left_ms: Size, ms: Size) -> Size {
   max(max(left_ms - ms, min(left_ms, last_part_ms) - max_step_ms), 0)
 }
 
+fn Off.held_up(self, ms: Size) -> Off {
+  if @is_delivered { return self }
+  Off { ..self, past_end_ms: @past_end_ms.map(past => past + ms) }
+}
+
 // Lets some time pass. The printer sees nothing of it until afterward, so a step that ends a
 // lead-in gives the paper no light, however long it is. `display` is as of the step's end.
 pub fn Run.advance(edit self, ms: Size, display: Display) {
@@ -287,7 +310,8 @@ pub fn Run.advance(edit self, ms: Size, display: Display) {
   claim if is_lit and lit_ms >= old @left_ms() {
     @exposure == old @exposure + 1
       and @given_ms == 0
-      and @phase == :stopped(settle_ms, Off { cause: :completed })
+      and @phase
+        == :stopped(settle_ms, Off { cause: :completed, past_end_ms: lit_ms - old @left_ms() })
   }
 
   // A strip's patches gain just the time that the lamp is on while they're uncovered, and each ends
@@ -315,6 +339,18 @@ pub fn Run.advance(edit self, ms: Size, display: Display) {
       }
   }
 
+  // OFF gets later by all of the time until the terminal takes it, and by none after that.
+  claim if old @phase is :stopped(_, was) {
+    taken_ms = if display.order is some(:off) { min(display.age_ms, ms) } else { 0 }
+    @phase is :stopped(_, off)
+      and off.past_end_ms
+        == if was.past_end_ms is some(past) and not was.is_delivered {
+          some(past + ms - taken_ms)
+        } else {
+          was.past_end_ms
+        }
+  }
+
   // A stall leaves a tenth of a second to read the keys that were pressed in it.
   claim if old @phase is :stopped(settling, _) and settling >= 140 {
     @phase is :stopped(left, _) and left >= 100
@@ -323,10 +359,10 @@ pub fn Run.advance(edit self, ms: Size, display: Display) {
   (is_shown, shown_ms) = (display.order == @order(), min(display.age_ms, ms))
   match @phase {
     :ready => {}
-    :stopped(_, _) if not is_shown => {}
+    :stopped(settling, off) if not is_shown => @phase = :stopped(settling, off.held_up(ms))
     :stopped(settling, off) => {
       left = if display.is_behind { settling } else { settled(settling, shown_ms) }
-      @phase = :stopped(left, Off { ..off, is_delivered: true })
+      @phase = :stopped(left, Off { ..off.held_up(ms - shown_ms), is_delivered: true })
     }
     :lead_in(left) if ms < left => @phase = :lead_in(left - ms)
     :lead_in(left) => @phase = ordered(ms - left)
@@ -342,8 +378,8 @@ fn Run.expose(edit self, ms: Size) {
   if ms < @left_ms() {
     (@given_ms, @phase) = (@given_ms + ms, :exposing(:delivered))
   } else {
-    (@exposure, @given_ms, @phase) =
-      (@exposure + 1, 0, :stopped(settle_ms, Off { cause: :completed }))
+    off = Off { cause: :completed, past_end_ms: ms - @left_ms() }
+    (@exposure, @given_ms, @phase) = (@exposure + 1, 0, :stopped(settle_ms, off))
   }
 }
 

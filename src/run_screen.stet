@@ -75,14 +75,15 @@ fn order(run: Run) -> Text {
   claim (result == "LAMP ON") == (run.phase is :exposing(_))
   claim if run.phase is :stopped(_, _) { result.starts_with("LAMP OFF") }
 
+  late = if run.late_ms() is some(ms) { " was {seconds.text(ms)} s late" } else { "" }
   match run.phase {
     :lead_in(_) => "Switch the lamp on in"
     :exposing(_) => "LAMP ON"
     :stopped(_, off) if off.cause is :interrupted =>
       "LAMP OFF: the lead-in was interrupted, with {seconds.text(run.left_ms())} s to go"
-    _ if run.is_finished() => "LAMP OFF"
-    _ if run.given_ms > 0 => "LAMP OFF: paused with {seconds.text(run.left_ms())} s to go"
-    :stopped(_, _) => "LAMP OFF: press Space when you're ready"
+    _ if run.is_finished() => "LAMP OFF{late}"
+    _ if run.given_ms > 0 => "LAMP OFF{late}: paused with {seconds.text(run.left_ms())} s to go"
+    :stopped(_, _) => "LAMP OFF{late}: press Space when you're ready"
     :ready => "Press Space when you're ready"
   }
 }

@@ -178,6 +178,12 @@ test "OFF isn't late if LAMP ON never came" {
   expect outcome.orders().last() == (:off, 9_000) and not outcome.screen().contains("late")
 }
 
+test "a small screen gives each order on time" {
+  size = each((80, 2), (80, 1), (20, 1), (20, 24))
+  outcome = play(Script { setup: "t2\rdface\r++bsky\r++  ", end: 6_000, size })
+  expect outcome.orders() == [(:lead_in, 0), (:on, 3_000), (:off, 5_000)]
+}
+
 table Key | keys: Str {
   space   | " "
   stray   | "xx"

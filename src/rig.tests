@@ -98,7 +98,9 @@ fn DeviceState.show(edit self, output: Str, at: Int) {
 }
 
 fn DeviceState.count(edit self, light_ms: Int) {
-  if light_ms != 0 { @spells[@spells.size - 1].light_ms += light_ms }
+  if light_ms == 0 { return }
+  edit spell = @spells.last() else panic("light was counted before any order was shown")
+  spell.light_ms += light_ms
 }
 
 fn DeviceState.all_spells(self) -> List<Spell> { @spells }

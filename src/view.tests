@@ -204,6 +204,33 @@ test "a short screen still says which dodge is due, and when to switch off" {
   expect bench.wait(15s).contains("OFF")
 }
 
+test "a narrow screen doesn't cut the lead-in's words short" {
+  var bench = Bench { session: ui.Session.new((20, 24)) }
+  expect bench.press("t2\rdface\r++bsky\r++  ").contains("\nWait: lamp on in\n")
+}
+
+test "a narrow screen names the burn that it's waiting for" {
+  (columns, line) = each((32, "Next: burn sky, 2.0 s"), (20, "Next: burn sky"))
+  var bench = Bench { session: ui.Session.new((columns, 24)) }
+  _ = bench.press("t2\rdface\r++bsky\r++  ")
+  expect bench.wait(5s).starts_with("{line}\nLAMP OFF")
+}
+
+test "a narrow screen says how late OFF was" {
+  (time, line) = each((9_500ms, "LAMP OFF 2.5 s late"), (1h, "OFF 3593.0 s late"))
+  var bench = Bench { session: ui.Session.new((20, each(1, 24))) }
+  _ = bench.press("t4\r{each("", "b\r")}  ")
+  expect bench.wait(time).lines().has(line)
+}
+
+test "a message doesn't push OFF off a short screen" {
+  var bench = Bench {}
+  _ = bench.press("{short_strip} ")
+  _ = bench.expose(2s)
+  bench.session.resize((20, each(1..=3)))
+  expect bench.press(left).contains("LAMP OFF")
+}
+
 test "a narrow screen shows all of a step's seconds" {
   var bench = Bench { session: ui.Session.new((17, 8)) }
   expect bench.press("t125\r").contains("125.0")

@@ -1193,6 +1193,73 @@ test "a small screen never shows a number that a large one doesn't" {
   }
 }
 
+// Returns the screen at each width up to 60, and at each height that has a layout of its own.
+fn Bench.at_every_size(edit self) -> List<(Int, Int, Text)> {
+  var screens = List<(Int, Int, Text)>()
+  for rows in [1, 2, 3, 4, 5, 16] {
+    for columns in 1..=60 {
+      @session.resize((columns, rows))
+      screens.push((columns, rows, @press("")))
+    }
+  }
+
+  screens
+}
+
+// A print with a dodge, a gap and a burn, the longest burn that there is, and a strip.
+const jobs = ["{face_and_hand}b\r ", "t9999\r{whole_steps}b\r+++++++++ {right}", "{short_strip} "]
+
+test "from 20 columns and one row up, the lamp's order is whole, whatever else there is to show" {
+  set_time_limit(120s)
+  var bench = Bench {}
+  _ = bench.press("{each(jobs)} ")
+  :running(run) = bench.app.mode else panic("it isn't running")
+  whole = Duration.from_ms(run.left_ms())
+
+  // It's in a lead-in, exposing, paused, interrupted, over, or long over. Keys add messages.
+  (stalls, keys, order): (List<Duration>, Str, Str) = each(
+    ([1s], "q", "lamp on in"),
+    ([3s, 1s], "q", "LAMP ON"),
+    ([3s, 1s], "p", "LAMP OFF"),
+    ([4s], "", "LAMP OFF"),
+    ([3s, whole], "", "LAMP OFF"),
+    ([3s, whole + 24h], "", "OFF"),
+  )
+  for time in stalls { _ = bench.stall(time) }
+  _ = bench.press(keys)
+  if bench.wait(500ms).contains("test strip") { _ = bench.press(left) }
+  is_late = bench.press("").contains("late")
+  for (columns, _, screen) in bench.at_every_size() {
+    if columns >= 20 {
+      expect screen.contains(order) and screen.contains(" s late") == is_late
+    }
+  }
+}
+
+test "on a screen of any size, a lead-in never reads as an order to switch on now" {
+  set_time_limit(120s)
+  var bench = Bench {}
+  _ = bench.press("{each(jobs)} ")
+  for (_, _, screen) in bench.at_every_size() {
+    for line in screen.lower_ascii().lines() {
+      if line.contains("switch") or line.contains("lamp") { expect line.contains("lamp on in") }
+    }
+  }
+}
+
+test "on a screen of any size, an exposure's number takes no room from a burn's name" {
+  set_time_limit(120s)
+  name = each("sky", "top left corner", "空の左上")
+  var bench = Bench {}
+  _ = bench.press("b{name}\r  ")
+  _ = bench.wait(13s)
+  _ = bench.wait(1s)
+  _ = bench.press(each("", " "))
+  for (columns, rows, screen) in bench.at_every_size() {
+    if screen.contains("xposure") or columns >= 20 and rows >= 3 { expect screen.contains(name) }
+  }
+}
+
 type Gap = Int where 20 <= it <= 4_000
 type Step = space | pause | stall(Gap) | freeze(Gap)
 type Steps = List<Step> where it.size <= 100

@@ -66,9 +66,14 @@
 - It also asks before it quits, replaces a saved plan, drops unsaved changes or abandons a print or
   a strip that's under way. Any key but `y` means no, and does nothing else, except that a Ctrl key
   other than Ctrl-H isn't an answer.
-- On a small screen, a question or a line that's being typed gets its room first, then the warning
-  about dodges or a strip, and then any other message. A line that's cut short ends in an
-  ellipsis.
+- On a small screen, a question or a line that's being typed gets its room first, then the lamp's
+  order or the warning about dodges or a strip, and then any other message. A line that's cut short
+  ends in an ellipsis.
+- A lead-in's words are never cut to read as an order. Where "Switch the lamp on in" doesn't fit, it
+  says "Wait: lamp on in", or just "Wait". The words about a late OFF get shorter too.
+- A countdown with no row of its own goes after the lamp's order. On one row, the dodge or what to
+  cover follows them, if that leaves it 13 columns.
+- On a narrow screen, a burn's exposure loses its number, then its time, and last its name's end.
 - Ctrl-C is the same as `q`, Ctrl-H is the same as Backspace, and Ctrl-Z does nothing.
 - Any ending but a quit leaves the terminal dark, until the program is started again and quit.
 - Unsaved changes don't outlive a signal or a closed window.
@@ -86,8 +91,7 @@
 - Each row that keeps a strip from running is marked, and the warning names the first. A patch that's
   more than 10 stops from the typed time has ? for its time.
 - The count of patches stops at 3 and at 9. It and the method are kept until I quit.
-- On a short screen, a strip's setup leaves out the keys, and then its last patches. In its run, OFF
-  and LAMP ON with its countdown come before what to cover.
+- On a short screen, a strip's setup leaves out the keys, and then its last patches.
 - The warning about dodges isn't shown while a strip is set up, run or read.
 - In a strip, Left and Right only say that they can't be used, even in a countdown or once it's
   finished.

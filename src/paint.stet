@@ -15,9 +15,12 @@ pub fn text(edit frame: Frame, column: Int, row: Int, line: Str, ink: Ink) {
 
 pub fn width(line: Str) -> Size { tui.display_width(dimmable(line)) }
 
+// Returns the line cut to at most this many columns.
+pub fn clipped(line: Str, columns: Size) -> Text { tui.truncate(dimmable(line), columns) }
+
 // Returns the line cut or padded to just this many columns.
 pub fn fitted(line: Str, columns: Size) -> Text {
-  cut = tui.truncate(dimmable(line), columns)
+  cut = clipped(line, columns)
   cut + " ".repeat(max(columns - width(cut), 0))
 }
 

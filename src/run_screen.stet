@@ -4,7 +4,7 @@ import extra/tui { Frame }
 import ./digits
 import ./paint
 import ./plan { Area }
-import ./run { Phase, Run }
+import ./run { Run }
 import ./safelight { Ink }
 import ./seconds
 import ./strip { Strip }
@@ -18,74 +18,127 @@ const task_rows = 6
 // With fewer rows than this, the task gets one line and no digits of its own.
 const min_rows_for_task_digits = 16
 
-// Saying what to cover never takes the room for LAMP ON and its countdown, or for OFF.
-table min_rows_for_cover(phase: Phase) -> Int {
-  :exposing(_)          => 3
-  :stopped(_, _)        => 2
-  :ready or :lead_in(_) => 1
-}
+// The task only shares the order's row if it gets this many columns, as in "EXPOSE ONLY 4".
+const min_task_columns = 13
 
 pub fn draw(edit frame: Frame, run: Run) {
-  has_task = match run.job {
-    :print(plan) => run.exposure == 0 and not plan.dodges.is_empty()
-    :strip(_) => not run.is_finished() and frame.rows >= min_rows_for_cover(run.phase)
-  }
+  has_order = run.order() is not none
+  if has_order and frame.rows == 1 { return draw_in_one_row(edit frame, run) }
 
   is_roomy = frame.rows >= min_rows_for_task_digits
-  below = if not has_task { 0 } else if is_roomy { task_rows } else { 1 }
-  top = min(heading_rows, frame.rows - below - 1)
+  below = if not has_task(run) { 0 } else if is_roomy { task_rows } else { 1 }
 
-  // On a short screen the exposure's line gives way to the countdown, and then the lamp's order.
-  ink: Ink = if run.phase is :exposing(_) { :marked } else { :text }
-  if top >= 2 { paint.centered(edit frame, 0, exposure_line(run), :text) }
-  if top >= 1 {
-    paint.centered(edit frame, min(top - 1, 1), " {order(run)} ", ink)
+  // On a short screen the exposure's line gives way first. Then the countdown gives its row to the
+  // lamp's order, if there is one.
+  top = max(min(heading_rows, frame.rows - below - 1), if has_order { 1 } else { 0 })
+  digit_rows = frame.rows - top - below
+  if top >= 2 {
+    paint.centered(edit frame, 0, exposure_line(run, frame.columns), :text)
   }
 
-  draw_countdown(edit frame, top, frame.rows - top - below, run)
-  if not has_task { return }
+  if top >= 1 {
+    line = order_line(run, frame.columns, has_digits: digit_rows > 0)
+    paint.centered(edit frame, min(top - 1, 1), line, lit_ink(run))
+  }
+
+  draw_countdown(edit frame, top, digit_rows, run)
+  if has_task(run) { draw_task(edit frame, frame.rows - below, run, is_roomy) }
+}
+
+// The task gets what the order and its countdown leave.
+fn draw_in_one_row(edit frame: Frame, run: Run) {
+  line = order_line(run, frame.columns, has_digits: false)
+  room = frame.columns - line.size
+  if not has_task(run) or room < min_task_columns {
+    return paint.centered(edit frame, 0, line, lit_ink(run))
+  }
+
+  var rest = Frame.new((room, 1))
+  paint.black(edit rest)
+  draw_task(edit rest, 0, run, is_roomy: false)
+  paint.text(edit frame, 0, 0, line, lit_ink(run))
+  frame.put_frame(line.size, 0, rest)
+}
+
+// Returns the ink for a line that's marked while the lamp is on.
+fn lit_ink(run: Run) -> Ink {
+  if run.phase is :exposing(_) { :marked } else { :text }
+}
+
+fn has_task(run: Run) -> Bool {
   match run.job {
-    :print(plan) => draw_dodge(edit frame, frame.rows - below, run, plan.dodges, is_roomy)
-    :strip(strip) => draw_cover(edit frame, frame.rows - below, strip, run.exposure, is_roomy)
+    :print(plan) => run.exposure == 0 and not plan.dodges.is_empty()
+    :strip(_) => not run.is_finished()
   }
 }
 
-fn exposure_line(run: Run) -> Text {
+fn draw_task(edit frame: Frame, top: Int, run: Run, is_roomy: Bool) {
+  match run.job {
+    :print(plan) => draw_dodge(edit frame, top, run, plan.dodges, is_roomy)
+    :strip(strip) => draw_cover(edit frame, top, strip, run.exposure, is_roomy)
+  }
+}
+
+// Returns the first wording that fits, or else the last.
+fn fitting(wordings: [Text], columns: Int) -> Text {
+  require not wordings.is_empty()
+  claim wordings.has(result)
+
+  wordings.first_where(line => paint.width(line) <= columns) else wordings[wordings.size - 1]
+}
+
+fn exposure_line(run: Run, columns: Size) -> Text {
   if run.is_finished() {
     return if run.job is :strip(_) { "The strip is finished" } else { "The print is finished" }
   }
 
-  name = match run.job {
-    :print(_) if run.exposure == 0 => "base"
-    :print(plan) => "burn {plan.burns[run.exposure - 1].name}"
-    :strip(_) => "test strip"
-  }
-
   planned = seconds.text(run.job.exposure_ms(run.exposure))
-  prefix = if run.phase is :stopped(_, _) and run.given_ms == 0 {
-    "Next is exposure"
-  } else {
-    "Exposure"
-  }
+  is_next = run.phase is :stopped(_, _) and run.given_ms == 0
+  (prefix, next) = if is_next { ("Next is exposure", "Next: ") } else { ("Exposure", "") }
+  number = "{prefix} {run.exposure + 1} of {run.job.exposure_count()}, {planned} s"
+  :print(plan) = run.job else return "{number}: test strip"
+  if run.exposure == 0 { return "{number}: base" }
 
-  "{prefix} {run.exposure + 1} of {run.job.exposure_count()}, {planned} s: {name}"
+  // A burn's name gets its room before its number and its time.
+  burn = "burn {paint.clipped(plan.burns[run.exposure - 1].name, columns)}"
+  fitting(["{number}: {burn}", "{next}{burn}, {planned} s", "{next}{burn}", burn], columns)
 }
 
-fn order(run: Run) -> Text {
-  claim (result == "LAMP ON") == (run.phase is :exposing(_))
-  claim if run.phase is :stopped(_, _) { result.starts_with("LAMP OFF") }
+// A countdown that has no digits of its own goes at the end of this line.
+fn order_line(run: Run, columns: Size, has_digits: Bool) -> Text {
+  count = if run.is_counting() and not has_digits { " {countdown(run)}" } else { "" }
+  line = order(run, columns - count.size) + count
+  if line.size + 2 <= columns { " {line} " } else { line }
+}
 
-  late = if run.late_ms() is some(ms) { " was {seconds.text(ms)} s late" } else { "" }
-  match run.phase {
-    :lead_in(_) => "Switch the lamp on in"
-    :exposing(_) => "LAMP ON"
-    :stopped(_, off) if off.cause is :interrupted =>
-      "LAMP OFF: the lead-in was interrupted, with {seconds.text(run.left_ms())} s to go"
-    _ if run.is_finished() => "LAMP OFF{late}"
-    _ if run.given_ms > 0 => "LAMP OFF{late}: paused with {seconds.text(run.left_ms())} s to go"
-    :stopped(_, _) => "LAMP OFF{late}: press Space when you're ready"
-    :ready => "Press Space when you're ready"
+// A lead-in's words change to fit, since "Switch the lamp on…" would be obeyed.
+fn order(run: Run, columns: Int) -> Text {
+  claim (result == "LAMP ON") == (run.phase is :exposing(_))
+  claim if run.phase is :stopped(_, _) {
+    result.starts_with("LAMP OFF") or result.starts_with("OFF")
   }
+
+  rest: Text = match run.phase {
+    :lead_in(_) => return fitting(["Switch the lamp on in", "Wait: lamp on in", "Wait"], columns)
+    :exposing(_) => return "LAMP ON"
+    :stopped(_, off) if off.cause is :interrupted =>
+      ": the lead-in was interrupted, with {seconds.text(run.left_ms())} s to go"
+    _ if run.is_finished() => ""
+    _ if run.given_ms > 0 => ": paused with {seconds.text(run.left_ms())} s to go"
+    :stopped(_, _) => ": press Space when you're ready"
+    :ready => return "Press Space when you're ready"
+  }
+
+  late_ms = run.late_ms() else return "LAMP OFF{rest}"
+  late = "{seconds.text(late_ms)} s late"
+  fitting(
+    ["LAMP OFF was {late}{rest}", "LAMP OFF was {late}", "LAMP OFF {late}", "OFF {late}"],
+    columns,
+  )
+}
+
+fn countdown(run: Run) -> Text {
+  if run.phase is :lead_in(left) { "{left.ceil_div(1000)}" } else { seconds.text(run.left_ms()) }
 }
 
 // After an exposure the digits say OFF, since the next one's time could pass for a countdown.
@@ -103,18 +156,12 @@ fn draw_countdown(edit frame: Frame, top: Int, rows: Int, run: Run) {
     return digits.draw(edit frame, top, rows, "OFF", "OFF", :faint)
   }
 
-  shown = if run.phase is :lead_in(left) {
-    "{left.ceil_div(1000)}"
-  } else {
-    seconds.text(run.left_ms())
-  }
-
   widest = seconds.text(run.job.exposure_ms(run.exposure))
   digits.draw(
     edit frame,
     top,
     rows,
-    shown,
+    countdown(run),
     widest,
     if run.phase is :exposing(_) { :text } else { :faint },
   )
@@ -129,9 +176,8 @@ fn draw_dodge(edit frame: Frame, top: Int, run: Run, dodges: [Area], is_roomy: B
     return draw_gap(edit frame, row, dodges[due.index].name, left, is_roomy)
   }
 
-  ink: Ink = if run.phase is :exposing(_) { :marked } else { :text }
   next = if dodges.get(due.index + 1) is some(dodge) { ", then {dodge.name}" } else { "" }
-  paint.centered(edit frame, row, " DODGE {left} s: {dodges[due.index].name}{next} ", ink)
+  paint.centered(edit frame, row, " DODGE {left} s: {dodges[due.index].name}{next} ", lit_ink(run))
   if is_roomy {
     digits.draw(edit frame, row + 1, task_rows - 2, left, left, :text)
   }
@@ -142,7 +188,7 @@ fn draw_dodge(edit frame: Frame, top: Int, run: Run, dodges: [Area], is_roomy: B
 fn draw_gap(edit frame: Frame, row: Int, name: Str, left: Str, is_roomy: Bool) {
   (verb, time) = ("MOVE TO ", ": {left} s")
   room = max(frame.columns - verb.size - time.size, 0)
-  shown = paint.fitted(name, min(paint.width(name), room))
+  shown = paint.clipped(name, room)
   paint.centered(edit frame, row, "{verb}{shown}{time}", :text)
   if not is_roomy { return }
 

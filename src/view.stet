@@ -121,14 +121,16 @@ fn footer_lines(app: App, columns: Size, rows: Size) -> List<Line> {
   // Nothing falls off the bottom of the screen.
   claim result.size <= rows
 
-  // What needs an answer gets its room first, then the warning, and then the notice.
+  // What needs an answer gets its room first, then the lamp's order or the warning, and then the
+  // notice.
   prompt = prompt_lines(app, columns)
   if prompt.size >= rows { return copy prompt.last_items(rows) }
 
   // A notice takes no room from a countdown, and goes in the gap above the keys.
   (notice, gap): (Str, Str) = if app.is_counting() { ("", app.notice) } else { (app.notice, "") }
   messages = paragraph(warning(app) else "", columns, :marked) + paragraph(notice, columns, :text)
-  lines = messages.first_items(rows - prompt.size) + prompt
+  order_rows = if app.order() is none { 0 } else { 1 }
+  lines = messages.first_items(rows - prompt.size - order_rows) + prompt
   if app.question is not none { return lines }
 
   keys = [Line { text: gap, ink: :text }] + key_lines(key_help(app), columns)

@@ -2,7 +2,7 @@
 import io
 import system { FakeDisk }
 import tasks
-import extra/tui { Key }
+import extra/tui { Dimension, Key }
 import ./backlog { Backlog }
 import ./emulator { is_dim }
 import ./plan { GapMs }
@@ -202,6 +202,14 @@ test "a short screen still says which dodge is due, and when to switch off" {
   _ = bench.press("{portrait}  ")
   expect bench.wait(4s).contains("DODGE 7.0 s: face, then hands")
   expect bench.wait(15s).contains("OFF")
+}
+
+test "on one or two rows, the countdown joins the order, and the dodge gets what's left" {
+  (size, dodge): ((Dimension, Dimension), Str) =
+    each(((80, 2), "\nDODGE 0.5 s: face"), ((80, 1), " DODGE 0.5 s: face"), ((20, 1), ""))
+  var bench = Bench { session: ui.Session.new(size) }
+  expect bench.press("t2\rdface\r++  ").contains("lamp on in 3")
+  expect bench.wait(3_500ms) == "LAMP ON 1.5{dodge}"
 }
 
 test "a narrow screen doesn't cut the lead-in's words short" {
@@ -653,15 +661,16 @@ test "a small screen still says what to cover, and a tall one draws it" {
 
   expect bench.press("").contains(picture)
   bench.session.resize((16, 1))
-  expect bench.press(" ") == cover
+  expect bench.press(" ") == "Wait 3"
+  bench.session.resize((38, 1))
+  expect bench.press("") == "Switch the lamp on in 3 {cover}"
 }
 
 test "a short screen shows a strip's countdown, LAMP ON and OFF as it does a print's" {
-  rows = each(1..=4)
-  var bench = Bench { session: ui.Session.new((40, rows)) }
+  var bench = Bench { session: ui.Session.new((40, each(1..=4))) }
   _ = bench.press("{short_strip}  ")
   lit = bench.wait(3_500ms)
-  expect lit.contains("1.5") and (rows == 1 or lit.contains("LAMP ON"))
+  expect lit.contains("1.5") and lit.contains("LAMP ON")
   expect bench.wait(1_500ms).contains("OFF")
 }
 

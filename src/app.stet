@@ -59,8 +59,8 @@ pub type App {
   last_strip: Strip? = none,  // The last one that was finished.
   clock_ms: Int = 0,
 }
-  // No question can swallow the key that pauses a countdown.
-  claim if @mode is :running(run) and run.is_counting() { @question is none }
+  // No question can swallow the key that pauses a countdown, or cover OFF in its half second.
+  claim if @mode is :running(run) and not run.is_waiting() { @question is none }
 
   // A question about a paused exposure is true for as long as it's up.
   claim if @question is some(:begin_again(left_ms) | :skip_rest(left_ms)) {
@@ -78,6 +78,8 @@ pub type App {
   claim if @mode is :reading(reading) { @last_strip == reading.strip }
 
 spec fn is_at_plan(mode: Mode) -> Bool { mode is :planning | :typing(_) | :opening(_) }
+
+spec fn is_settling(mode: Mode) -> Bool { mode is :running(run) and run.is_settling() }
 
 pub fn App.new() -> App { App {} }
 
@@ -364,6 +366,8 @@ pub fn App.handle(edit self, event: Event, folder: Path) {
 }
 
 fn App.press(edit self, key: Key, folder: Path) {
+  proved require not is_settling(@mode)
+
   @notice.clear()
   if @question.take() is some(question) {
     if key is :char('y' | 'Y') { @confirm(question, folder) }
@@ -384,6 +388,8 @@ fn App.press(edit self, key: Key, folder: Path) {
 
 // A stray key mustn't spoil a countdown.
 fn App.ask_to_quit(edit self) {
+  proved require not is_settling(@mode)
+
   if @is_counting() { @notice = "Pause before you quit." } else { @question = :quit }
 }
 
@@ -463,7 +469,7 @@ fn App.begin_run(edit self) {
 }
 
 fn App.press_setting_up(edit self, key: Key) {
-  proved require @question is none and not @is_counting()
+  proved require @question is none and @mode is :setting_up
 
   match key {
     :left => if Count.of(@patch_count - 2) is some(fewer) { @patch_count = fewer }
@@ -488,7 +494,7 @@ fn App.begin_strip(edit self) {
 }
 
 fn App.press_running(edit self, key: Key) {
-  proved require @question is none
+  proved require @question is none and not is_settling(@mode)
 
   :running(run) = edit @mode else return
   match key {

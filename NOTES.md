@@ -1,9 +1,7 @@
 # Notes
 
 ## Open questions
-- Should a plan run if its dodges only fit without their gaps? The ticket for gaps doesn't say. The
-  lamp would go off before the last dodge was over, so by rule 3 it gets the warning and doesn't
-  run.
+None.
 
 ## Rules that must always hold
 1. Nothing bright ever appears, not even an error message.
@@ -58,9 +56,9 @@
   second is ignored, and isn't kept for later. Pausing a lead-in has no such half second.
 - A key doesn't say when it was pressed. So if a stall begins in that half second, all the keys that
   waited through it are ignored, and OFF is held for at least a tenth of a second more.
-- If the terminal takes OFF half a second or more after the exposure's planned end, its line says how
-  late it was, and no time or place changes. That goes for a pause's OFF too, but not for an
-  interrupted lead-in's. It stays until I start a lead-in, go back, skip or leave the run.
+- A pause's OFF is said to be late too, if it comes half a second or more after the exposure would
+  have ended. An interrupted lead-in's never is.
+- The words about a late OFF stay until I start a lead-in, go back, skip or leave the run.
 - If a print's waiting exposure has had part of its time, Left asks before it begins it again, and
   Right before it skips the rest. Both say how many seconds it has to go. Otherwise they act at once.
 - It also asks before it quits, replaces a saved plan, drops unsaved changes or abandons a print or

@@ -36,13 +36,35 @@ full-screen terminal with 256 colors, and turn off notifications, the screen sav
 | Left, Right | While it waits, go back or skip an exposure. In a paused one, it asks first |
 | Esc | While it waits, return to the plan |
 
-Switch the lamp on at LAMP ON, and off at OFF. The dodges come one after another from the start of
-the base exposure, each with its own countdown. Then each burn is an exposure of its own. If the
-computer stalls so that LAMP ON would be half a second late, you get OFF instead, and Space starts
-the lead-in again.
+Switch the lamp on at LAMP ON. **Switch it off at OFF, and not as you press the pause key.** The
+dodges come one after another from the start of the base exposure, each with its own countdown. Then
+each burn is an exposure of its own.
+
+Keys are ignored until OFF has been up for half a second. Space begins that half second again, so
+holding it down starts one exposure at most. Let go, and press it afresh for the next.
+
+If the computer or the terminal stalls so that LAMP ON would be half a second late, you get OFF
+instead, and Space starts the lead-in again. If OFF comes half a second or more after the exposure's
+planned end, it says how late it was until you move on. The paper has had that much extra light, and
+no later time is changed for it.
 
 For example, type `t16` Enter, `dface` Enter `++`, and `bsky` Enter `++`. That's a base of 16
 seconds, with the face shaded for 8 of them, and 16 more for the sky.
+
+**The smallest usable screen is 20 columns by 1 row,** which shows the lamp's order and its
+countdown. At that width, a dodge or a strip's patches need a second row, and a burn's name a third.
+A question comes before all of those, and takes up to seven rows.
+
+## Limits
+- A pause that's pressed during a stall takes effect when the stall ends, with no warning.
+- A stall can hide most of a lead-in, and LAMP ON still comes on time.
+- The terminal isn't asked to confirm what it shows. A slow one can take LAMP ON or OFF and show it
+  later, which changes the exposure with no warning.
+- A Space that repeats less than twice a second counts as fresh presses.
+- If a saved plan is replaced or deleted from elsewhere, the one on the screen still counts as
+  saved, so it can be dropped without a question.
+- A paste that never ends swallows every key, even those that pause.
+- Type `0.5`, since `.5` is refused.
 
 ## A gap between dodges
 To get time to move the tool, press `g` and type a gap. It comes between each dodge and the next,
@@ -126,9 +148,8 @@ warning, are only tested.
   exposure or dodge. With a gap of 0, each dodge begins the moment that the one before it ends.
 - Space starts the exposure that's waiting, after a three-second lead-in. No other key does, and nor
   does time alone.
-- No time counts as light before LAMP ON is ordered, or while the terminal is known to be holding
-  that order up. If it would be half a second late or more, the lead-in is interrupted, and the
-  exposure keeps its place.
+- No time counts as light before the terminal has taken LAMP ON. If that would be half a second late
+  or more, the lead-in is interrupted, and the exposure keeps its place.
 - From then, a countdown uses up just the time that the clock says has passed, and stops when its
   exposure is complete. `p` and Esc pause it and keep its place, and no other key disturbs it.
 - While a print waits, only Left and Right change its place. They ask first exactly when the
@@ -136,18 +157,19 @@ warning, are only tested.
 - You can only leave a print or a strip part of the way through by answering `y`. That doesn't cover
   a print that you've taken back to its start, or skipped to its end.
 - The order for the lamp is LAMP ON exactly while an exposure is under way. When one ends or is
-  paused, or a lead-in is interrupted, the order is OFF, and no key changes anything for half a
-  second.
+  paused, or a lead-in is interrupted, the order is OFF.
+- OFF then stays for at least half a second from when the terminal takes it. Meanwhile no question
+  is up, and no key changes anything, except that Space begins the half second again.
+- OFF's lateness is the time from the exposure's planned end until the terminal takes it.
 
-It's only tested that the clock is read every 20 ms, that keys are read correctly, that a terminal
-which holds up a frame is noticed, and that the right words, digits and questions reach the screen,
-even a small one. So is how a gap looks.
+These proofs go by the program's own record of which order the terminal has taken, and when. That
+the record is right is only tested, by running the real event loop through generated freezes, stops
+and keys, and the built program on a terminal device. The same tests check that keys which waited
+through a stall are ignored, that a held Space starts one exposure at most, and that a late OFF is
+reported.
 
-**These proofs follow the program's clock, and not what you see.** The time that it takes to draw
-LAMP ON counts as light, and the program can't tell if a terminal takes that frame but shows it
-late. A stall can hide most of a lead-in, or make a pause or OFF late, with no warning. Light after
-the planned end isn't counted. If the terminal is frozen as an exposure ends, the half second can
-run out unseen, and a key can then skip OFF altogether. That's a bug, which REVIEWS.md describes.
+It's also only tested that the clock is read every 20 ms, that keys are read correctly, and that the
+right words, digits and questions reach the screen, even a small one. So is how a gap looks.
 
 **Test strips**
 - All that's said above of brightness, Space, pausing, LAMP ON and OFF holds for a strip too.

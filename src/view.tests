@@ -327,6 +327,15 @@ test "LAMP ON waits for a frozen terminal, until it would be half a second late"
   expect bench.freeze(20ms).contains("the lead-in was interrupted, with 10.0 s to go")
 }
 
+test "a key doesn't show that the terminal has taken LAMP ON" {
+  var bench = Bench {}
+  _ = bench.press("  ")
+  expect bench.freeze(3s).contains("LAMP ON")
+  _ = bench.press(" ")
+  _ = bench.freeze(20ms)
+  expect bench.app.mode is :running(run) and run.given_ms == 0
+}
+
 // A base of 10 seconds and a one-stop burn, with the base paused.
 fn paused_with_6_seconds_to_go() -> Bench {
   var bench = Bench {}
@@ -1273,6 +1282,12 @@ type Gap = Int where 20 <= it <= 4_000
 type Step = space | pause | stall(Gap) | freeze(Gap)
 type Steps = List<Step> where it.size <= 100
 
+// Whether the terminal has LAMP ON up during a step. It only takes a new frame in a stall, since a
+// key can be read before the frame is written.
+fn is_told(was_told: Bool, screen: Str, step: Step) -> Bool {
+  screen.contains("LAMP ON") and (was_told or step is :stall(_))
+}
+
 // Space has to wait for OFF's half second, which it would otherwise begin again.
 fn Bench.finishing_step(self) -> Step {
   if @app.mode is :running(run) and run.is_waiting() { :space } else { :stall(1_700) }
@@ -1282,7 +1297,7 @@ test "however it stalls, the light that's counted is the time that LAMP ON was u
   var bench = Bench { session: ui.Session.new((40, 4)) }
   var screen = bench.press("  "), was_told = false, lit_ms = 0
   for step in steps {
-    was_told = screen.contains("LAMP ON") and (was_told or step is not :freeze(_))
+    was_told = is_told(was_told, screen, step)
     if was_told and step is :stall(ms) | :freeze(ms) { lit_ms += ms }
     screen = match step {
       :space => bench.press(" ")
@@ -1324,7 +1339,7 @@ test "a printer who follows the screen gives each patch its listed time, however
   var was_told = false, light = [0, 0, 0], at = 0
   while not screen.contains("finished") {
     step = steps.get(at) else bench.finishing_step()
-    was_told = screen.contains("LAMP ON") and (was_told or step is not :freeze(_))
+    was_told = is_told(was_told, screen, step)
 
     // Light past an exposure's end is the stall's doing, and isn't counted.
     if was_told and step is :stall(ms) | :freeze(ms) and bench.app.mode is :running(run) {
@@ -1394,7 +1409,7 @@ test "however it's paused or stalls, dodges and gaps follow the light, and are d
     expect bench.render().runs().all(row => row.all(run => is_dim(run.style)))
 
     step = steps.get(at) else bench.finishing_step()
-    was_told = screen.contains("LAMP ON") and (was_told or step is not :freeze(_))
+    was_told = is_told(was_told, screen, step)
     if was_told and step is :stall(ms) | :freeze(ms) { lit_ms += ms }
     screen = match step {
       :space => bench.press(" ")

@@ -65,6 +65,11 @@ class Darkroom:
             assert self.read(), self.output[-2000:]
         return time.monotonic()
 
+    def wait_out_off(self):
+        """No key works in OFF's half second, which begins once all of its frame has been taken."""
+        while select.select([self.terminal], [], [], 1)[0]:
+            assert self.read(), self.output[-2000:]
+
     def resize(self, columns, rows):
         fcntl.ioctl(self.terminal, termios.TIOCSWINSZ, struct.pack("HHHH", rows, columns, 0, 0))
 
@@ -105,7 +110,7 @@ def a_print_in_real_time():
     # A busy machine can only make these late. The simulated tests check the exact times.
     assert 2.99 <= lamp_on - pressed < 4 and 4.99 <= lamp_off - pressed < 6
 
-    time.sleep(0.6)  # No key works while OFF is held.
+    darkroom.wait_out_off()
     darkroom.quit()
 
 
@@ -117,7 +122,7 @@ def a_stall_in_the_lead_in():
     os.kill(darkroom.pid, signal.SIGCONT)
     darkroom.press("x", "the lead-in was interrupted, with 2.0 s to go")
     assert b"LAMP ON" not in darkroom.output
-    time.sleep(0.6)
+    darkroom.wait_out_off()
     darkroom.quit()
 
 
@@ -131,7 +136,7 @@ def a_frozen_terminal_in_the_lead_in():
         darkroom.freeze(length)
         darkroom.press("x", "the lead-in was interrupted, with 2.0 s to go")
         assert start > 0 or b"LAMP ON" not in darkroom.output
-        time.sleep(0.6)
+        darkroom.wait_out_off()
 
     # A short delay to LAMP ON isn't taken off the exposure. A busy machine can make it a long one.
     pressed = time.monotonic()
@@ -141,7 +146,7 @@ def a_frozen_terminal_in_the_lead_in():
     thawed = time.monotonic()
     stopped = darkroom.press("", "OFF")
     assert stopped - thawed >= 1.95 or thawed - pressed >= 3.45
-    time.sleep(0.6)
+    darkroom.wait_out_off()
     darkroom.quit()
 
 
@@ -176,7 +181,7 @@ def the_limit_on_a_file():
     darkroom.press("s\r", "Not saved")  # It would be saved with more spaces than it has.
     darkroom.press("\x1b  ", "LAMP ON")
     darkroom.press("", "OFF")
-    time.sleep(0.6)
+    darkroom.wait_out_off()
     darkroom.quit()
     assert os.path.getsize("large/a huge one.json") == 2_000_000_000
     assert os.path.getsize("large/most burns.json") == 10_000_000

@@ -17,7 +17,7 @@ darkroom.press("  ", "LAMP ON")
 for text, seconds in [("MOVE TO", 1.65), ("DODGE", 3.65), ("dodging", 5.3), ("OFF", 8)]:
     # A busy machine can only make these late. The simulated tests check the exact times.
     assert 2.99 <= darkroom.press("", text) - pressed - seconds < 4, text
-time.sleep(0.6)  # No key works while OFF is held.
+darkroom.wait_out_off()
 darkroom.quit()
 
 dodges = [{"name": "", "twelfths": 1}] * 399_000

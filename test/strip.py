@@ -23,7 +23,7 @@ for cover, seconds in [("COVER NOTHING", 1), ("COVER PATCH 1", 1), ("COVER PATCH
 
     # A busy machine can only make these late. The simulated tests check the exact times.
     assert 2.99 <= lamp_on - pressed < 4 and 2.99 <= lamp_off - pressed - seconds < 4
-    time.sleep(0.6)  # No key works while OFF is held.
+    darkroom.wait_out_off()
 
 darkroom.press(" ", "which patch looks best?")
 darkroom.press("\x1b[B\r", "from 2.0 s")

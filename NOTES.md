@@ -71,7 +71,8 @@ None.
   says "Wait: lamp on in", or just "Wait". The words about a late OFF get shorter too.
 - A countdown with no row of its own goes after the lamp's order. On one row, the dodge or what to
   cover follows them, if that leaves it 13 columns.
-- On a narrow screen, a burn's exposure loses its number, then its time, and last its name's end.
+- If a burn's heading doesn't fit, it loses the exposure's number, then what's past the 40th column
+  of "burn NAME", then its time, and last more of the name.
 - Ctrl-C is the same as `q`, Ctrl-H is the same as Backspace, and Ctrl-Z does nothing.
 - Any ending but a quit leaves the terminal dark, until the program is started again and quit.
 - Unsaved changes don't outlive a signal or a closed window.

@@ -21,6 +21,9 @@ const min_rows_for_task_digits = 16
 // The task only shares the order's row if it gets this many columns, as in "EXPOSE ONLY 4".
 const min_task_columns = 13
 
+// A burn's name isn't cut shorter than this to make room for its time.
+const min_burn_columns = 40
+
 pub fn draw(edit frame: Frame, run: Run) {
   has_order = run.order() is not none
   if has_order and frame.rows == 1 { return draw_in_one_row(edit frame, run) }
@@ -99,9 +102,11 @@ fn exposure_line(run: Run, columns: Size) -> Text {
   :print(plan) = run.job else return "{number}: test strip"
   if run.exposure == 0 { return "{number}: base" }
 
-  // A burn's name gets its room before its number and its time.
-  burn = "burn {paint.clipped(plan.burns[run.exposure - 1].name, columns)}"
-  fitting(["{number}: {burn}", "{next}{burn}, {planned} s", "{next}{burn}", burn], columns)
+  // A burn's name gets its room before its number.
+  time = ", {planned} s"
+  room = max(columns - next.size - time.size, min_burn_columns)
+  burn = paint.clipped("burn {plan.burns[run.exposure - 1].name}", room)
+  fitting(["{number}: {burn}", "{next}{burn}{time}", "{next}{burn}", burn], columns)
 }
 
 // A countdown that has no digits of its own goes at the end of this line.

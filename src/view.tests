@@ -224,6 +224,10 @@ test "a narrow screen names the burn that it's waiting for" {
   expect bench.wait(5s).starts_with("{line}\nLAMP OFF")
 }
 
+test "a wide screen shows a burn's seconds, however long its name is" {
+  expect screen_after("b{"n".repeat(200)}\r++ {right}").contains("nnn…, 10.0 s\n")
+}
+
 test "a narrow screen says how late OFF was" {
   (time, line) = each((9_500ms, "LAMP OFF 2.5 s late"), (1h, "OFF 3593.0 s late"))
   var bench = Bench { session: ui.Session.new((20, each(1, 24))) }

@@ -59,10 +59,10 @@ class Darkroom:
 
         Only changed cells are sent, so each key is followed by Ctrl-L, which redraws them all.
         """
-        start = len(self.output)
+        start, deadline = len(self.output), time.monotonic() + 60
         os.write(self.terminal, (keys and keys + "\x0c").encode())
         while expected.encode() not in self.output[start:]:
-            assert self.read(), self.output[-2000:]
+            assert self.read() and time.monotonic() < deadline, self.output[-2000:]
         return time.monotonic()
 
     def wait_out_off(self):

@@ -1,5 +1,6 @@
 // These tests judge the program by what the terminal took, and when. Each setup ends in the Space
 // that begins a lead-in, so LAMP ON is due at 3,000 ms.
+import ./keys { escape, left, right, short_strip }
 import ./rig { Outcome, Press, Script, Span, Spell, held, play }
 import ./seconds
 
@@ -25,9 +26,6 @@ test "Ctrl-L on a frozen terminal doesn't stretch an exposure" {
 
   expect outcome.orders() == [(:lead_in, 0), (:on, 3_000), (:off, 7_000)]
 }
-
-// Sets up patches of 2, 4 and 8 seconds.
-const short_strip = "t4\reffff\x1b[D\x1b[D"
 
 // The terminal freezes as the lead-in ends, and the program is stopped for a moment.
 fn stalled_lead_in(plan: Str, presses: [Press], end: Int) -> Script {
@@ -188,9 +186,9 @@ table Key | keys: Str {
   space   | " "
   stray   | "xx"
   pause   | "p"
-  left    | "\x1b[D"
-  right   | "\x1b[C"
-  escape  | "\x1b"
+  left    | left
+  right   | right
+  escape  | escape
   quit    | "q"
   redraw  | "\x0c"
 }
@@ -240,8 +238,8 @@ test "whatever goes wrong, light is only counted for time that the terminal show
   }
 }
 
-// Plays it again with no key after this OFF's half second, so that OFF is there for good. The
-// ticket's times are good to a tenth of a second.
+// Plays it again with no key after this OFF's half second, so that OFF is there for good. Keys in
+// its last tenth of a second are left out too, since a stall that begins there can use it up.
 fn left_at(script: Script, off: Spell) -> Outcome {
   presses = script.presses.filter(press => press.at <= off.from + 400)
   play(Script { ..script, presses, end: script.end + 1_000 })

@@ -5,16 +5,13 @@ import tasks
 import extra/tui { Dimension, Key }
 import ./backlog { Backlog }
 import ./emulator { is_dim }
+import ./keys {
+  down, escape, face_and_hand, left, portrait, right, short_strip, twelfth_steps, up, whole_steps,
+}
 import ./plan { GapMs }
 import ./run { last_part_ms, max_step_ms }
 
 with Fs, Disk, FileInfo, FileControl = FakeDisk.new()
-
-const up = "\x1b[A"
-const down = "\x1b[B"
-const right = "\x1b[C"
-const left = "\x1b[D"
-const escape = "\x1b"
 
 type Bench { app: App = App.new(), session: ui.Session = ui.Session.new((80, 24)) }
 
@@ -144,9 +141,6 @@ test "a long plan scrolls to the selected row" {
   expect bench.press("b\r".repeat(40)).contains("Burn area 40 +")
   expect bench.press(up.repeat(40)).contains("Base 0 10.0")
 }
-
-// A base of 16 seconds, with dodges of one stop and a third, and a burn of two stops.
-const portrait = "t16\rdface\r++dhands\rbsky\r+++++"
 
 test "a print is counted down, one exposure for each press of Space" {
   var bench = Bench {}
@@ -466,8 +460,8 @@ test "a saved plan can be opened for a reprint" {
   expect screen_after("o").contains("Zoë 12/7\nabbey")
   expect screen_after("o\r")
     .contains("Base 0 16.0\nDodge face -1 8.0\nDodge hands -1/3 3.3\nBurn sky +2 48.0")
-  expect screen_after("o\x1b[B\r").starts_with("abbey steps")
-  expect screen_after("o\x1b[B\x1b[B{up}\r").starts_with("Zoë 12/7 steps")
+  expect screen_after("o{down}\r").starts_with("abbey steps")
+  expect screen_after("o{down}{down}{up}\r").starts_with("Zoë 12/7 steps")
 }
 
 test "a saved plan is replaced only after y" {
@@ -484,7 +478,7 @@ test "a name with %2F in it isn't taken for one with a slash" {
   expect screen_after("t30\rsa%2Fb\r").contains("Saved a%2Fb.")
   expect screen_after("o").contains("a%2Fb\na/b")
   expect screen_after("o\r").contains("Base 0 30.0")
-  expect screen_after("o\x1b[B\r").contains("Base 0 20.0")
+  expect screen_after("o{down}\r").contains("Base 0 20.0")
 }
 
 test "changes are dropped only after y" {
@@ -577,10 +571,6 @@ test "the count stops at 3 and at 9, and is kept with the method and the step si
   expect bench.press("m").starts_with("Test strip: 3 patches, covering")
 }
 
-// These change a new plan's step size.
-const twelfth_steps = "fff"
-const whole_steps = "ffff"
-
 test "a strip that can't be made says at once which patch or exposure is at fault" {
   (keys, reason) = each(
     ("e{twelfth_steps}", "exposure 2 would be 0.5 s"),
@@ -618,9 +608,6 @@ test "a small screen shows a patch's times before its stops" {
   var bench = Bench { session: ui.Session.new((each(16, 30), 4)) }
   expect bench.press("t160\re{left}{left}").ends_with("3 201.6 41.6")
 }
-
-// Sets up patches of 2, 4 and 8 seconds.
-const short_strip = "t4\re{whole_steps}{left}{left}"
 
 // Gives the waiting exposure, which has to take just this time, and waits until keys work again.
 fn Bench.expose(edit self, time: Duration) -> Text {
@@ -866,9 +853,6 @@ test "an abandoned strip changes nothing, and no strip is saved with the plan" {
   expect again.app.editor.plan == bench.app.editor.plan
 }
 
-// A base of 16 seconds, with dodges of one stop and a third, and a gap of 2 seconds.
-const face_and_hand = "t16\rdface\r++dhand\rg2\r"
-
 test "the plan shows its gap unless that's 0, and its times stay as they were" {
   expect screen_after("").contains("g gap")
   var bench = Bench {}
@@ -1074,7 +1058,7 @@ const every_key = [
   " ",
   "p",
   up,
-  "\x1b[B",
+  down,
   left,
   right,
   escape,

@@ -1,5 +1,8 @@
-// Helpers that run the real event loop, in simulated time, while the terminal freezes and the
-// program is stopped. Times are in milliseconds from when the setup is typed.
+// The rig runs the real event loop, in simulated time, while the terminal freezes and the program
+// is stopped. Times are in milliseconds from when the setup is typed.
+//
+// Use the rig for when the terminal takes an order, and for stalls and keys that overlap. For what
+// a key does or a screen shows, src/bench.tests is quicker and more exact.
 import colors
 import screen_io { ScreenIo }
 import sim

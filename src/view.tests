@@ -1,74 +1,15 @@
 // A Session runs the view with no terminal.
 import io
 import system { FakeDisk }
-import tasks
 import extra/tui { Dimension, Key }
-import ./backlog { Backlog }
+import ./bench { Bench, screen_after }
 import ./emulator { is_dim }
 import ./keys {
   down, escape, face_and_hand, left, portrait, right, short_strip, twelfth_steps, up, whole_steps,
 }
 import ./plan { GapMs }
-import ./run { last_part_ms, max_step_ms }
 
 with Fs, Disk, FileInfo, FileControl = FakeDisk.new()
-
-type Bench { app: App = App.new(), session: ui.Session = ui.Session.new((80, 24)) }
-
-fn Bench.render(edit self) -> Frame {
-  @session.render((edit provider) => with ui.View = edit provider { show(edit @app, "plans") })
-}
-
-// Sends the last frame to the terminal, and moves the clock on.
-fn Bench.advance(edit self, time: Duration, is_frozen: Bool = false) {
-  Backlog.begin_write()
-  if not is_frozen { Backlog.end_write(backlog.clock_ms()) }
-  @session.advance(time)
-  _ = tasks.sleep(time)
-}
-
-// Types the keys, and returns the screen with single spaces between its words.
-fn Bench.press(edit self, keys: Str) -> Text {
-  @session.send_keys(keys, uses_alt: false)
-  @render().text().lines().map(line => line.words().list().join(" ")).join("\n")
-}
-
-// Lets time pass while the program can't run, and returns the screen that it then draws.
-fn Bench.stall(edit self, time: Duration) -> Text {
-  @advance(time)
-  @press("")
-}
-
-// Lets time pass while the terminal won't take the last frame, and returns the next one.
-fn Bench.freeze(edit self, time: Duration) -> Text {
-  @advance(time, is_frozen: true)
-  @press("")
-}
-
-// Lets time pass, and returns the screen. The program runs just as a lead-in ends, and as often as
-// OFF's half second needs.
-fn Bench.wait(edit self, time: Duration) -> Text {
-  if @app.mode is :running(run) and run.phase is :lead_in(left_ms) and left_ms < time.ms() {
-    lead_in = Duration.from_ms(left_ms)
-    _ = @stall(lead_in)
-    return @stall(time - lead_in)
-  }
-
-  if @app.mode is :running(run) and run.phase is :stopped(left_ms, _) and left_ms > 0 {
-    step = Duration.from_ms(max(left_ms - last_part_ms, max_step_ms))
-    if step < time {
-      _ = @stall(step)
-      return @wait(time - step)
-    }
-  }
-
-  @stall(time)
-}
-
-fn screen_after(keys: Str) -> Text {
-  var bench = Bench {}
-  bench.press(keys)
-}
 
 test "it opens with a reminder to test for fogging" {
   expect screen_after("").contains("Test this screen for fogging")
@@ -268,7 +209,7 @@ test "a stall past the end of the lead-in holds OFF, and waits for Space" {
   var bench = Bench {}
   _ = bench.press("t{base.seconds()}\r  ")
   _ = bench.wait(1s)
-  off = bench.stall(5s)
+  off = bench.stop(5s)
   expect off.contains("LAMP OFF: the lead-in was interrupted") and not off.contains("finished")
   _ = bench.wait(499ms)
   expect bench.press(" ") == off and bench.wait(501ms) == off
@@ -282,7 +223,7 @@ test "a stall past the end of the lead-in holds OFF, and waits for Space" {
 test "after a late LAMP ON, the exposure and its dodge get their whole time" {
   var bench = Bench {}
   _ = bench.press("dface\r++  ")
-  screen = bench.stall(3s + each(300ms, 499ms))
+  screen = bench.stop(3s + each(300ms, 499ms))
   expect screen.contains("LAMP ON") and screen.contains("DODGE 5.0 s: face")
   expect bench.wait(4_980ms).contains("DODGE 0.0 s: face")
   expect bench.wait(20ms).contains("No more dodging")
@@ -293,8 +234,8 @@ test "after a late LAMP ON, the exposure and its dodge get their whole time" {
 test "LAMP ON isn't ordered half a second late, even if it's a key that wakes the program" {
   var bench = Bench {}
   _ = bench.press("  ")
-  bench.advance(3_500ms)
-  expect bench.press(each("", " ", "p", escape, right)).contains("the lead-in was interrupted")
+  keys = each("", " ", "p", escape, right)
+  expect bench.stop(3_500ms, keys).contains("the lead-in was interrupted")
 }
 
 test "an interrupted lead-in keeps a paused exposure's place" {
@@ -305,7 +246,7 @@ test "an interrupted lead-in keeps a paused exposure's place" {
   _ = bench.wait(1s)
   _ = bench.press(" ")
   _ = bench.wait(1s)
-  expect bench.stall(5s).contains("LAMP OFF: the lead-in was interrupted, with 6.0 s to go")
+  expect bench.stop(5s).contains("LAMP OFF: the lead-in was interrupted, with 6.0 s to go")
   expect bench.wait(1h).contains("6.0 s to go")
 }
 
@@ -313,14 +254,14 @@ test "a stall with the lamp on follows the clock" {
   var bench = Bench { session: ui.Session.new((40, 4)) }
   _ = bench.press("  ")
   _ = bench.wait(5s)
-  screen = if each(true, false) { bench.stall(3s) } else { bench.freeze(3s) }
+  screen = if each(true, false) { bench.stop(3s) } else { bench.freeze(3s) }
   expect screen.ends_with("LAMP ON\n\n5.0")
 }
 
 test "LAMP ON waits for a frozen terminal, until it would be half a second late" {
   var bench = Bench {}
   _ = bench.press("dface\r++  ")
-  _ = bench.stall(3_300ms)
+  _ = bench.stop(3_300ms)
   expect bench.freeze(180ms).contains("DODGE 5.0 s: face")
   expect bench.freeze(20ms).contains("the lead-in was interrupted, with 10.0 s to go")
 }
@@ -365,7 +306,7 @@ test "Right asks before it skips the rest of a paused exposure" {
 test "Left and Right still ask after the next lead-in is paused or interrupted" {
   var bench = paused_with_6_seconds_to_go()
   _ = bench.press(" ")
-  _ = if each(true, false) { bench.press("p") } else { bench.stall(5s) }
+  _ = if each(true, false) { bench.press("p") } else { bench.stop(5s) }
   _ = bench.wait(500ms)
   expect bench.press(each(left, right)).contains("This exposure has 6.0 s to go.")
 }
@@ -432,7 +373,7 @@ test "Space begins that half second again" {
       _ = bench.wait(5s)
       bench.press("p")
     }
-    else => bench.stall(5s)
+    else => bench.stop(5s)
   }
 
   for _ in 0..3 {
@@ -448,8 +389,7 @@ test "a pause that comes after the end, but before OFF is drawn, leaves OFF up" 
   var bench = Bench {}
   _ = bench.press("  ")
   expect bench.wait(12_990ms).contains("LAMP ON")
-  bench.advance(each(10ms, 2s))
-  expect bench.press(escape).contains("The print is finished\nLAMP OFF")
+  expect bench.stop(each(10ms, 2s), keys: escape).contains("The print is finished\nLAMP OFF")
 }
 
 test "a saved plan can be opened for a reprint" {
@@ -588,16 +528,16 @@ test "a strip that can't be made says at once which patch or exposure is at faul
 }
 
 // Returns the numbers of the patches whose rows are marked.
-fn Bench.marked_patches(edit self) -> List<Int> {
-  marked = @render().runs().flat_map(row => row.filter(run => run.style == Ink.marked.style()))
-  marked.filter_map(run => (try run.text.strip_prefix(" Patch ")).first_bytes(1).to_int())
+fn marked_patches(edit bench: Bench) -> List<Int> {
+  marked = bench.marked_text()
+  marked.lines().filter_map(line => (try line.strip_prefix("Patch ")).first_bytes(1).to_int())
 }
 
 test "every row that keeps a strip from being made is marked" {
   (keys, rows): (Text, List<Int>) = each(("e", []), ("t4\re", [2, 3, 4]), ("t8000\re", [5, 6, 7]))
   var bench = Bench {}
   _ = bench.press(keys)
-  expect bench.marked_patches() == rows
+  expect marked_patches(edit bench) == rows
 }
 
 test "dodges play no part in a strip's setup, even if they don't fit" {
@@ -607,14 +547,6 @@ test "dodges play no part in a strip's setup, even if they don't fit" {
 test "a small screen shows a patch's times before its stops" {
   var bench = Bench { session: ui.Session.new((each(16, 30), 4)) }
   expect bench.press("t160\re{left}{left}").ends_with("3 201.6 41.6")
-}
-
-// Gives the waiting exposure, which has to take just this time, and waits until keys work again.
-fn Bench.expose(edit self, time: Duration) -> Text {
-  expect @press(" ").contains("Switch the lamp on in")
-  expect @wait(3s + time - 1ms).contains("LAMP ON")
-  expect @wait(20ms).contains("LAMP OFF")
-  @wait(500ms)
 }
 
 test "a strip says what to cover, while it waits for each Space and in the lead-in" {
@@ -731,7 +663,7 @@ test "a stall in a strip's lead-in holds OFF, and still says what to cover" {
   _ = bench.press("{short_strip} ")
   _ = bench.expose(2s)
   _ = bench.press(" ")
-  off = if each(true, false) { bench.stall(3_500ms) } else { bench.freeze(3_500ms) }
+  off = if each(true, false) { bench.stop(3_500ms) } else { bench.freeze(3_500ms) }
   expect off.contains("the lead-in was interrupted, with 2.0 s to go")
   expect off.contains("COVER PATCH 1") and bench.press(each(" ", left, escape)) == off
   _ = bench.wait(500ms)
@@ -765,7 +697,7 @@ test "a patch becomes the base, whatever has changed since, and the dodges and b
   expect reading.contains(patches_around_16) and bench.press("  ") == reading
   expect bench.press("{down}\r")
     .contains("Base from 16.0 s +1/3 20.2\nDodge face -1 10.1\nBurn sky +1 20.2")
-  expect bench.press("t30\rfr") == reading and bench.marked_patches() == [4]
+  expect bench.press("t30\rfr") == reading and marked_patches(edit bench) == [4]
   screen = bench.press("{up}\r")
   expect screen.contains("Base from 16.0 s -1/3 12.7\nDodge face -1 6.3\nBurn sky +1 12.7")
   expect screen.starts_with("New plan (not saved) steps of 1/4 stop")
@@ -941,19 +873,16 @@ fn tool_line(screen: Str) -> Text {
   found.join("\n")
 }
 
-// Returns the screen after just this time. A stray key brings it up to date between two ticks.
-fn Bench.exactly(edit self, time: Duration) -> Text {
-  @advance(time)
-  @press("z")
-}
+// A key that does nothing but bring the screen up to date between two ticks.
+const stray = "z"
 
 // Lets time pass until the exposure has had this much light, and returns the tool's line.
-fn Bench.tool_at(edit self, ms: Int) -> Text {
-  :running(run) = @app.mode else panic("it isn't running")
+fn tool_at(edit bench: Bench, ms: Int) -> Text {
+  :running(run) = bench.app.mode else panic("it isn't running")
   lead_in = if run.phase is :lead_in(left_ms) { left_ms } else { 0 }
   rest = ms - run.given_ms
-  _ = @exactly(Duration.from_ms(lead_in))
-  screen = @exactly(Duration.from_ms(rest))
+  _ = bench.stop(Duration.from_ms(lead_in), keys: stray)
+  screen = bench.stop(Duration.from_ms(rest), keys: stray)
   expect screen.contains("LAMP ON")
   tool_line(screen)
 }
@@ -972,24 +901,25 @@ test "a gap comes between two dodges, with the lamp on, and the next dodge begin
     (13_301, "No more dodging"),
     (15_999, "No more dodging"),
   ] {
-    expect bench.tool_at(ms) == line
+    expect tool_at(edit bench, ms) == line
   }
 
-  expect bench.exactly(1ms).contains("The print is finished\nLAMP OFF")
+  expect bench.stop(1ms, keys: stray).contains("The print is finished\nLAMP OFF")
 }
 
 test "a pause in a gap keeps its place" {
   var bench = Bench {}
   _ = bench.press("{face_and_hand}  ")
-  _ = bench.tool_at(9_000)
+  _ = tool_at(edit bench, 9_000)
   expect bench.press(each("p", escape)).contains("LAMP OFF: paused with 7.0 s to go")
   expect tool_line(bench.wait(1h)) == "MOVE TO hand: 1.0 s"
   _ = bench.press(" ")
   lead_in = bench.wait(2_980ms)
   expect lead_in.contains("Switch the lamp on in") and tool_line(lead_in) == "MOVE TO hand: 1.0 s"
-  expect bench.tool_at(9_000) == "MOVE TO hand: 1.0 s"
-  expect bench.tool_at(10_000) == "DODGE 3.3 s: hand"
-  expect bench.tool_at(13_300) == "DODGE 0.0 s: hand" and bench.tool_at(13_301) == "No more dodging"
+  expect tool_at(edit bench, 9_000) == "MOVE TO hand: 1.0 s"
+  expect tool_at(edit bench, 10_000) == "DODGE 3.3 s: hand"
+  expect tool_at(edit bench, 13_300) == "DODGE 0.0 s: hand"
+    and tool_at(edit bench, 13_301) == "No more dodging"
 }
 
 test "the gap stays the same when the base changes" {
@@ -999,11 +929,11 @@ test "the gap stays the same when the base changes" {
   expect bench.press("t20\rda\rdb\rdc\rg1.5\r{keys}").contains("Gap 1.5 s")
   _ = bench.press("  ")
   for index, start in starts {
-    if index > 0 { expect bench.tool_at(start - 1).starts_with("MOVE TO") }
-    expect bench.tool_at(start)
+    if index > 0 { expect tool_at(edit bench, start - 1).starts_with("MOVE TO") }
+    expect tool_at(edit bench, start)
       .starts_with("DODGE {seconds.text(dodge_ms)} s: {"abc"[index..=index]}")
-    expect bench.tool_at(start + dodge_ms - 1).starts_with("DODGE 0.0 s")
-    expect bench.tool_at(start + dodge_ms)
+    expect tool_at(edit bench, start + dodge_ms - 1).starts_with("DODGE 0.0 s")
+    expect tool_at(edit bench, start + dodge_ms)
       == ["MOVE TO b: 1.5 s", "MOVE TO c: 1.5 s", "No more dodging"][index]
   }
 }
@@ -1016,7 +946,7 @@ test "a lone dodge and the burns have no gaps" {
     expect waiting.contains("{exposure} of 3, 10.0 s") and waiting.contains("when you're ready")
     _ = bench.press(" ")
     for ms in [0, 2_999, 4_999, 5_000, 7_999, 9_999] {
-      line = bench.tool_at(ms)
+      line = tool_at(edit bench, ms)
       if exposure > 1 {
         expect line == ""
       } else {
@@ -1024,13 +954,8 @@ test "a lone dodge and the burns have no gaps" {
       }
     }
 
-    expect bench.exactly(1ms).contains("LAMP OFF")
+    expect bench.stop(1ms, keys: stray).contains("LAMP OFF")
   }
-}
-
-fn Bench.marked_text(edit self) -> Text {
-  marked = @render().runs().flat_map(row => row.filter(run => run.style == Ink.marked.style()))
-  marked.map(run => run.text.trim()).join("\n")
 }
 
 test "on a screen of any height, a dodge is marked and a gap isn't" {
@@ -1152,8 +1077,8 @@ test "on a screen of any size, what needs an answer comes first, and then the wa
 }
 
 test "a stray key leaves all that a countdown draws as it was" (key: u8, size: (u8, u8)) {
-  stray = every_key[key % every_key.size]
-  if stray == "p" or stray == escape { return }
+  pressed = every_key[key % every_key.size]
+  if pressed == "p" or pressed == escape { return }
 
   (columns, rows) = (Int(size.0 % 100), Int(size.1 % 30))
   var calm = Bench { session: ui.Session.new((columns, rows)) }
@@ -1161,7 +1086,7 @@ test "a stray key leaves all that a countdown draws as it was" (key: u8, size: (
   _ = calm.press("t2\rdface\rbsky\r  ")
   calm_screens = [1s, 2_100ms, 1s].map(time => (time, calm.wait(time)))
   calm_end = calm.wait(1s)
-  _ = bench.press("t2\rdface\rbsky\r  {each(stray, "\x03")}")
+  _ = bench.press("t2\rdface\rbsky\r  {each(pressed, "\x03")}")
 
   // A message may go on a row that was blank, for as long as the countdown lasts.
   for (time, expected) in calm_screens {
@@ -1200,12 +1125,12 @@ test "a small screen never shows a number that a large one doesn't" {
 }
 
 // Returns the screen at each width up to 60, and at each height that has a layout of its own.
-fn Bench.at_every_size(edit self) -> List<(Int, Int, Text)> {
+fn at_every_size(edit bench: Bench) -> List<(Int, Int, Text)> {
   var screens = List<(Int, Int, Text)>()
   for rows in [1, 2, 3, 4, 5, 16] {
     for columns in 1..=60 {
-      @session.resize((columns, rows))
-      screens.push((columns, rows, @press("")))
+      bench.session.resize((columns, rows))
+      screens.push((columns, rows, bench.press("")))
     }
   }
 
@@ -1223,7 +1148,7 @@ test "from 20 columns and one row up, the lamp's order is whole, whatever else t
   whole = Duration.from_ms(run.left_ms())
 
   // It's in a lead-in, exposing, paused, interrupted, over, or long over. Keys add messages.
-  (stalls, keys, order): (List<Duration>, Str, Str) = each(
+  (stops, keys, order): (List<Duration>, Str, Str) = each(
     ([1s], "q", "lamp on in"),
     ([3s, 1s], "q", "LAMP ON"),
     ([3s, 1s], "p", "LAMP OFF"),
@@ -1231,11 +1156,11 @@ test "from 20 columns and one row up, the lamp's order is whole, whatever else t
     ([3s, whole], "", "LAMP OFF"),
     ([3s, whole + 24h], "", "OFF"),
   )
-  for time in stalls { _ = bench.stall(time) }
+  for time in stops { _ = bench.stop(time) }
   _ = bench.press(keys)
   if bench.wait(500ms).contains("test strip") { _ = bench.press(left) }
   is_late = bench.press("").contains("late")
-  for (columns, _, screen) in bench.at_every_size() {
+  for (columns, _, screen) in at_every_size(edit bench) {
     if columns >= 20 {
       expect screen.contains(order) and screen.contains(" s late") == is_late
     }
@@ -1246,7 +1171,7 @@ test "on a screen of any size, a lead-in never reads as an order to switch on no
   set_time_limit(120s)
   var bench = Bench {}
   _ = bench.press("{each(jobs)} ")
-  for (_, _, screen) in bench.at_every_size() {
+  for (_, _, screen) in at_every_size(edit bench) {
     for line in screen.lower_ascii().lines() {
       if line.contains("switch") or line.contains("lamp") { expect line.contains("lamp on in") }
     }
@@ -1261,24 +1186,24 @@ test "on a screen of any size, an exposure's number takes no room from a burn's 
   _ = bench.wait(13s)
   _ = bench.wait(1s)
   _ = bench.press(each("", " "))
-  for (columns, rows, screen) in bench.at_every_size() {
+  for (columns, rows, screen) in at_every_size(edit bench) {
     if screen.contains("xposure") or columns >= 20 and rows >= 3 { expect screen.contains(name) }
   }
 }
 
 type Gap = Int where 20 <= it <= 4_000
-type Step = space | pause | stall(Gap) | freeze(Gap)
+type Step = space | pause | stop(Gap) | freeze(Gap)
 type Steps = List<Step> where it.size <= 100
 
-// Whether the terminal has LAMP ON up during a step. It only takes a new frame in a stall, since a
+// Whether the terminal has LAMP ON up during a step. It only takes a new frame in a stop, since a
 // key can be read before the frame is written.
 fn is_told(was_told: Bool, screen: Str, step: Step) -> Bool {
-  screen.contains("LAMP ON") and (was_told or step is :stall(_))
+  screen.contains("LAMP ON") and (was_told or step is :stop(_))
 }
 
 // Space has to wait for OFF's half second, which it would otherwise begin again.
-fn Bench.finishing_step(self) -> Step {
-  if @app.mode is :running(run) and run.is_waiting() { :space } else { :stall(1_700) }
+fn finishing_step(bench: Bench) -> Step {
+  if bench.app.mode is :running(run) and run.is_waiting() { :space } else { :stop(1_700) }
 }
 
 test "however it stalls, the light that's counted is the time that LAMP ON was up" (steps: Steps) {
@@ -1286,11 +1211,11 @@ test "however it stalls, the light that's counted is the time that LAMP ON was u
   var screen = bench.press("  "), was_told = false, lit_ms = 0
   for step in steps {
     was_told = is_told(was_told, screen, step)
-    if was_told and step is :stall(ms) | :freeze(ms) { lit_ms += ms }
+    if was_told and step is :stop(ms) | :freeze(ms) { lit_ms += ms }
     screen = match step {
       :space => bench.press(" ")
       :pause => bench.press("p")
-      :stall(ms) => bench.stall(Duration.from_ms(ms))
+      :stop(ms) => bench.stop(Duration.from_ms(ms))
       :freeze(ms) => bench.freeze(Duration.from_ms(ms))
     }
 
@@ -1326,18 +1251,18 @@ test "a printer who follows the screen gives each patch its listed time, however
   var screen = bench.press("{short_strip}{if is_separate { "m" } else { "" }} ")
   var was_told = false, light = [0, 0, 0], at = 0
   while not screen.contains("finished") {
-    step = steps.get(at) else bench.finishing_step()
+    step = steps.get(at) else finishing_step(bench)
     was_told = is_told(was_told, screen, step)
 
     // Light past an exposure's end is the stall's doing, and isn't counted.
-    if was_told and step is :stall(ms) | :freeze(ms) and bench.app.mode is :running(run) {
+    if was_told and step is :stop(ms) | :freeze(ms) and bench.app.mode is :running(run) {
       for patch in uncovered(screen) { light[patch] += min(ms, run.left_ms()) }
     }
 
     screen = match step {
       :space => bench.press(" ")
       :pause => bench.press("p{left}y{right}y")
-      :stall(ms) => bench.stall(Duration.from_ms(ms))
+      :stop(ms) => bench.stop(Duration.from_ms(ms))
       :freeze(ms) => bench.freeze(Duration.from_ms(ms))
     }
 
@@ -1396,13 +1321,13 @@ test "however it's paused or stalls, dodges and gaps follow the light, and are d
     expect tool_line(screen).starts_with(expected_line(planned, lit_ms))
     expect bench.render().runs().all(row => row.all(run => is_dim(run.style)))
 
-    step = steps.get(at) else bench.finishing_step()
+    step = steps.get(at) else finishing_step(bench)
     was_told = is_told(was_told, screen, step)
-    if was_told and step is :stall(ms) | :freeze(ms) { lit_ms += ms }
+    if was_told and step is :stop(ms) | :freeze(ms) { lit_ms += ms }
     screen = match step {
       :space => bench.press(" ")
       :pause => bench.press("p")
-      :stall(ms) => bench.stall(Duration.from_ms(ms))
+      :stop(ms) => bench.stop(Duration.from_ms(ms))
       :freeze(ms) => bench.freeze(Duration.from_ms(ms))
     }
 

@@ -12,6 +12,7 @@ import extra/term_ui as ui
 import extra/tui { Frame }
 import ./app { App }
 import ./backlog { Backlog }
+import ./emulator
 import ./run { last_part_ms, max_step_ms }
 import ./safelight { Ink }
 import ./view
@@ -31,6 +32,10 @@ pub fn Bench.press(edit self, keys: Str) -> Text {
 pub fn screen_after(keys: Str) -> Text {
   var bench = Bench {}
   bench.press(keys)
+}
+
+pub fn Bench.is_dim(edit self) -> Bool {
+  @render().runs().all(row => row.all(run => emulator.is_dim(run.style)))
 }
 
 // Returns what's in black on red, with a line for each piece.

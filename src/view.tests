@@ -3,10 +3,10 @@ import io
 import system { FakeDisk }
 import extra/tui { Dimension, Key }
 import ./bench { Bench, screen_after }
-import ./emulator { is_dim }
 import ./keys {
   down, escape, face_and_hand, left, portrait, right, short_strip, twelfth_steps, up, whole_steps,
 }
+import ./onlooker { Onlooker, Steps }
 import ./plan { GapMs }
 
 with Fs, Disk, FileInfo, FileControl = FakeDisk.new()
@@ -1012,7 +1012,7 @@ test "any keys on a screen of any size draw only in dim red" (keys: List<u8>, si
     _ = bench.wait(20ms * Int(key))
   }
 
-  expect bench.render().runs().all(row => row.all(run => is_dim(run.style)))
+  expect bench.is_dim()
 }
 
 test "any keys in a strip's setup, run or reading draw only in dim red" (
@@ -1024,7 +1024,7 @@ test "any keys in a strip's setup, run or reading draw only in dim red" (
   bench.session.resize((Int(size.0 % 100), Int(size.1 % 30)))
   _ = bench.press(each(" ", "{escape}e", "{escape}e  "))
   for key in keys {
-    expect bench.render().runs().all(row => row.all(run => is_dim(run.style)))
+    expect bench.is_dim()
     _ = bench.press(every_key[key % every_key.size])
     _ = bench.wait(20ms * Int(key))
   }
@@ -1191,37 +1191,13 @@ test "on a screen of any size, an exposure's number takes no room from a burn's 
   }
 }
 
-type Gap = Int where 20 <= it <= 4_000
-type Step = space | pause | stop(Gap) | freeze(Gap)
-type Steps = List<Step> where it.size <= 100
-
-// Whether the terminal has LAMP ON up during a step. It only takes a new frame in a stop, since a
-// key can be read before the frame is written.
-fn is_told(was_told: Bool, screen: Str, step: Step) -> Bool {
-  screen.contains("LAMP ON") and (was_told or step is :stop(_))
-}
-
-// Space has to wait for OFF's half second, which it would otherwise begin again.
-fn finishing_step(bench: Bench) -> Step {
-  if bench.app.mode is :running(run) and run.is_waiting() { :space } else { :stop(1_700) }
-}
-
 test "however it stalls, the light that's counted is the time that LAMP ON was up" (steps: Steps) {
-  var bench = Bench { session: ui.Session.new((40, 4)) }
-  var screen = bench.press("  "), was_told = false, lit_ms = 0
+  var onlooker = Onlooker(Bench { session: ui.Session.new((40, 4)) }, "  "), lit_ms = 0
   for step in steps {
-    was_told = is_told(was_told, screen, step)
-    if was_told and step is :stop(ms) | :freeze(ms) { lit_ms += ms }
-    screen = match step {
-      :space => bench.press(" ")
-      :pause => bench.press("p")
-      :stop(ms) => bench.stop(Duration.from_ms(ms))
-      :freeze(ms) => bench.freeze(Duration.from_ms(ms))
-    }
-
-    expect screen.contains("finished") == (lit_ms >= 10_000)
+    lit_ms += onlooker.play(step)
+    expect onlooker.screen.contains("finished") == (lit_ms >= 10_000)
     if lit_ms >= 10_000 { return }
-    expect bench.app.mode is :running(run) and run.given_ms == lit_ms
+    expect onlooker.bench.app.mode is :running(run) and run.given_ms == lit_ms
   }
 }
 
@@ -1247,23 +1223,20 @@ test "a printer who follows the screen gives each patch its listed time, however
   steps: Steps,
   is_separate: Bool,
 ) {
-  var bench = Bench { session: ui.Session.new((40, 6)) }
-  var screen = bench.press("{short_strip}{if is_separate { "m" } else { "" }} ")
-  var was_told = false, light = [0, 0, 0], at = 0
-  while not screen.contains("finished") {
-    step = steps.get(at) else finishing_step(bench)
-    was_told = is_told(was_told, screen, step)
+  var onlooker = Onlooker(
+    Bench { session: ui.Session.new((40, 6)) },
+    "{short_strip}{if is_separate { "m" } else { "" }} ",
+    pause_keys: "p{left}y{right}y",
+  )
+  var light = [0, 0, 0], at = 0
+  while not onlooker.screen.contains("finished") {
+    :running(run) = onlooker.bench.app.mode else panic("it left the run")
+    (screen, left_ms) = (copy onlooker.screen, run.left_ms())
+    lit_ms = onlooker.play(steps.get(at) else onlooker.finishing_step())
 
     // Light past an exposure's end is the stall's doing, and isn't counted.
-    if was_told and step is :stop(ms) | :freeze(ms) and bench.app.mode is :running(run) {
-      for patch in uncovered(screen) { light[patch] += min(ms, run.left_ms()) }
-    }
-
-    screen = match step {
-      :space => bench.press(" ")
-      :pause => bench.press("p{left}y{right}y")
-      :stop(ms) => bench.stop(Duration.from_ms(ms))
-      :freeze(ms) => bench.freeze(Duration.from_ms(ms))
+    if lit_ms > 0 {
+      for patch in uncovered(screen) { light[patch] += min(lit_ms, left_ms) }
     }
 
     at += 1
@@ -1312,27 +1285,17 @@ test "however it's paused or stalls, dodges and gaps follow the light, and are d
   var bench = Bench { session: ui.Session.new((60, 18)) }
   _ = bench.press("t20\r{twelfth_steps}g{gap_ms / 1000}.{(gap_ms % 1000).zero_pad(3)}\r")
   for twelfths in dodges { _ = bench.press("d\r{"+".repeat(twelfths - 1)}") }
-  var screen = bench.press("  "), was_told = false, lit_ms = 0, at = 0
-  expect screen.contains("Not started") == (planned.sum(span => span.2) > 20_000)
-  if screen.contains("Not started") { return }
+  var onlooker = Onlooker(bench, "  "), lit_ms = 0, at = 0
+  expect onlooker.screen.contains("Not started") == (planned.sum(span => span.2) > 20_000)
+  if onlooker.screen.contains("Not started") { return }
 
   while lit_ms < 20_000 {
-    expect not screen.contains("finished")
-    expect tool_line(screen).starts_with(expected_line(planned, lit_ms))
-    expect bench.render().runs().all(row => row.all(run => is_dim(run.style)))
-
-    step = steps.get(at) else finishing_step(bench)
-    was_told = is_told(was_told, screen, step)
-    if was_told and step is :stop(ms) | :freeze(ms) { lit_ms += ms }
-    screen = match step {
-      :space => bench.press(" ")
-      :pause => bench.press("p")
-      :stop(ms) => bench.stop(Duration.from_ms(ms))
-      :freeze(ms) => bench.freeze(Duration.from_ms(ms))
-    }
-
+    expect not onlooker.screen.contains("finished")
+    expect tool_line(onlooker.screen).starts_with(expected_line(planned, lit_ms))
+    expect onlooker.bench.is_dim()
+    lit_ms += onlooker.play(steps.get(at) else onlooker.finishing_step())
     at += 1
   }
 
-  expect screen.contains("The print is finished")
+  expect onlooker.screen.contains("The print is finished")
 }

@@ -1,8 +1,8 @@
 // These tests judge the program by what the terminal took, and when. Each setup ends in the Space
 // that begins a lead-in, so LAMP ON is due at 3,000 ms.
-import ./keys { escape, left, right, short_strip }
-import ./rig { Outcome, Press, Script, Span, Spell, held, play }
-import ./seconds
+import ../keys { escape, left, right, short_strip }
+import ../rig { Outcome, Press, Script, Span, Spell, held, play }
+import ../seconds
 
 test "on a terminal that keeps up, each order comes on time" {
   outcome = play(Script { setup: "t2\r  ", end: 6_000 })

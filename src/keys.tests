@@ -18,3 +18,36 @@ pub const face_and_hand = "t16\rdface\r++dhand\rg2\r"
 
 // Sets up patches of 2, 4 and 8 seconds.
 pub const short_strip = "t4\re{whole_steps}{left}{left}"
+
+// A generated test presses the key that each number picks from a list, such as `every_key`.
+pub type Presses = List<u8> where it.size <= 100
+
+pub const every_key = [
+  "s",
+  "o",
+  "c",
+  "y",
+  " ",
+  "p",
+  up,
+  down,
+  left,
+  right,
+  escape,
+  "\r",
+  "\x7f",
+  "f",
+  "t",
+  "d",
+  "b",
+  "n",
+  "x",
+  "q",
+  "e",
+  "m",
+  "r",
+  "a",
+  "g",
+  "7",
+  "空",
+]

@@ -1,191 +1,13 @@
-// A Session runs the view with no terminal.
+// What the view shows on a small screen, and what gives way. The tests in src/features/ cover each
+// feature on a screen that has room for it.
 import system { FakeDisk }
 import extra/tui { Dimension }
 import ./bench { Bench, screen_after }
-import ./keys { down, escape, face_and_hand, left, portrait, right, short_strip, up, whole_steps }
-import ./features/strips { after_a_strip }
+import ./keys {
+  Presses, escape, every_key, face_and_hand, left, portrait, right, short_strip, whole_steps,
+}
 
 with Fs, Disk, FileInfo, FileControl = FakeDisk.new()
-
-test "an emoji in a name is never drawn" { expect screen_after("bsun🌞\r").contains("Burn sun? +") }
-
-test "a short screen still says which dodge is due, and when to switch off" {
-  var bench = Bench { session: ui.Session.new((40, each(2..=18))) }
-  _ = bench.press("{portrait}  ")
-  expect bench.wait(4s).contains("DODGE 7.0 s: face, then hands")
-  expect bench.wait(15s).contains("OFF")
-}
-
-test "on one or two rows, the countdown joins the order, and the dodge gets what's left" {
-  (size, dodge): ((Dimension, Dimension), Str) =
-    each(((80, 2), "\nDODGE 0.5 s: face"), ((80, 1), " DODGE 0.5 s: face"), ((20, 1), ""))
-  var bench = Bench { session: ui.Session.new(size) }
-  expect bench.press("t2\rdface\r++  ").contains("lamp on in 3")
-  expect bench.wait(3_500ms) == "LAMP ON 1.5{dodge}"
-}
-
-test "a narrow screen doesn't cut the lead-in's words short" {
-  var bench = Bench { session: ui.Session.new((20, 24)) }
-  expect bench.press("t2\rdface\r++bsky\r++  ").contains("\nWait: lamp on in\n")
-}
-
-test "a narrow screen names the burn that it's waiting for" {
-  (columns, line) = each((32, "Next: burn sky, 2.0 s"), (20, "Next: burn sky"))
-  var bench = Bench { session: ui.Session.new((columns, 24)) }
-  _ = bench.press("t2\rdface\r++bsky\r++  ")
-  expect bench.wait(5s).starts_with("{line}\nLAMP OFF")
-}
-
-test "a wide screen shows a burn's seconds, however long its name is" {
-  expect screen_after("b{"n".repeat(200)}\r++ {right}").contains("nnn…, 10.0 s\n")
-}
-
-test "a narrow screen says how late OFF was" {
-  (time, line) = each((9_500ms, "LAMP OFF 2.5 s late"), (1h, "OFF 3593.0 s late"))
-  var bench = Bench { session: ui.Session.new((20, each(1, 24))) }
-  _ = bench.press("t4\r{each("", "b\r")}  ")
-  expect bench.wait(time).lines().has(line)
-}
-
-test "a message doesn't push OFF off a short screen" {
-  var bench = Bench {}
-  _ = bench.press("{short_strip} ")
-  _ = bench.expose(2s)
-  bench.session.resize((20, each(1..=3)))
-  expect bench.press(left).contains("LAMP OFF")
-}
-
-test "a narrow screen shows all of a step's seconds" {
-  var bench = Bench { session: ui.Session.new((17, 8)) }
-  expect bench.press("t125\r").contains("125.0")
-}
-
-test "a message doesn't push a question, or the line that's being typed, off the screen" {
-  var small = Bench { session: ui.Session.new((30, 5)) }
-  expect small.press("\x03").contains("Put your paper away")
-
-  var bench = Bench { session: ui.Session.new((40, 8)) }
-  Fs.free_bytes = 0
-  screen = bench.press("d\r+++d\r+++s{"a long name ".repeat(20)}\r")
-  expect screen.contains("Not saved: ") and screen.ends_with("a long name █")
-}
-
-test "a small screen shows a patch's times before its stops" {
-  var bench = Bench { session: ui.Session.new((each(16, 30), 4)) }
-  expect bench.press("t160\re{left}{left}").ends_with("3 201.6 41.6")
-}
-
-test "a small screen still says what to cover, and a tall one draws it" {
-  (method, cover, picture) =
-    each(("", "COVER 1 TO 3", "█ █ █ 4 5 6 7"), ("m", "EXPOSE ONLY 4", "█ █ █ 4 █ █ █"))
-  var bench = Bench {}
-  _ = bench.press("t16\re{method} ")
-  for _ in 0..3 {
-    _ = bench.press(" ")
-    _ = bench.wait(1m)
-    _ = bench.wait(1s)
-  }
-
-  // These are too few columns for segments, so the picture is plain text.
-  for rows in 2..=30 {
-    bench.session.resize((16, rows))
-    expect bench.press("").contains(cover)
-  }
-
-  expect bench.press("").contains(picture)
-  bench.session.resize((16, 1))
-  expect bench.press(" ") == "Wait 3"
-  bench.session.resize((38, 1))
-  expect bench.press("") == "Switch the lamp on in 3 {cover}"
-}
-
-test "a short screen shows a strip's countdown, LAMP ON and OFF as it does a print's" {
-  var bench = Bench { session: ui.Session.new((40, each(1..=4))) }
-  _ = bench.press("{short_strip}  ")
-  lit = bench.wait(3_500ms)
-  expect lit.contains("1.5") and lit.contains("LAMP ON")
-  expect bench.wait(1_500ms).contains("OFF")
-}
-
-test "a short screen shows all of a strip's patches before the keys" {
-  var bench = Bench { session: ui.Session.new((80, each(10..=16))) }
-  screen = bench.press("t16\re{right}")
-  expect screen.starts_with("Test strip: 9 patches") and screen.contains("Patch 9 +1 1/3 40.3 8.3")
-}
-
-test "the gap stays in sight on a long plan or a short screen, and so does the selected row" {
-  var bench = Bench {}
-  _ = bench.press("g1.5\r{"b\r".repeat(40)}")
-  for rows in 2..=24 {
-    bench.session.resize((80, rows))
-    screen = bench.press("")
-    expect screen.contains("Gap 1.5 s") and screen.contains("Burn area 40 +")
-  }
-}
-
-test "a narrow screen shows a gap's seconds before the name, and the base's countdown goes on" {
-  // These are too few columns for segments, so the digits are plain text.
-  var bench = Bench { session: ui.Session.new((18, 24)) }
-  _ = bench.press("t160\rdface\r++dleft hand\rg10\r  ")
-  screen = bench.wait(84s)
-  expect screen.contains("\n79.0\n") and screen.contains("\nMOVE TO le…: 9.0 s\n")
-  expect screen.contains("\n> 9.0 >\n")
-}
-
-const every_key = [
-  "s",
-  "o",
-  "c",
-  "y",
-  " ",
-  "p",
-  up,
-  down,
-  left,
-  right,
-  escape,
-  "\r",
-  "\x7f",
-  "f",
-  "t",
-  "d",
-  "b",
-  "n",
-  "x",
-  "q",
-  "e",
-  "m",
-  "r",
-  "a",
-  "g",
-  "7",
-  "空",
-]
-
-test "any keys on a screen of any size draw only in dim red" (keys: List<u8>, size: (u8, u8)) {
-  var bench = Bench { session: ui.Session.new((Int(size.0 % 100), Int(size.1 % 30))) }
-  for key in keys {
-    _ = bench.press(every_key[key % every_key.size])
-    _ = bench.wait(20ms * Int(key))
-  }
-
-  expect bench.is_dim()
-}
-
-test "any keys in a strip's setup, run or reading draw only in dim red" (
-  keys: Presses,
-  size: (u8, u8),
-) {
-  set_time_limit(120s)
-  var bench = after_a_strip()
-  bench.session.resize((Int(size.0 % 100), Int(size.1 % 30)))
-  _ = bench.press(each(" ", "{escape}e", "{escape}e  "))
-  for key in keys {
-    expect bench.is_dim()
-    _ = bench.press(every_key[key % every_key.size])
-    _ = bench.wait(20ms * Int(key))
-  }
-}
 
 // Each of these brings up a message, a question or a line to type, or answers one.
 const prompting_keys = [
@@ -201,8 +23,6 @@ const prompting_keys = [
   "\x03",
   escape,
 ]
-
-type Presses = List<u8> where it.size <= 100
 
 fn without_spaces(text: Str) -> Text { text.words().list().join("") }
 
@@ -233,52 +53,40 @@ test "on a screen of any size, what needs an answer comes first, and then the wa
   }
 }
 
-test "a stray key leaves all that a countdown draws as it was" (key: u8, size: (u8, u8)) {
-  pressed = every_key[key % every_key.size]
-  if pressed == "p" or pressed == escape { return }
+test "a message doesn't push a question, or the line that's being typed, off the screen" {
+  var small = Bench { session: ui.Session.new((30, 5)) }
+  expect small.press("\x03").contains("Put your paper away")
 
-  (columns, rows) = (Int(size.0 % 100), Int(size.1 % 30))
-  var calm = Bench { session: ui.Session.new((columns, rows)) }
-  var bench = Bench { session: ui.Session.new((columns, rows)) }
-  _ = calm.press("t2\rdface\rbsky\r  ")
-  calm_screens = [1s, 2_100ms, 1s].map(time => (time, calm.wait(time)))
-  calm_end = calm.wait(1s)
-  _ = bench.press("t2\rdface\rbsky\r  {each(pressed, "\x03")}")
-
-  // A message may go on a row that was blank, for as long as the countdown lasts.
-  for (time, expected) in calm_screens {
-    screen = bench.wait(time)
-    for row, line in expected.lines() { expect line.is_empty() or screen.lines().get(row) == line }
-  }
-
-  expect bench.wait(1s) == calm_end
+  var bench = Bench { session: ui.Session.new((40, 8)) }
+  Fs.free_bytes = 0
+  screen = bench.press("d\r+++d\r+++s{"a long name ".repeat(20)}\r")
+  expect screen.contains("Not saved: ") and screen.ends_with("a long name █")
 }
 
-test "a small screen never shows a number that a large one doesn't" {
-  // A large screen draws the countdown in segments, and doesn't count the rows.
-  (keys, time, others) = each(
-    ("t875\rdface\r++bsky\r", 0s, "1 2 3"),
-    ("t875\rg10\r", 0s, ""),
-    ("t875\rdface\r++  ", 4s, "874.0"),
-    ("t875\rdface\r++dhand\rg10\r  ", 440_500ms, "437.5"),
-    ("t875\r  ", 4s, "874.0"),
-    ("t875\r  ", 1s, "2"),
-    ("sroll 4567\ro", 0s, ""),
-    ("t875\re", 0s, ""),
-    ("t875\re  ", 4s, "436.5"),
-  )
-  var bench = Bench { session: ui.Session.new((100, 30)) }
-  _ = bench.press(keys)
-  known = "{bench.wait(time)} {others}"
-  for columns in 1..=40 {
-    for rows in 1..=8 {
-      bench.session.resize((columns, rows))
-      for word in bench.press("").words() {
-        if word.ends_with("…") or not word.bytes.any(byte => byte.is_digit()) { continue }
-        expect known.words().has(word)
-      }
-    }
+test "a narrow screen shows all of a step's seconds" {
+  var bench = Bench { session: ui.Session.new((17, 8)) }
+  expect bench.press("t125\r").contains("125.0")
+}
+
+test "the gap stays in sight on a long plan or a short screen, and so does the selected row" {
+  var bench = Bench {}
+  _ = bench.press("g1.5\r{"b\r".repeat(40)}")
+  for rows in 2..=24 {
+    bench.session.resize((80, rows))
+    screen = bench.press("")
+    expect screen.contains("Gap 1.5 s") and screen.contains("Burn area 40 +")
   }
+}
+
+test "a small screen shows a patch's times before its stops" {
+  var bench = Bench { session: ui.Session.new((each(16, 30), 4)) }
+  expect bench.press("t160\re{left}{left}").ends_with("3 201.6 41.6")
+}
+
+test "a short screen shows all of a strip's patches before the keys" {
+  var bench = Bench { session: ui.Session.new((80, each(10..=16))) }
+  screen = bench.press("t16\re{right}")
+  expect screen.starts_with("Test strip: 9 patches") and screen.contains("Patch 9 +1 1/3 40.3 8.3")
 }
 
 // Returns the screen at each width up to 60, and at each height that has a layout of its own.
@@ -335,6 +143,114 @@ test "on a screen of any size, a lead-in never reads as an order to switch on no
   }
 }
 
+test "a narrow screen doesn't cut the lead-in's words short" {
+  var bench = Bench { session: ui.Session.new((20, 24)) }
+  expect bench.press("t2\rdface\r++bsky\r++  ").contains("\nWait: lamp on in\n")
+}
+
+test "a narrow screen says how late OFF was" {
+  (time, line) = each((9_500ms, "LAMP OFF 2.5 s late"), (1h, "OFF 3593.0 s late"))
+  var bench = Bench { session: ui.Session.new((20, each(1, 24))) }
+  _ = bench.press("t4\r{each("", "b\r")}  ")
+  expect bench.wait(time).lines().has(line)
+}
+
+test "a message doesn't push OFF off a short screen" {
+  var bench = Bench {}
+  _ = bench.press("{short_strip} ")
+  _ = bench.expose(2s)
+  bench.session.resize((20, each(1..=3)))
+  expect bench.press(left).contains("LAMP OFF")
+}
+
+test "a stray key leaves all that a countdown draws as it was" (key: u8, size: (u8, u8)) {
+  pressed = every_key[key % every_key.size]
+  if pressed == "p" or pressed == escape { return }
+
+  (columns, rows) = (Int(size.0 % 100), Int(size.1 % 30))
+  var calm = Bench { session: ui.Session.new((columns, rows)) }
+  var bench = Bench { session: ui.Session.new((columns, rows)) }
+  _ = calm.press("t2\rdface\rbsky\r  ")
+  calm_screens = [1s, 2_100ms, 1s].map(time => (time, calm.wait(time)))
+  calm_end = calm.wait(1s)
+  _ = bench.press("t2\rdface\rbsky\r  {each(pressed, "\x03")}")
+
+  // A message may go on a row that was blank, for as long as the countdown lasts.
+  for (time, expected) in calm_screens {
+    screen = bench.wait(time)
+    for row, line in expected.lines() { expect line.is_empty() or screen.lines().get(row) == line }
+  }
+
+  expect bench.wait(1s) == calm_end
+}
+
+test "on one or two rows, the countdown joins the order, and the dodge gets what's left" {
+  (size, dodge): ((Dimension, Dimension), Str) =
+    each(((80, 2), "\nDODGE 0.5 s: face"), ((80, 1), " DODGE 0.5 s: face"), ((20, 1), ""))
+  var bench = Bench { session: ui.Session.new(size) }
+  expect bench.press("t2\rdface\r++  ").contains("lamp on in 3")
+  expect bench.wait(3_500ms) == "LAMP ON 1.5{dodge}"
+}
+
+test "a short screen shows a strip's countdown, LAMP ON and OFF as it does a print's" {
+  var bench = Bench { session: ui.Session.new((40, each(1..=4))) }
+  _ = bench.press("{short_strip}  ")
+  lit = bench.wait(3_500ms)
+  expect lit.contains("1.5") and lit.contains("LAMP ON")
+  expect bench.wait(1_500ms).contains("OFF")
+}
+
+test "a short screen still says which dodge is due, and when to switch off" {
+  var bench = Bench { session: ui.Session.new((40, each(2..=18))) }
+  _ = bench.press("{portrait}  ")
+  expect bench.wait(4s).contains("DODGE 7.0 s: face, then hands")
+  expect bench.wait(15s).contains("OFF")
+}
+
+test "a narrow screen shows a gap's seconds before the name, and the base's countdown goes on" {
+  // These are too few columns for segments, so the digits are plain text.
+  var bench = Bench { session: ui.Session.new((18, 24)) }
+  _ = bench.press("t160\rdface\r++dleft hand\rg10\r  ")
+  screen = bench.wait(84s)
+  expect screen.contains("\n79.0\n") and screen.contains("\nMOVE TO le…: 9.0 s\n")
+  expect screen.contains("\n> 9.0 >\n")
+}
+
+test "a small screen still says what to cover, and a tall one draws it" {
+  (method, cover, picture) =
+    each(("", "COVER 1 TO 3", "█ █ █ 4 5 6 7"), ("m", "EXPOSE ONLY 4", "█ █ █ 4 █ █ █"))
+  var bench = Bench {}
+  _ = bench.press("t16\re{method} ")
+  for _ in 0..3 {
+    _ = bench.press(" ")
+    _ = bench.wait(1m)
+    _ = bench.wait(1s)
+  }
+
+  // These are too few columns for segments, so the picture is plain text.
+  for rows in 2..=30 {
+    bench.session.resize((16, rows))
+    expect bench.press("").contains(cover)
+  }
+
+  expect bench.press("").contains(picture)
+  bench.session.resize((16, 1))
+  expect bench.press(" ") == "Wait 3"
+  bench.session.resize((38, 1))
+  expect bench.press("") == "Switch the lamp on in 3 {cover}"
+}
+
+test "a narrow screen names the burn that it's waiting for" {
+  (columns, line) = each((32, "Next: burn sky, 2.0 s"), (20, "Next: burn sky"))
+  var bench = Bench { session: ui.Session.new((columns, 24)) }
+  _ = bench.press("t2\rdface\r++bsky\r++  ")
+  expect bench.wait(5s).starts_with("{line}\nLAMP OFF")
+}
+
+test "a wide screen shows a burn's seconds, however long its name is" {
+  expect screen_after("b{"n".repeat(200)}\r++ {right}").contains("nnn…, 10.0 s\n")
+}
+
 test "on a screen of any size, an exposure's number takes no room from a burn's name" {
   set_time_limit(120s)
   name = each("sky", "top left corner", "空の左上")
@@ -345,5 +261,32 @@ test "on a screen of any size, an exposure's number takes no room from a burn's 
   _ = bench.press(each("", " "))
   for (columns, rows, screen) in at_every_size(edit bench) {
     if screen.contains("xposure") or columns >= 20 and rows >= 3 { expect screen.contains(name) }
+  }
+}
+
+test "a small screen never shows a number that a large one doesn't" {
+  // A large screen draws the countdown in segments, and doesn't count the rows.
+  (keys, time, others) = each(
+    ("t875\rdface\r++bsky\r", 0s, "1 2 3"),
+    ("t875\rg10\r", 0s, ""),
+    ("t875\rdface\r++  ", 4s, "874.0"),
+    ("t875\rdface\r++dhand\rg10\r  ", 440_500ms, "437.5"),
+    ("t875\r  ", 4s, "874.0"),
+    ("t875\r  ", 1s, "2"),
+    ("sroll 4567\ro", 0s, ""),
+    ("t875\re", 0s, ""),
+    ("t875\re  ", 4s, "436.5"),
+  )
+  var bench = Bench { session: ui.Session.new((100, 30)) }
+  _ = bench.press(keys)
+  known = "{bench.wait(time)} {others}"
+  for columns in 1..=40 {
+    for rows in 1..=8 {
+      bench.session.resize((columns, rows))
+      for word in bench.press("").words() {
+        if word.ends_with("…") or not word.bytes.any(byte => byte.is_digit()) { continue }
+        expect known.words().has(word)
+      }
+    }
   }
 }

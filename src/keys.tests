@@ -5,6 +5,8 @@ pub const down = "\x1b[B"
 pub const right = "\x1b[C"
 pub const left = "\x1b[D"
 pub const escape = "\x1b"
+pub const backspace = "\x7f"
+pub const delete = "\x1b[3~"
 
 // These change a new plan's step size.
 pub const twelfth_steps = "fff"
@@ -35,7 +37,7 @@ pub const every_key = [
   right,
   escape,
   "\r",
-  "\x7f",
+  backspace,
   "f",
   "t",
   "d",

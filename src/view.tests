@@ -247,6 +247,17 @@ test "a narrow screen names the burn that it's waiting for" {
   expect bench.wait(5s).starts_with("{line}\nLAMP OFF")
 }
 
+test "a burn's heading loses its number, then its time, and last the end of its name" {
+  (columns, heading) = each(
+    (48, "Exposure 2 of 2, 16.0 s: burn top left corner"),
+    (28, "burn top left corner, 16.0 s"),
+    (27, "burn top left corner"),
+    (19, "burn top left corn…"),
+  )
+  var bench = Bench { session: ui.Session.new((columns, 24)) }
+  expect bench.press("t16\rbtop left corner\r++ {right}").starts_with("{heading}\n")
+}
+
 test "a wide screen shows a burn's seconds, however long its name is" {
   expect screen_after("b{"n".repeat(200)}\r++ {right}").contains("nnn…, 10.0 s\n")
 }

@@ -20,6 +20,10 @@ test "the plan shows its gap unless that's 0, and its times stay as they were" {
   expect bench.press("G0\r") == screen.replace("Gap 2.0 s between dodges", "")
 }
 
+test "a gap is shown even if it rounds to nothing" {
+  expect screen_after("g0.04\r").contains("Gap 0.0 s between dodges")
+}
+
 test "a gap is typed as a base is, from 0 to 10 seconds" {
   var bench = Bench {}
   expect bench.app.editor.plan.gap_ms == 0

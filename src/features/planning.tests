@@ -1,6 +1,6 @@
 // Editing a plan, typing a line, and quitting.
 import ../bench { Bench, screen_after }
-import ../keys { escape, left, right, up }
+import ../keys { backspace, delete, escape, left, right, up }
 
 test "it opens with a reminder to test for fogging" {
   expect screen_after("").contains("Test this screen for fogging")
@@ -23,7 +23,7 @@ test "the warning is there for as long as the dodges don't fit" {
 
 test "a base that's refused can be corrected or canceled" {
   expect screen_after("t{each("", "0.9", "10000", "ten")}\r").contains("A base is from 1 to 9999")
-  expect screen_after("t12x\r\x7f.5\r").contains("Base 0 12.5")
+  expect screen_after("t12x\r{backspace}.5\r").contains("Base 0 12.5")
   expect screen_after("t12{escape}").contains("Base 0 10.0")
 }
 
@@ -41,6 +41,26 @@ test "areas can be named, left unnamed, renamed and removed, with Caps Lock on o
   expect screen_after("D\rb\r").contains("Dodge area 1 -1/3 2.1\nBurn area 2 +1/3 2.6")
   expect screen_after("bSky\rn line\r").contains("Burn Sky line +1/3")
   expect not screen_after("bsky\rx").contains("sky")
+}
+
+test "= does what + does, and Delete what x does" {
+  var bench = Bench {}
+  plan = bench.press("t16\r==")
+  expect plan.contains("Base from 16.0 s +2/3 25.4")
+  expect bench.press("bsky\r").contains("Burn sky") and bench.press(delete) == plan
+}
+
+test "an area with no name gets the lowest number that's free" {
+  expect screen_after("b\rb\rb\r{up}xd\r")
+    .contains("Dodge area 2 -1/3 2.1\nBurn area 1 +1/3 2.6\nBurn area 3 +1/3 2.6\n\n")
+}
+
+test "an empty name leaves the old one, and the base can't be renamed or removed" {
+  var bench = Bench {}
+  plan = bench.press("bsky\r")
+  expect bench.press("n{backspace.repeat(3)}").contains("New name: █")
+  expect bench.press("\r") == plan and plan.contains("Burn sky")
+  expect bench.press("{up}{each("n", "x")}") == plan and bench.marked_text().starts_with("Base")
 }
 
 test "Backspace works whichever byte the terminal sends for it" {

@@ -19,6 +19,14 @@ test "a saved plan can be opened for a reprint" {
   expect screen_after("o{down}{down}{up}\r").starts_with("Zoë 12/7 steps")
 }
 
+test "the list starts at the plan that's open, and Space opens one as Enter does" {
+  var bench = Bench {}
+  expect bench.press("t20\rsabbey\rct30\rsbarn\ro").contains("Open a plan: 2 of 2")
+  expect bench.marked_text() == "barn"
+  screen = bench.press("{up} ")
+  expect screen.starts_with("abbey steps") and screen.contains("Base 0 20.0")
+}
+
 test "a saved plan is replaced only after y" {
   _ = screen_after("t20\rsabbey\r")
   expect screen_after("t30\rsabbey\r").contains("There's already a plan called abbey.")

@@ -134,6 +134,18 @@ test "a late OFF says how late it was, until the printer moves on" {
   expect reprint.screen().starts_with("The print is finished\nLAMP OFF\n")
 }
 
+test "going back or skipping ends the words about a late OFF" {
+  script = Script { setup: with_a_burn, end: 8_000, stops: [Span { from: 4_000, to: 6_500 }] }
+  expect play(script).screen().contains("LAMP OFF was 1.5 s late")
+
+  (keys, top) = each(
+    (left, "Exposure 1 of 2, 2.0 s: base\nPress Space"),
+    (right, "The print is finished\nLAMP OFF\n"),
+  )
+  outcome = play(Script { ..script, presses: [Press { at: 7_500, keys }] })
+  expect outcome.screen().starts_with(top) and not outcome.screen().contains("late")
+}
+
 test "an OFF that's under half a second late doesn't say so" {
   outcome = play(stalled_base(each(6_000, 7_200, 7_450)))
   expect outcome.screen().starts_with("The print is finished\nLAMP OFF\n")

@@ -2,6 +2,7 @@
 // much time has passed.
 import ./plan { GapMs, Plan, burn_ms, dodge_ms }
 import ./strip { Strip }
+import ./timetable { Shading, last_end_ms }
 
 pub const lead_in_ms = 3_000
 
@@ -416,82 +417,19 @@ pub fn Run.skip(edit self) {
   (@exposure, @given_ms, @phase) = (@exposure + 1, 0, :ready)
 }
 
-// The dodge at `index` of the plan, and how much longer its area has to be shaded. In the gap
-// before that dodge, nothing is shaded yet, and `left_ms` is what's left of the gap.
-pub data Shading { index: Size, left_ms: Size, is_gap: Bool = false }
-
-// How long the first `count` dodges take, without their gaps.
-spec fn dodging_ms(plan: Plan, count: Int) -> Int {
-  plan.dodges[..count].sum(dodge => dodge_ms(plan.base.ms(), dodge.twelfths))
-}
-
-// When a dodge begins, from the start of the base. Each one before it has a gap after it.
-spec fn dodge_start_ms(plan: Plan, index: Int) -> Int {
-  dodging_ms(plan, index) + index * plan.gap_ms
-}
-
-spec fn dodge_end_ms(plan: Plan, index: Int) -> Int {
-  dodging_ms(plan, index + 1) + index * plan.gap_ms
-}
-
-spec fn last_end_ms(plan: Plan) -> Int {
-  if plan.dodges.is_empty() { 0 } else { dodge_end_ms(plan, plan.dodges.size - 1) }
-}
-
-// Returns the dodge that's due. They begin with the base exposure, and follow in the plan's order,
-// with a gap between each and the next.
+// Returns the dodge or the gap that's due.
 pub fn Run.shading(self) -> Shading? {
-  claim (result is not none)
-    == (@job is :print(plan) and @exposure == 0 and @given_ms < last_end_ms(plan))
-  claim if result is some(due) and @job is :print(plan) {
-    due.index < plan.dodges.size
-      and due.left_ms > 0
-      and if due.is_gap {
-        due.index > 0
-          and dodge_end_ms(plan, due.index - 1) <= @given_ms
-          and due.left_ms == dodge_start_ms(plan, due.index) - @given_ms
-      } else {
-        dodge_start_ms(plan, due.index) <= @given_ms
-          and due.left_ms == dodge_end_ms(plan, due.index) - @given_ms
-      }
-  }
-
-  // Whatever the gap, each area is shaded for the whole of its own time, and that's over before the
-  // lamp goes off.
-  claim if @job is :print(plan) and @exposure == 0 {
-    every index, dodge in plan.dodges {
-      start = dodge_start_ms(plan, index)
-      end = start + dodge_ms(plan.base.ms(), dodge.twelfths)
-      end <= plan.base.ms()
-        and (result is some(due) and due.index == index and not due.is_gap)
-          == (start <= @given_ms < end)
+  // Only a print's base exposure has any, and they follow the light that it has had.
+  claim result
+    == if @job is :print(plan) and @exposure == 0 {
+      timetable.due_at(plan, @given_ms)
+    } else {
+      none
     }
-  }
-
-  // With a gap of 0, each dodge begins the moment that the one before it ends.
-  claim if @job is :print(plan) and plan.gap_ms == 0 and result is some(due) {
-    not due.is_gap
-      and dodging_ms(plan, due.index) <= @given_ms
-      and due.left_ms == dodging_ms(plan, due.index + 1) - @given_ms
-  }
 
   // The lamp never goes off in the middle of a dodge or a gap.
   claim if result is some(due) { due.left_ms <= @left_ms() }
 
   :print(plan) = @job else return none
-  if @exposure > 0 { return none }
-  var end_ms = 0
-  for index, dodge in plan.dodges {
-    invariant end_ms == if index == 0 { 0 } else { dodge_end_ms(plan, index - 1) }
-
-    if index > 0 { end_ms += plan.gap_ms }
-    if @given_ms < end_ms {
-      return Shading { index, left_ms: end_ms - @given_ms, is_gap: true }
-    }
-
-    end_ms += dodge_ms(plan.base.ms(), dodge.twelfths)
-    if @given_ms < end_ms { return Shading { index, left_ms: end_ms - @given_ms } }
-  }
-
-  none
+  if @exposure == 0 { timetable.due_at(plan, @given_ms) } else { none }
 }

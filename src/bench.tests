@@ -11,10 +11,11 @@ import tasks
 import extra/term_ui as ui
 import extra/tui { Frame }
 import ./app { App }
-import ./backlog { Backlog }
 import ./emulator
+import ./order_record { OrderRecord }
 import ./run { last_part_ms, max_step_ms }
 import ./safelight { Ink }
+import ./turn_clock { TurnClock, clock_ms }
 import ./view
 
 pub data Bench { app: App = App.new(), session: ui.Session = ui.Session.new((80, 24)) }
@@ -67,15 +68,16 @@ pub fn Bench.wait(edit self, time: Duration) -> Text {
 // Lets time pass while the program can't run, and returns the screen that it then draws. It reads
 // any keys first, and they bring it up to date even if its timer isn't due.
 pub fn Bench.stop(edit self, time: Duration, keys: Str = "") -> Text {
-  Backlog.begin_write()
-  Backlog.end_write(backlog.clock_ms())
+  OrderRecord.begin_write()
+  OrderRecord.end_write(clock_ms())
+  TurnClock.end_turn()
   @move_clocks(time)
   @press(keys)
 }
 
 // Lets time pass while the terminal won't take the last frame, and returns the next one.
 pub fn Bench.freeze(edit self, time: Duration) -> Text {
-  Backlog.begin_write()
+  OrderRecord.begin_write()
   @move_clocks(time)
   @press("")
 }

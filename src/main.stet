@@ -9,8 +9,8 @@ import terminal
 import unix { Stderr }
 import extra/term_ui as ui
 import ./app { App }
-import ./backlog
 import ./darkness { is_dim_anywhere }
+import ./order_record
 import ./safelight
 import ./view
 
@@ -110,7 +110,7 @@ fn run_on_screen(edit app: App, folder: Path) -> ui.Ending {
   (ending, received) = with Stdout = DarkSwitches {} {
     terminal.full_screen(time_to_stop, screen => with ScreenIo = screen.io() {
       screen.set_exit_sequence(safelight.lights_out())
-      with ScreenIo = backlog.Watched {} {
+      with ScreenIo = order_record.Watched {} {
         with ScreenIo = safelight.Filtered {} {
           options = ui.Options { uses_mouse: false, uses_alt: false }
           ui.run(edit app, options, (edit draft, edit provider) => with ui.View = edit provider {

@@ -10,7 +10,8 @@ import tasks
 import extra/term_ui as ui
 import extra/tui { Dimension, Pane }
 import ./app { App }
-import ./backlog
+import ./order_record { LastOrder, OrderRecord, Watched }
+import ./turn_clock { Turn, TurnClock }
 import ./view
 
 pub data Span { from: Int, to: Int }
@@ -173,9 +174,9 @@ pub fn play(script: Script) -> Outcome {
   }
 
   var app = App.new()
-  with Device = device, backlog.Backlog = backlog.Frames.new() {
+  with Device = device, OrderRecord = LastOrder.new(), TurnClock = Turn.new() {
     with ScreenIo = FakeScreen { script } {
-      with ScreenIo = backlog.Watched {} {
+      with ScreenIo = Watched {} {
         options = ui.Options { uses_mouse: false, uses_alt: false }
         _ = tasks.cancel_when(
           () => ui.run(edit app, options, (edit draft, edit provider) => {

@@ -3,7 +3,7 @@
 import extra/term_ui as ui
 import extra/tui { Frame }
 import ./app { App, Entry, Question }
-import ./backlog { Backlog }
+import ./order_record { OrderRecord }
 import ./paint
 import ./plan_screen
 import ./run { Run }
@@ -12,6 +12,7 @@ import ./safelight { Ink }
 import ./seconds
 import ./shelf_screen
 import ./strip_screen
+import ./turn_clock { TurnClock, clock_ms }
 
 // How late a countdown's digits can be.
 const tick = 20ms
@@ -59,13 +60,13 @@ data Line { text: Text, ink: Ink }
 
 pub fn show(edit app: App, folder: Path) {
   // The app is told the clock's time, and is brought up to it before it gets a key.
-  claim before App.tick(_, now_ms, _) { last Backlog.time_of returned time and time == now_ms }
-  claim before Backlog.time_of(_, now_ms) { last backlog.clock_ms returned time and time == now_ms }
+  claim before App.tick(_, now_ms, _) { last TurnClock.time_of returned time and time == now_ms }
+  claim before TurnClock.time_of(_, now_ms) { last clock_ms returned time and time == now_ms }
   claim before App.handle(_, _, _) { App.tick.calls.size > App.handle.calls.size }
 
   // It's also told what the terminal had taken by then.
   claim before App.tick(_, now_ms, display) {
-    last Backlog.display(now_ms) returned answer and answer == display
+    last OrderRecord.display(now_ms) returned answer and answer == display
   }
 
   // Quitting uncovers the shell, so only the printer's answer may do it.
@@ -84,13 +85,13 @@ pub fn show(edit app: App, folder: Path) {
     catch_up(edit app)
   }
 
-  Backlog.note_drawn(app.order())
+  OrderRecord.note_drawn(app.order())
   ui.canvas((edit frame) => draw(edit frame, app))
 }
 
 fn catch_up(edit app: App) {
-  now_ms = Backlog.time_of(ui.elapsed(), backlog.clock_ms())
-  app.tick(now_ms, Backlog.display(now_ms))
+  now_ms = TurnClock.time_of(ui.elapsed(), clock_ms())
+  app.tick(now_ms, OrderRecord.display(now_ms))
 }
 
 fn draw(edit frame: Frame, app: App) {

@@ -3,8 +3,9 @@ import io
 import unicode
 import extra/tui { Event, Key }
 import ./editor { Editor, NewArea }
+import ./lamp { Off, Order, Taken }
 import ./plan { BaseMs, GapMs, Plan, max_base_ms, max_gap_ms, min_base_ms }
-import ./run { Display, Order, Run }
+import ./run { Run }
 import ./seconds
 import ./shelf
 import ./stops { max_stops }
@@ -59,7 +60,7 @@ pub type App {
   last_strip: Strip? = none,  // The last one that was finished.
   clock_ms: Int = 0,
 }
-  // No question can swallow the key that pauses a countdown, or cover OFF in its half second.
+  // No question can swallow the key that pauses a countdown, or cover OFF while it's held.
   claim if @mode is :running(run) and not run.is_waiting() { @question is none }
 
   // A question about a paused exposure is true for as long as it's up.
@@ -79,7 +80,7 @@ pub type App {
 
 spec fn is_at_plan(mode: Mode) -> Bool { mode is :planning | :typing(_) | :opening(_) }
 
-spec fn is_settling(mode: Mode) -> Bool { mode is :running(run) and run.is_settling() }
+spec fn is_holding_off(mode: Mode) -> Bool { mode is :running(run) and run.is_holding_off() }
 
 pub fn App.new() -> App { App {} }
 
@@ -106,44 +107,44 @@ pub fn App.order(self) -> Order? {
 }
 
 // Returns the run as it would be after some time. A claim can't call `advance`, since that edits.
-fn advanced(run: Run, ms: Size, display: Display) -> Run {
+fn advanced(run: Run, ms: Size, taken: Taken) -> Run {
   var later = run
-  later.advance(ms, display)
+  later.advance(ms, taken)
   later
 }
 
 // Brings a run up to the present. `now_ms` is from a clock that never goes back. A countdown
 // follows that clock and not the number of calls, so a slow terminal can't stretch it.
-pub fn App.tick(edit self, now_ms: Int, display: Display) {
+pub fn App.tick(edit self, now_ms: Int, taken: Taken) {
   // A run gets all of the time since the last tick, and gets it once.
   claim if old @mode is :running(run) {
-    @mode == :running(advanced(run, now_ms - old @clock_ms, display))
+    @mode == :running(advanced(run, now_ms - old @clock_ms, taken))
   } else {
     @mode == old @mode
   }
 
   // An exposure only begins to count once the terminal has taken LAMP ON, and then it's given no
   // more than the time since.
-  claim if old @mode is :running(was) and was.phase is not :exposing(:delivered) {
+  claim if old @mode is :running(was) and was.phase is not :exposing(:taken(_)) {
     @mode is :running(run)
-      and if was.phase is :exposing(_) and display.order is some(:on) {
+      and if was.phase is :exposing(_) and taken.order is some(:on) {
         was.left_ms() - (if run.exposure == was.exposure { run.left_ms() } else { 0 })
-          <= display.age_ms
+          <= taken.age_ms
       } else {
-        is_same_place(was, run) and run.phase is not :exposing(:delivered)
+        is_same_place(was, run) and run.phase is not :exposing(:taken(_))
       }
   }
 
-  // After LAMP ON comes OFF, and its half second only runs while the terminal shows it.
+  // After LAMP ON comes OFF, and its hold only runs once the terminal has taken it.
   claim if old @mode is :running(was) and was.phase is :exposing(_) {
-    @mode is :running(run) and run.phase is :exposing(_) | :stopped(500, _)
+    @mode is :running(run) and run.phase is :exposing(_) | :stopped(Off { hold_left_ms: 500, .. })
   }
 
-  claim if old @mode is :running(was) and was.phase is :stopped(had, _) {
+  claim if old @mode is :running(was) and was.phase is :stopped(earlier) {
     @mode is :running(run)
-      and run.phase is :stopped(left, _)
-      and had - left
-        <= if display.order is some(:off) { min(display.age_ms, now_ms - old @clock_ms) } else { 0 }
+      and run.phase is :stopped(later)
+      and earlier.hold_left_ms - later.hold_left_ms
+        <= if taken.order is some(:off) { min(taken.age_ms, now_ms - old @clock_ms) } else { 0 }
   }
 
   // The strip that's remembered only gives way to another that's finished.
@@ -154,7 +155,7 @@ pub fn App.tick(edit self, now_ms: Int, display: Display) {
   claim @editor == old @editor and @question == old @question and @has_quit == old @has_quit
 
   if edit @mode is :running(run) {
-    run.advance(now_ms - @clock_ms, display)
+    run.advance(now_ms - @clock_ms, taken)
     if not run.is_counting() { @notice.clear() }  // So that nothing covers OFF.
     if run.job is :strip(strip) and run.is_finished() { @last_strip = strip }
   }
@@ -184,12 +185,12 @@ pub fn App.handle(edit self, event: Event, folder: Path) {
 
   // No key changes anything while OFF is being held on the screen, except that Space begins the
   // half second again. So one that's held down starts nothing more.
-  claim if old @mode is :running(was) and was.phase is :stopped(left, off) and left > 0 {
+  claim if old @mode is :running(was) and was.phase is :stopped(off) and off.hold_left_ms > 0 {
     if event is :key(:char(' '), _) {
       self == App { ..old self, mode: @mode }
         and @mode is :running(run)
         and is_same_place(was, run)
-        and run.phase == :stopped(500, off)
+        and run.phase == :stopped(Off { ..off, hold_left_ms: 500 })
     } else {
       self == old self
     }
@@ -220,7 +221,7 @@ pub fn App.handle(edit self, event: Event, folder: Path) {
 
   // However the lamp's time is cut short, OFF is then held for half a second.
   claim if old @mode is :running(was) and was.phase is :exposing(_) {
-    @mode is :running(run) and run.phase is :exposing(_) | :stopped(500, _)
+    @mode is :running(run) and run.phase is :exposing(_) | :stopped(Off { hold_left_ms: 500, .. })
   }
 
   // Only Left and Right change which exposure is next, or how much of it is left. If they asked
@@ -347,8 +348,8 @@ pub fn App.handle(edit self, event: Event, folder: Path) {
     old @question is some(:quit) and event is :key(:char('y' | 'Y'), _)
   }
 
-  if edit @mode is :running(run) and run.is_settling() {
-    if event is :key(:char(' '), _) { run.settle_again() }
+  if edit @mode is :running(run) and run.is_holding_off() {
+    if event is :key(:char(' '), _) { run.restart_hold() }
     return
   }
 
@@ -366,7 +367,7 @@ pub fn App.handle(edit self, event: Event, folder: Path) {
 }
 
 fn App.press(edit self, key: Key, folder: Path) {
-  proved require not is_settling(@mode)
+  proved require not is_holding_off(@mode)
 
   @notice.clear()
   if @question.take() is some(question) {
@@ -388,7 +389,7 @@ fn App.press(edit self, key: Key, folder: Path) {
 
 // A stray key mustn't spoil a countdown.
 fn App.ask_to_quit(edit self) {
-  proved require not is_settling(@mode)
+  proved require not is_holding_off(@mode)
 
   if @is_counting() { @notice = "Pause before you quit." } else { @question = :quit }
 }
@@ -494,7 +495,7 @@ fn App.begin_strip(edit self) {
 }
 
 fn App.press_running(edit self, key: Key) {
-  proved require @question is none and not is_settling(@mode)
+  proved require @question is none and not is_holding_off(@mode)
 
   :running(run) = edit @mode else return
   match key {

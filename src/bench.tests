@@ -12,8 +12,8 @@ import extra/term_ui as ui
 import extra/tui { Frame }
 import ./app { App }
 import ./emulator
+import ./lamp { max_step_ms, tail_ms }
 import ./order_record { OrderRecord }
-import ./run { last_part_ms, max_step_ms }
 import ./safelight { Ink }
 import ./turn_clock { TurnClock, clock_ms }
 import ./view
@@ -46,7 +46,7 @@ pub fn Bench.marked_text(edit self) -> Text {
 }
 
 // Lets time pass, and returns the screen. The program runs just as a lead-in ends, and as often as
-// OFF's half second needs.
+// OFF's hold needs.
 pub fn Bench.wait(edit self, time: Duration) -> Text {
   if @app.mode is :running(run) and run.phase is :lead_in(left_ms) and left_ms < time.ms() {
     lead_in = Duration.from_ms(left_ms)
@@ -54,8 +54,8 @@ pub fn Bench.wait(edit self, time: Duration) -> Text {
     return @stop(time - lead_in)
   }
 
-  if @app.mode is :running(run) and run.phase is :stopped(left_ms, _) and left_ms > 0 {
-    step = Duration.from_ms(max(left_ms - last_part_ms, max_step_ms))
+  if @app.mode is :running(run) and run.phase is :stopped(off) and off.hold_left_ms > 0 {
+    step = Duration.from_ms(max(off.hold_left_ms - tail_ms, max_step_ms))
     if step < time {
       _ = @stop(step)
       return @wait(time - step)

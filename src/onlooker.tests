@@ -32,7 +32,7 @@ pub fn Onlooker.play(edit self, step: Step) -> Int {
   if @has_taken_lamp_on and step is :stop(ms) | :freeze(ms) { ms } else { 0 }
 }
 
-// Returns a step that brings the run nearer its end. Space has to wait for OFF's half second, which
+// Returns a step that brings the run nearer its end. Space has to wait for OFF's hold, which
 // it would otherwise begin again.
 pub fn Onlooker.finishing_step(self) -> Step {
   if @bench.app.mode is :running(run) and run.is_waiting() { :space } else { :stop(1_700) }

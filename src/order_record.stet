@@ -2,10 +2,10 @@
 // when a frame is written, or whether it ever is, so having drawn an order doesn't mean that the
 // printer has been told.
 import screen_io { ScreenIo }
-import ./run { Display, Order }
+import ./lamp { Order, Taken }
 import ./turn_clock { TurnClock, clock_ms }
 
-pub shared port OrderRecord = LastOrder { note_drawn, begin_write, end_write, display }
+pub shared port OrderRecord = LastOrder { note_drawn, begin_write, end_write, taken }
 
 default OrderRecord = LastOrder.new()
 
@@ -35,9 +35,9 @@ pub fn LastOrder.end_write(edit self, now_ms: Int) {
   @is_writing = false
 }
 
-pub fn LastOrder.display(self, now_ms: Int) -> Display {
-  taken_ms = @taken_ms else return Display { is_behind: @is_writing }
-  Display { order: @sent, age_ms: now_ms - taken_ms, is_behind: @is_writing }
+pub fn LastOrder.taken(self, now_ms: Int) -> Taken {
+  taken_ms = @taken_ms else return Taken { is_writing: @is_writing }
+  Taken { order: @sent, age_ms: now_ms - taken_ms, is_writing: @is_writing }
 }
 
 // Stands between the interface library and the real screen.

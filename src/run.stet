@@ -1,20 +1,12 @@
 // Making one print from a plan, or one test strip. There's no clock here, so the caller says how
 // much time has passed.
 import ./job { Job }
+import ./lamp { Off, Order, Taken, Uptake, hold_ms }
 import ./plan { Plan }
 import ./strip { Strip }
 import ./timetable { Shading, last_end_ms }
 
 pub const lead_in_ms = 3_000
-
-// No key does anything for this long after the terminal takes OFF. Otherwise one that's held, or
-// hit by reflex, could replace the order to switch off before it had been seen.
-pub const settle_ms = 500
-
-// Keys wait unread through a stall, and don't say when they were pressed. So this last part of the
-// half second takes several steps, however long they are, and those keys are read in between.
-pub const last_part_ms = 160
-pub const max_step_ms = 40
 
 // LAMP ON isn't ordered this late or later, since the printer is no longer ready for it.
 const too_late_ms = 500
@@ -22,30 +14,11 @@ const too_late_ms = 500
 // The printer is told of an OFF that's this late or later, since it may have spoiled the print.
 const late_off_ms = 500
 
-// What a screen can tell the printer to do with the lamp.
-pub type Order = lead_in | on | off
-
-// The order that the terminal has taken, and how long ago it took it. There's none while the
-// terminal is holding up a different one. `is_behind` says that it's holding up any frame, and no
-// keys are read meanwhile.
-pub data Display { order: Order? = none, age_ms: Size = 0, is_behind: Bool = false }
-
-// LAMP ON has been drawn, this long after it was due, or is known to have reached the terminal.
-pub type Delivery = drawn(late_ms: Size) | delivered
-
-// Why a countdown stopped. It's interrupted if a stall made it too late to order LAMP ON.
-pub type Cause = completed | paused | interrupted
-
-// An order to switch off, and whether the terminal has taken it. `past_end_ms` runs from the
-// exposure's planned end until then, so at a pause it's negative. It's none if the terminal never
-// took LAMP ON in time.
-pub data Off { cause: Cause, is_delivered: Bool = false, past_end_ms: Int? = none }
-
 pub type Phase =
-  | ready                         // Waiting, and the lamp hasn't just been on.
-  | lead_in(left_ms: Size)        // The lamp is about to go on.
-  | exposing(Delivery)            // The lamp should be on.
-  | stopped(settling: Size, Off)  // Waiting, with OFF on the screen.
+  | ready                   // Waiting, and the lamp hasn't just been on.
+  | lead_in(left_ms: Size)  // The lamp is about to go on.
+  | exposing(Uptake)        // LAMP ON has been ordered, and light counts once it's taken.
+  | stopped(Off)            // OFF has been ordered. It's held, and then it waits.
 
 // `exposure` is one past the last when the job is finished. `given_ms` is how much of that exposure
 // the paper has had.
@@ -62,11 +35,11 @@ pub type Run {
   claim if @exposure < @job.exposure_count() {
     @given_ms < @job.exposure_ms(@exposure)
   } else {
-    @exposure == @job.exposure_count() and @given_ms == 0 and @phase is :ready | :stopped(_, _)
+    @exposure == @job.exposure_count() and @given_ms == 0 and @phase is :ready | :stopped(_)
   }
 
-  // OFF's half second doesn't begin until the terminal has taken it.
-  claim if @phase is :stopped(settling, off) and not off.is_delivered { settling == 500 }
+  // OFF's hold doesn't begin until the terminal has taken it.
+  claim if @phase is :stopped(off) and off.uptake is :pending(_) { off.hold_left_ms == 500 }
 
 // How much light has been counted for a patch of the strip that's being made.
 spec fn Run.light_ms(self, strip: Strip, patch: Size) -> Int {
@@ -105,7 +78,7 @@ pub fn Run.is_finished(self) -> Bool {
 }
 
 pub fn Run.is_counting(self) -> Bool {
-  claim result == not (@phase is :ready | :stopped(_, _))
+  claim result == not (@phase is :ready | :stopped(_))
 
   @phase is :lead_in(_) | :exposing(_)
 }
@@ -116,24 +89,24 @@ pub fn Run.order(self) -> Order? {
     :lead_in(_) => :lead_in
     :exposing(_) => :on
     :ready if @given_ms == 0 and not @is_finished() => none
-    :ready | :stopped(_, _) => :off
+    :ready | :stopped(_) => :off
   }
 }
 
 // Returns how late OFF was, if the printer has to be told.
 pub fn Run.late_ms(self) -> Size? {
-  :stopped(_, off) = @phase else return none
-  ms = try off.past_end_ms
-  if ms >= late_off_ms { ms } else { none }
+  :stopped(off) = @phase else return none
+  ms = off.uptake.late_ms()
+  if off.was_lit and ms >= late_off_ms { ms } else { none }
 }
 
-pub fn Run.is_settling(self) -> Bool { @phase is :stopped(settling, _) and settling > 0 }
+pub fn Run.is_holding_off(self) -> Bool { @phase is :stopped(off) and off.hold_left_ms > 0 }
 
 // Returns whether the lamp is off, and the printer has had time to see that it should be.
 pub fn Run.is_waiting(self) -> Bool {
-  claim result == (@phase is :ready | :stopped(0, _))
+  claim result == (@phase is :ready | :stopped(Off { hold_left_ms: 0, .. }))
 
-  not @is_counting() and not @is_settling()
+  not @is_counting() and not @is_holding_off()
 }
 
 // Returns whether it's waiting in an exposure that has had part of its time.
@@ -166,75 +139,61 @@ pub fn Run.start(edit self) {
   @phase = :lead_in(lead_in_ms)
 }
 
-// Begins OFF's half second again.
-pub fn Run.settle_again(edit self) {
-  if @phase is :stopped(_, off) { @phase = :stopped(settle_ms, off) }
+pub fn Run.restart_hold(edit self) {
+  if @phase is :stopped(off) { @phase = :stopped(Off { ..off, hold_left_ms: hold_ms }) }
 }
 
 // Stops the countdown, and keeps its place.
 pub fn Run.pause(edit self) {
   claim @job == old @job and @exposure == old @exposure and @given_ms == old @given_ms
   claim not @is_counting()
-  claim if old @phase is :exposing(delivery) {
-    past_end_ms = if delivery is :delivered { some(-@left_ms()) } else { none }
-    @phase == :stopped(settle_ms, Off { cause: :paused, past_end_ms })
+  claim if old @phase is :exposing(:pending(_)) { @phase == :stopped(Off { cause: :paused }) }
+  claim if old @phase is :exposing(:taken(_)) {
+    @phase == :stopped(Off { cause: :paused, was_lit: true, uptake: :pending(-@left_ms()) })
   }
 
   claim if not old @is_counting() { self == old self }
 
   match @phase {
     :lead_in(_) => @phase = :ready
-    :exposing(:drawn(_)) => @phase = :stopped(settle_ms, Off { cause: :paused })
-    :exposing(:delivered) =>
-      @phase = :stopped(settle_ms, Off { cause: :paused, past_end_ms: -@left_ms() })
-    :ready | :stopped(_, _) => {}
+    :exposing(:pending(_)) => @phase = :stopped(Off { cause: :paused })
+    :exposing(:taken(_)) =>
+      @phase = :stopped(Off { cause: :paused, was_lit: true, uptake: :pending(-@left_ms()) })
+    :ready | :stopped(_) => {}
   }
 }
 
 // How much of a step of `advance` came after the terminal took LAMP ON, if it has.
-spec fn Run.lit_ms(self, ms: Int, display: Display) -> Int {
-  if @phase is :exposing(:delivered) { ms } else { min(display.age_ms, ms) }
+spec fn Run.lit_ms(self, ms: Int, taken: Taken) -> Int {
+  if @phase is :exposing(:taken(_)) { ms } else { min(taken.age_ms, ms) }
 }
 
 // Whether the terminal has taken LAMP ON by the end of that step, and less than half a second late.
-spec fn Run.is_lit(self, ms: Int, display: Display) -> Bool {
+spec fn Run.is_lit(self, ms: Int, taken: Taken) -> Bool {
   match @phase {
-    :exposing(:delivered) => true
-    :exposing(:drawn(late)) => display.order is some(:on) and late + ms - @lit_ms(ms, display) < 500
+    :exposing(:taken(_)) => true
+    :exposing(:pending(late)) => taken.order is some(:on) and late + ms - @lit_ms(ms, taken) < 500
     else => false
   }
 }
 
-// Returns the phase for a LAMP ON that's this late.
-fn ordered(late_ms: Size) -> Phase {
-  claim if late_ms < 500 {
-    result == :exposing(:drawn(late_ms))
+// Returns the phase for this LAMP ON, which is given up if it's too late.
+fn ordered(on: Uptake) -> Phase {
+  claim if on is :pending(late) | :taken(late) and late < 500 {
+    result == :exposing(on)
   } else {
-    result == :stopped(500, Off { cause: :interrupted })
+    result == :stopped(Off { cause: :interrupted, hold_left_ms: 500 })
   }
 
-  if late_ms < too_late_ms {
-    :exposing(:drawn(late_ms))
-  } else {
-    :stopped(settle_ms, Off { cause: :interrupted })
-  }
-}
-
-// Returns what's left of OFF's half second after a step.
-fn settled(left_ms: Size, ms: Size) -> Size {
-  max(max(left_ms - ms, min(left_ms, last_part_ms) - max_step_ms), 0)
-}
-
-fn Off.held_up(self, ms: Size) -> Off {
-  if @is_delivered { return self }
-  Off { ..self, past_end_ms: @past_end_ms.map(past => past + ms) }
+  if on.late_ms() < too_late_ms { :exposing(on) } else { :stopped(Off { cause: :interrupted }) }
 }
 
 // Lets some time pass. The printer sees nothing of it until afterward, so a step that ends a
-// lead-in gives the paper no light, however long it is. `display` is as of the step's end.
-pub fn Run.advance(edit self, ms: Size, display: Display) {
-  spec is_lit = old @is_lit(ms, display)
-  spec lit_ms = old @lit_ms(ms, display)
+// lead-in gives the paper no light, however long it is. `taken` is as of the step's end.
+pub fn Run.advance(edit self, ms: Size, taken: Taken) {
+  spec is_lit = old @is_lit(ms, taken)
+  spec lit_ms = old @lit_ms(ms, taken)
+  spec off_ms = if taken.order is some(:off) { min(taken.age_ms, ms) } else { 0 }
   claim @job == old @job
   claim if not is_lit { @exposure == old @exposure and @given_ms == old @given_ms }
 
@@ -243,24 +202,29 @@ pub fn Run.advance(edit self, ms: Size, display: Display) {
 
   // A lead-in runs out, and then LAMP ON is ordered. That gets later until the terminal takes it.
   claim if old @phase is :lead_in(left) {
-    @phase == if ms < left { :lead_in(left - ms) } else { ordered(ms - left) }
+    @phase == if ms < left { :lead_in(left - ms) } else { ordered(:pending(ms - left)) }
   }
 
-  claim if old @phase is :exposing(:drawn(late)) and not is_lit { @phase == ordered(late + ms) }
+  claim if old @phase is :exposing(:pending(late)) and not is_lit {
+    @phase == ordered(:pending(late + ms))
+  }
 
   // An exposure is used up, a millisecond for each that passes.
   claim if is_lit and lit_ms < old @left_ms() {
     @exposure == old @exposure
       and @given_ms == old @given_ms + lit_ms
-      and @phase is :exposing(:delivered)
+      and @phase is :exposing(:taken(_))
   }
 
   // Then it stops, and waits at the beginning of the next exposure.
   claim if is_lit and lit_ms >= old @left_ms() {
     @exposure == old @exposure + 1
       and @given_ms == 0
-      and @phase
-        == :stopped(settle_ms, Off { cause: :completed, past_end_ms: lit_ms - old @left_ms() })
+      and @phase == :stopped(Off {
+        cause: :completed,
+        was_lit: true,
+        uptake: :pending(lit_ms - old @left_ms()),
+      })
   }
 
   // A strip's patches gain just the time that the lamp is on while they're uncovered, and each ends
@@ -275,60 +239,52 @@ pub fn Run.advance(edit self, ms: Size, display: Display) {
   }
 
   // OFF stays up, and only time that has passed since the terminal took it counts toward its hold.
-  // That all counts, if the program keeps up and so does the terminal.
-  claim if old @phase is :stopped(settling, was) {
-    @phase is :stopped(left, off)
+  // That all counts, up to 40 ms a step, if the terminal is keeping up.
+  claim if old @phase is :stopped(was) {
+    @phase is :stopped(off)
       and off.cause == was.cause
-      and if display.order is some(:off) {
-        off.is_delivered
-          and settling - min(ms, display.age_ms) <= left <= settling
-          and (display.is_behind or left <= max(settling - min(min(ms, display.age_ms), 40), 0))
-      } else {
-        left == settling and off.is_delivered == was.is_delivered
-      }
+      and off.was_lit == was.was_lit
+      and was.hold_left_ms - off_ms <= off.hold_left_ms <= was.hold_left_ms
+      and (taken.is_writing or off.hold_left_ms <= max(was.hold_left_ms - min(off_ms, 40), 0))
   }
 
   // OFF gets later by all of the time until the terminal takes it, and by none after that.
-  claim if old @phase is :stopped(_, was) {
-    taken_ms = if display.order is some(:off) { min(display.age_ms, ms) } else { 0 }
-    @phase is :stopped(_, off)
-      and off.past_end_ms
-        == if was.past_end_ms is some(past) and not was.is_delivered {
-          some(past + ms - taken_ms)
-        } else {
-          was.past_end_ms
-        }
+  claim if old @phase is :stopped(was) {
+    @phase is :stopped(off) and match was.uptake {
+      :pending(late) if taken.order is some(:off) => off.uptake == :taken(late + ms - off_ms)
+      :pending(late) => off.uptake == :pending(late + ms)
+      :taken(_) => off.uptake == was.uptake
+    }
   }
 
-  // A stall leaves a tenth of a second to read the keys that were pressed in it.
-  claim if old @phase is :stopped(settling, _) and settling >= 140 {
-    @phase is :stopped(left, _) and left >= 100
+  // A stall leaves 100 ms of the hold to read the keys that were pressed in it. The stall is one
+  // step, which can use up 40 ms of the hold's last 160, so it has to begin with 100 + 40 to go.
+  claim if old @phase is :stopped(was) and was.hold_left_ms >= 140 {
+    @phase is :stopped(off) and off.hold_left_ms >= 100
   }
 
-  (is_shown, shown_ms) = (display.order == @order(), min(display.age_ms, ms))
   match @phase {
     :ready => {}
-    :stopped(settling, off) if not is_shown => @phase = :stopped(settling, off.held_up(ms))
-    :stopped(settling, off) => {
-      left = if display.is_behind { settling } else { settled(settling, shown_ms) }
-      @phase = :stopped(left, Off { ..off.held_up(ms - shown_ms), is_delivered: true })
-    }
     :lead_in(left) if ms < left => @phase = :lead_in(left - ms)
-    :lead_in(left) => @phase = ordered(ms - left)
-    :exposing(:delivered) => @expose(ms)
-    :exposing(:drawn(late)) if is_shown and late + ms - shown_ms < too_late_ms => @expose(shown_ms)
-    :exposing(:drawn(late)) => @phase = ordered(late + ms)
+    :lead_in(left) => @phase = ordered(:pending(ms - left))
+    :exposing(:taken(_)) => @expose(ms)
+    :exposing(on) => {
+      taken_ms = taken.part_of(ms, :on)
+      @phase = ordered(on.after(ms, taken_ms))
+      if @phase is :exposing(_) and taken_ms is some(on_ms) { @expose(on_ms) }
+    }
+    :stopped(off) => @phase = :stopped(off.after(ms, taken))
   }
 }
 
 fn Run.expose(edit self, ms: Size) {
-  proved require @phase is :exposing(_)
+  proved require @phase is :exposing(:taken(_))
 
   if ms < @left_ms() {
-    (@given_ms, @phase) = (@given_ms + ms, :exposing(:delivered))
+    @given_ms += ms
   } else {
-    off = Off { cause: :completed, past_end_ms: ms - @left_ms() }
-    (@exposure, @given_ms, @phase) = (@exposure + 1, 0, :stopped(settle_ms, off))
+    off = Off { cause: :completed, was_lit: true, uptake: :pending(ms - @left_ms()) }
+    (@exposure, @given_ms, @phase) = (@exposure + 1, 0, :stopped(off))
   }
 }
 

@@ -10,7 +10,7 @@ fn plan_of(base: BaseMs, dodges: [Strength], burns: [Strength]) -> Plan {
 }
 
 // Lets time pass on a terminal that takes each order at once.
-fn Run.pass(edit self, ms: Size) { @advance(ms, Display { order: @order(), age_ms: ms }) }
+fn Run.pass(edit self, ms: Size) { @advance(ms, Taken { order: @order(), age_ms: ms }) }
 
 test "dodges that don't fit are refused" {
   expect Run.new(plan_of(8_000, [12, 12, 12], [])) fails DodgesDontFit {}

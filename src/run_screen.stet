@@ -96,7 +96,7 @@ fn exposure_line(run: Run, columns: Size) -> Text {
   }
 
   planned = seconds.text(run.job.exposure_ms(run.exposure))
-  is_next = run.phase is :stopped(_, _) and run.given_ms == 0
+  is_next = run.phase is :stopped(_) and run.given_ms == 0
   (prefix, next) = if is_next { ("Next is exposure", "Next: ") } else { ("Exposure", "") }
   number = "{prefix} {run.exposure + 1} of {run.job.exposure_count()}, {planned} s"
   :print(plan) = run.job else return "{number}: test strip"
@@ -119,18 +119,16 @@ fn order_line(run: Run, columns: Size, has_digits: Bool) -> Text {
 // A lead-in's words change to fit, since "Switch the lamp on…" would be obeyed.
 fn order(run: Run, columns: Int) -> Text {
   claim (result == "LAMP ON") == (run.phase is :exposing(_))
-  claim if run.phase is :stopped(_, _) {
-    result.starts_with("LAMP OFF") or result.starts_with("OFF")
-  }
+  claim if run.phase is :stopped(_) { result.starts_with("LAMP OFF") or result.starts_with("OFF") }
 
   rest: Text = match run.phase {
     :lead_in(_) => return fitting(["Switch the lamp on in", "Wait: lamp on in", "Wait"], columns)
     :exposing(_) => return "LAMP ON"
-    :stopped(_, off) if off.cause is :interrupted =>
+    :stopped(off) if off.cause is :interrupted =>
       ": the lead-in was interrupted, with {seconds.text(run.left_ms())} s to go"
     _ if run.is_finished() => ""
     _ if run.given_ms > 0 => ": paused with {seconds.text(run.left_ms())} s to go"
-    :stopped(_, _) => ": press Space when you're ready"
+    :stopped(_) => ": press Space when you're ready"
     :ready => return "Press Space when you're ready"
   }
 
@@ -151,13 +149,13 @@ fn draw_countdown(edit frame: Frame, top: Int, rows: Int, run: Run) {
   claim digits.draw.calls.size == 1
   claim before digits.draw(text: drawn) {
     match run.phase {
-      :stopped(_, _) => drawn == "OFF"
+      :stopped(_) => drawn == "OFF"
       :exposing(_) => drawn == seconds.text(run.left_ms())
       :ready | :lead_in(_) => true
     }
   }
 
-  if run.is_finished() or run.phase is :stopped(_, _) {
+  if run.is_finished() or run.phase is :stopped(_) {
     return digits.draw(edit frame, top, rows, "OFF", "OFF", :faint)
   }
 

@@ -65,8 +65,8 @@ pub fn show(edit app: App, folder: Path) {
   claim before App.handle(_, _, _) { App.tick.calls.size > App.handle.calls.size }
 
   // It's also told what the terminal had taken by then.
-  claim before App.tick(_, now_ms, display) {
-    last OrderRecord.display(now_ms) returned answer and answer == display
+  claim before App.tick(_, now_ms, taken) {
+    last OrderRecord.taken(now_ms) returned answer and answer == taken
   }
 
   // Quitting uncovers the shell, so only the printer's answer may do it.
@@ -91,7 +91,7 @@ pub fn show(edit app: App, folder: Path) {
 
 fn catch_up(edit app: App) {
   now_ms = TurnClock.time_of(ui.elapsed(), clock_ms())
-  app.tick(now_ms, OrderRecord.display(now_ms))
+  app.tick(now_ms, OrderRecord.taken(now_ms))
 }
 
 fn draw(edit frame: Frame, app: App) {

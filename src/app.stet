@@ -71,15 +71,21 @@ pub type App {
   // No question about a saved plan comes up in a run, or over a strip.
   claim if @question is some(:replace_saved(_) | :drop_changes(_)) { is_at_plan(@mode) }
 
-  // A strip is remembered as soon as it's finished, and no other is ever read.
-  claim if @mode is :running(run) and run.job is :strip(strip) and run.is_finished() {
-    @last_strip == strip
+  claim is_remembered(@mode, @last_strip)
+
+// A strip is remembered as soon as it's finished, and no other is ever read.
+spec fn is_remembered(mode: Mode, last_strip: Strip?) -> Bool {
+  match mode {
+    :running(run) => if run.job is :strip(strip) and run.is_finished() { last_strip == strip }
+    :reading(reading) => last_strip == reading.strip
+    else => true
   }
+}
 
-  claim if @mode is :reading(reading) { @last_strip == reading.strip }
-
+// A helper that may lead to a question about a saved plan requires this, to keep App's claim.
 spec fn is_at_plan(mode: Mode) -> Bool { mode is :planning | :typing(_) | :opening(_) }
 
+// A helper that may lead to a question in a run rules this out, to keep App's claim.
 spec fn is_holding_off(mode: Mode) -> Bool { mode is :running(run) and run.is_holding_off() }
 
 pub fn App.new() -> App { App {} }
@@ -387,6 +393,13 @@ fn App.press(edit self, key: Key, folder: Path) {
   }
 }
 
+// A question is about the mode that it was asked in, so it never outlasts that.
+fn App.enter(edit self, take mode: Mode) {
+  proved require is_remembered(mode, @last_strip)
+
+  (@mode, @question) = (mode, none)
+}
+
 // A stray key mustn't spoil a countdown.
 fn App.ask_to_quit(edit self) {
   proved require not is_holding_off(@mode)
@@ -395,6 +408,7 @@ fn App.ask_to_quit(edit self) {
 }
 
 fn App.confirm(edit self, question: Question, folder: Path) {
+  // The question has been taken down, since its answer may make it untrue.
   proved require @question is none and not @is_counting()
   proved require if question is :replace_saved(_) { is_at_plan(@mode) }
 
@@ -409,7 +423,7 @@ fn App.confirm(edit self, question: Question, folder: Path) {
 }
 
 fn App.press_planning(edit self, key: Key, folder: Path) {
-  proved require @question is none and is_at_plan(@mode)
+  proved require @mode is :planning
 
   match key {
     :up => @editor.select_previous()
@@ -417,18 +431,18 @@ fn App.press_planning(edit self, key: Key, folder: Path) {
     :left | :char('-') => @adjust(is_longer: false)
     :right | :char('+' | '=') => @adjust(is_longer: true)
     :char('f') => @editor.next_increment()
-    :char('t') => @mode = :typing(Entry { field: :base_seconds })
-    :char('g') => @mode = :typing(Entry { field: :gap_seconds })
+    :char('t') => @enter(:typing(Entry { field: :base_seconds }))
+    :char('g') => @enter(:typing(Entry { field: :gap_seconds }))
     :char('d') => @ask_for_name(@editor.area_of_one_step(:dodge))
     :char('b') => @ask_for_name(@editor.area_of_one_step(:burn))
     :char('n') => if @editor.selected_area() is some(area) {
-      @mode = :typing(Entry { field: :area_name, text: area.name })
+      @enter(:typing(Entry { field: :area_name, text: area.name }))
     }
     :char('x') | :delete => @editor.remove()
     :char(' ') => @begin_run()
-    :char('e') => @mode = :setting_up
+    :char('e') => @enter(:setting_up)
     :char('r') => @begin_reading()
-    :char('s') => @mode = :typing(Entry { field: :plan_name, text: @original.name })
+    :char('s') => @enter(:typing(Entry { field: :plan_name, text: @original.name }))
     :char('o') => @list_saved(folder)
     :char('c') => @ask_to_switch(Original {})
     :char('q') => @ask_to_quit()
@@ -436,11 +450,7 @@ fn App.press_planning(edit self, key: Key, folder: Path) {
   }
 }
 
-fn App.ask_for_name(edit self, area: NewArea) {
-  proved require @question is none
-
-  @mode = :typing(Entry { field: :new_area(area) })
-}
+fn App.ask_for_name(edit self, area: NewArea) { @enter(:typing(Entry { field: :new_area(area) })) }
 
 fn App.adjust(edit self, is_longer: Bool) {
   @editor.adjust(is_longer) catch _ {
@@ -453,8 +463,6 @@ fn App.adjust(edit self, is_longer: Bool) {
 }
 
 fn App.begin_run(edit self) {
-  proved require @question is none
-
   run = Run(@editor.plan) catch _ {
     fits_without_gaps = Plan { ..@editor.plan, gap_ms: 0 }.overrun_ms() is none
     return @notice.add(
@@ -466,11 +474,11 @@ fn App.begin_run(edit self) {
     )
   }
 
-  @mode = :running(run)
+  @enter(:running(run))
 }
 
 fn App.press_setting_up(edit self, key: Key) {
-  proved require @question is none and @mode is :setting_up
+  proved require @mode is :setting_up
 
   match key {
     :left => if Count.of(@patch_count - 2) is some(fewer) { @patch_count = fewer }
@@ -478,29 +486,28 @@ fn App.press_setting_up(edit self, key: Key) {
     :char('f') => @editor.next_increment()
     :char('m') => @method = @method.other()
     :char(' ') => @begin_strip()
-    :escape => @mode = :planning
+    :escape => @enter(:planning)
     :char('q') => @ask_to_quit()
     else => {}
   }
 }
 
 fn App.begin_strip(edit self) {
-  proved require @question is none
-
   strip = Strip(@layout()) catch _ {
     return @notice.add("Not started. Change the patches, the step size, the method or the base.")
   }
 
-  @mode = :running(Run.of_strip(strip))
+  @enter(:running(Run.of_strip(strip)))
 }
 
 fn App.press_running(edit self, key: Key) {
+  // A key may start or move the run, which mustn't happen under a question.
   proved require @question is none and not is_holding_off(@mode)
 
   :running(run) = edit @mode else return
   match key {
     :char(' ') if run.is_finished() and run.job is :strip(_) => @begin_reading()
-    :char(' ') if run.is_finished() => @mode = :planning
+    :char(' ') if run.is_finished() => @enter(:planning)
     :char(' ') => run.start()
     :char('p') | :escape if run.is_counting() => run.pause()
     :escape if run.is_under_way() => @question = :abandon_run
@@ -516,24 +523,18 @@ fn App.press_running(edit self, key: Key) {
 }
 
 fn App.leave_run(edit self) {
-  proved require @question is none
-
   :running(run) = @mode else return
-  @mode = if run.job is :strip(_) and not run.is_finished() { :setting_up } else { :planning }
+  @enter(if run.job is :strip(_) and not run.is_finished() { :setting_up } else { :planning })
 }
 
 fn App.begin_reading(edit self) {
-  proved require @question is none
-
   strip =
     @last_strip else return @notice.add("There's no finished strip to read. Press e to make one.")
-  @mode = :reading(Reading { strip, selected: strip.patches.size / 2 })
+  @enter(:reading(Reading { strip, selected: strip.patches.size / 2 }))
 }
 
 // Space does nothing here, since the one that ended the run may still be held down.
 fn App.press_reading(edit self, key: Key) {
-  proved require @question is none
-
   :reading(reading) = edit @mode else return
   patch = reading.strip.patches[reading.selected]
   match key {
@@ -541,18 +542,16 @@ fn App.press_reading(edit self, key: Key) {
     :down => if reading.selected + 1 < reading.strip.patches.size { reading.selected += 1 }
     :enter => {
       @editor.replace_base(patch)
-      @mode = :planning
+      @enter(:planning)
     }
     :char('a') => @begin_area(patch.ms())
-    :escape => @mode = :planning
+    :escape => @enter(:planning)
     :char('q') => @ask_to_quit()
     else => {}
   }
 }
 
 fn App.begin_area(edit self, patch_ms: BaseMs) {
-  proved require @question is none
-
   area = @editor.area_lit_for(patch_ms) catch reason {
     return @notice.add(match reason {
       :too_close => "Not added: to the nearest twelfth of a stop, that patch is the base."
@@ -564,13 +563,11 @@ fn App.begin_area(edit self, patch_ms: BaseMs) {
 }
 
 fn App.press_typing(edit self, key: Key, folder: Path) {
-  proved require @question is none
-
   :typing(entry) = edit @mode else return
   match key {
     :char(char) => entry.text.push_char(char)
     :backspace => _ = entry.text.pop()
-    :escape => @mode = :planning
+    :escape => @enter(:planning)
     :enter => @submit(copy entry, folder)
     else => {}
   }
@@ -578,7 +575,7 @@ fn App.press_typing(edit self, key: Key, folder: Path) {
 
 // An entry that's refused stays open, to be corrected.
 fn App.submit(edit self, entry: Entry, folder: Path) {
-  proved require @question is none and is_at_plan(@mode)
+  proved require is_at_plan(@mode)
 
   text = unicode.trim(entry.text)
   match entry.field {
@@ -596,7 +593,7 @@ fn App.submit(edit self, entry: Entry, folder: Path) {
     :plan_name => return @save(text, folder, may_replace: false)
   }
 
-  @mode = :planning
+  @enter(:planning)
 }
 
 // Typing is hard in the dark, so an area doesn't have to be given a name.
@@ -608,7 +605,7 @@ fn App.spare_name(self) -> Text {
 }
 
 fn App.save(edit self, name: Str, folder: Path, may_replace: Bool) {
-  proved require @question is none and is_at_plan(@mode)
+  proved require is_at_plan(@mode)
 
   shelf.save(folder, name, @editor.plan, may_replace) catch e {
     match e {
@@ -622,51 +619,45 @@ fn App.save(edit self, name: Str, folder: Path, may_replace: Bool) {
   }
 
   @original = Original { name, plan: @editor.plan }
-  @mode = :planning
+  @enter(:planning)
   @notice = "Saved {name}."
 }
 
 fn App.list_saved(edit self, folder: Path) {
-  proved require @question is none
-
   names = shelf.names(folder) catch e { return @notice.add("Can't list the saved plans: {e}") }
   if names.is_empty() { return @notice.add("No plans have been saved yet.") }
 
   selected = names.find(@original.name) else 0
-  @mode = :opening(Listing { names, selected })
+  @enter(:opening(Listing { names, selected }))
 }
 
 fn App.press_opening(edit self, key: Key, folder: Path) {
-  proved require @question is none
-
   :opening(listing) = edit @mode else return
   match key {
     :up => if listing.selected > 0 { listing.selected -= 1 }
     :down => if listing.selected + 1 < listing.names.size { listing.selected += 1 }
     :enter | :char(' ') => @open(copy listing.names[listing.selected], folder)
-    :escape => @mode = :planning
+    :escape => @enter(:planning)
     :char('q') => @ask_to_quit()
     else => {}
   }
 }
 
 fn App.open(edit self, name: Str, folder: Path) {
-  proved require @question is none and is_at_plan(@mode)
+  proved require is_at_plan(@mode)
 
   plan = shelf.load(folder, name) catch e { return @notice.add("Can't open {name}: {e}") }
   @ask_to_switch(Original { name, plan })
 }
 
 fn App.ask_to_switch(edit self, next: Original) {
-  proved require @question is none and is_at_plan(@mode)
+  proved require is_at_plan(@mode)
 
   if @has_changes() { @question = :drop_changes(next) } else { @switch_to(next) }
 }
 
 fn App.switch_to(edit self, next: Original) {
-  proved require @question is none
-
   @editor.replace_plan(next.plan)
   @original = next
-  @mode = :planning
+  @enter(:planning)
 }

@@ -1,4 +1,6 @@
 // The state of the interface, and what each key does to it.
+part app/planning, app/typing, app/saving
+
 import io
 import unicode
 import extra/tui { Event, Key }
@@ -17,14 +19,6 @@ const fog_reminder = "Test this screen for fogging before you trust it: leave a 
 const base_range = "A base is from {min_base_ms / 1000} to {max_base_ms / 1000} seconds"
 const gap_range = "A gap is from 0 to {max_gap_ms / 1000} seconds"
 
-// What a line that's being typed is for.
-pub type Field = base_seconds | gap_seconds | new_area(NewArea) | area_name | plan_name
-
-pub data Entry { field: Field, text: Text = "" }
-
-// The names of the saved plans, to choose from.
-pub data Listing { names: List<Text>, selected: Size } where selected < names.size
-
 // A finished test strip, and the patch of it that's selected.
 pub data Reading { strip: Strip, selected: Size } where selected < strip.patches.size
 
@@ -35,9 +29,6 @@ pub type Mode =
   | setting_up  // A test strip, which `App.layout` returns.
   | running(Run)
   | reading(Reading)
-
-// A plan as it was saved or opened. A new one has no name.
-pub data Original { name: Text = "", plan: Plan = Plan.new() }
 
 // Something that only happens if the next key is y.
 pub type Question =
@@ -89,8 +80,6 @@ spec fn is_at_plan(mode: Mode) -> Bool { mode is :planning | :typing(_) | :openi
 spec fn is_holding_off(mode: Mode) -> Bool { mode is :running(run) and run.is_holding_off() }
 
 pub fn App.new() -> App { App {} }
-
-pub fn App.has_changes(self) -> Bool { @editor.plan != @original.plan }
 
 // Returns the test strip that's being set up, or that would be.
 pub fn App.layout(self) -> Layout {
@@ -422,46 +411,6 @@ fn App.confirm(edit self, question: Question, folder: Path) {
   }
 }
 
-fn App.press_planning(edit self, key: Key, folder: Path) {
-  proved require @mode is :planning
-
-  match key {
-    :up => @editor.select_previous()
-    :down => @editor.select_next()
-    :left | :char('-') => @adjust(is_longer: false)
-    :right | :char('+' | '=') => @adjust(is_longer: true)
-    :char('f') => @editor.next_increment()
-    :char('t') => @enter(:typing(Entry { field: :base_seconds }))
-    :char('g') => @enter(:typing(Entry { field: :gap_seconds }))
-    :char('d') => @ask_for_name(@editor.area_of_one_step(:dodge))
-    :char('b') => @ask_for_name(@editor.area_of_one_step(:burn))
-    :char('n') => if @editor.selected_area() is some(area) {
-      @enter(:typing(Entry { field: :area_name, text: area.name }))
-    }
-    :char('x') | :delete => @editor.remove()
-    :char(' ') => @begin_run()
-    :char('e') => @enter(:setting_up)
-    :char('r') => @begin_reading()
-    :char('s') => @enter(:typing(Entry { field: :plan_name, text: @original.name }))
-    :char('o') => @list_saved(folder)
-    :char('c') => @ask_to_switch(Original {})
-    :char('q') => @ask_to_quit()
-    else => {}
-  }
-}
-
-fn App.ask_for_name(edit self, area: NewArea) { @enter(:typing(Entry { field: :new_area(area) })) }
-
-fn App.adjust(edit self, is_longer: Bool) {
-  @editor.adjust(is_longer) catch _ {
-    @notice = if @editor.selected_area() is none {
-      "{base_range}, and within {max_stops} stops of the time that was typed."
-    } else {
-      "A dodge or a burn is from 1/12 to {max_stops} stops."
-    }
-  }
-}
-
 fn App.begin_run(edit self) {
   run = Run(@editor.plan) catch _ {
     fits_without_gaps = Plan { ..@editor.plan, gap_ms: 0 }.overrun_ms() is none
@@ -560,104 +509,4 @@ fn App.begin_area(edit self, patch_ms: BaseMs) {
   }
 
   @ask_for_name(area)
-}
-
-fn App.press_typing(edit self, key: Key, folder: Path) {
-  :typing(entry) = edit @mode else return
-  match key {
-    :char(char) => entry.text.push_char(char)
-    :backspace => _ = entry.text.pop()
-    :escape => @enter(:planning)
-    :enter => @submit(copy entry, folder)
-    else => {}
-  }
-}
-
-// An entry that's refused stays open, to be corrected.
-fn App.submit(edit self, entry: Entry, folder: Path) {
-  proved require is_at_plan(@mode)
-
-  text = unicode.trim(entry.text)
-  match entry.field {
-    :base_seconds => {
-      ms = seconds.parse(text).map(typed => BaseMs.of(typed)) else none
-      @editor.set_base(ms else return @notice.add("{base_range}, such as 12.5."))
-    }
-    :gap_seconds => {
-      ms = seconds.parse(text).map(typed => GapMs.of(typed)) else none
-      @editor.set_gap(ms else return @notice.add("{gap_range}, such as 1.5."))
-    }
-    :new_area(area) => @editor.add(area, if text.is_empty() { @spare_name() } else { text })
-    :area_name => if not text.is_empty() { @editor.rename(text) }
-    :plan_name if text.is_empty() => return @notice.add("A saved plan needs a name.")
-    :plan_name => return @save(text, folder, may_replace: false)
-  }
-
-  @enter(:planning)
-}
-
-// Typing is hard in the dark, so an area doesn't have to be given a name.
-fn App.spare_name(self) -> Text {
-  areas = @editor.plan.dodges + @editor.plan.burns
-  var number = 1
-  while areas.any(area => area.name == "area {number}") { number += 1 }
-  "area {number}"
-}
-
-fn App.save(edit self, name: Str, folder: Path, may_replace: Bool) {
-  proved require is_at_plan(@mode)
-
-  shelf.save(folder, name, @editor.plan, may_replace) catch e {
-    match e {
-      shelf.NameTaken(_) => @question = :replace_saved(name)
-      shelf.TooLarge(_) =>
-        @notice = "Not saved: it's too large, at over {shelf.max_file_bytes.with_commas()} bytes."
-      io.Error(problem) => @notice = "Not saved: {problem}"
-    }
-
-    return
-  }
-
-  @original = Original { name, plan: @editor.plan }
-  @enter(:planning)
-  @notice = "Saved {name}."
-}
-
-fn App.list_saved(edit self, folder: Path) {
-  names = shelf.names(folder) catch e { return @notice.add("Can't list the saved plans: {e}") }
-  if names.is_empty() { return @notice.add("No plans have been saved yet.") }
-
-  selected = names.find(@original.name) else 0
-  @enter(:opening(Listing { names, selected }))
-}
-
-fn App.press_opening(edit self, key: Key, folder: Path) {
-  :opening(listing) = edit @mode else return
-  match key {
-    :up => if listing.selected > 0 { listing.selected -= 1 }
-    :down => if listing.selected + 1 < listing.names.size { listing.selected += 1 }
-    :enter | :char(' ') => @open(copy listing.names[listing.selected], folder)
-    :escape => @enter(:planning)
-    :char('q') => @ask_to_quit()
-    else => {}
-  }
-}
-
-fn App.open(edit self, name: Str, folder: Path) {
-  proved require is_at_plan(@mode)
-
-  plan = shelf.load(folder, name) catch e { return @notice.add("Can't open {name}: {e}") }
-  @ask_to_switch(Original { name, plan })
-}
-
-fn App.ask_to_switch(edit self, next: Original) {
-  proved require is_at_plan(@mode)
-
-  if @has_changes() { @question = :drop_changes(next) } else { @switch_to(next) }
-}
-
-fn App.switch_to(edit self, next: Original) {
-  @editor.replace_plan(next.plan)
-  @original = next
-  @enter(:planning)
 }

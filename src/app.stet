@@ -1,5 +1,6 @@
 // The state of the interface, and what each key does to it.
-part app/planning, app/typing, app/saving
+
+part app/planning, app/typing, app/saving, app/running, app/strips
 
 import io
 import unicode
@@ -18,9 +19,6 @@ const fog_reminder = "Test this screen for fogging before you trust it: leave a 
 
 const base_range = "A base is from {min_base_ms / 1000} to {max_base_ms / 1000} seconds"
 const gap_range = "A gap is from 0 to {max_gap_ms / 1000} seconds"
-
-// A finished test strip, and the patch of it that's selected.
-pub data Reading { strip: Strip, selected: Size } where selected < strip.patches.size
 
 pub type Mode =
   | planning
@@ -80,88 +78,6 @@ spec fn is_at_plan(mode: Mode) -> Bool { mode is :planning | :typing(_) | :openi
 spec fn is_holding_off(mode: Mode) -> Bool { mode is :running(run) and run.is_holding_off() }
 
 pub fn App.new() -> App { App {} }
-
-// Returns the test strip that's being set up, or that would be.
-pub fn App.layout(self) -> Layout {
-  Layout {
-    base: @editor.plan.base,
-    increment: @editor.increment,
-    count: @patch_count,
-    method: @method,
-  }
-}
-
-pub fn App.is_counting(self) -> Bool {
-  claim result == (@mode is :running(run) and run.phase is :lead_in(_) | :exposing(_))
-
-  @mode is :running(run) and run.is_counting()
-}
-
-pub fn App.order(self) -> Order? {
-  if @mode is :running(run) { run.order() } else { none }
-}
-
-// Returns the run as it would be after some time. A claim can't call `advance`, since that edits.
-fn advanced(run: Run, ms: Size, taken: Taken) -> Run {
-  var later = run
-  later.advance(ms, taken)
-  later
-}
-
-// Brings a run up to the present. `now_ms` is from a clock that never goes back. A countdown
-// follows that clock and not the number of calls, so a slow terminal can't stretch it.
-pub fn App.tick(edit self, now_ms: Int, taken: Taken) {
-  // A run gets all of the time since the last tick, and gets it once.
-  claim if old @mode is :running(run) {
-    @mode == :running(advanced(run, now_ms - old @clock_ms, taken))
-  } else {
-    @mode == old @mode
-  }
-
-  // An exposure only begins to count once the terminal has taken LAMP ON, and then it's given no
-  // more than the time since.
-  claim if old @mode is :running(was) and was.phase is not :exposing(:taken(_)) {
-    @mode is :running(run)
-      and if was.phase is :exposing(_) and taken.order is some(:on) {
-        was.left_ms() - (if run.exposure == was.exposure { run.left_ms() } else { 0 })
-          <= taken.age_ms
-      } else {
-        is_same_place(was, run) and run.phase is not :exposing(:taken(_))
-      }
-  }
-
-  // After LAMP ON comes OFF, and its hold only runs once the terminal has taken it.
-  claim if old @mode is :running(was) and was.phase is :exposing(_) {
-    @mode is :running(run) and run.phase is :exposing(_) | :stopped(Off { hold_left_ms: 500, .. })
-  }
-
-  claim if old @mode is :running(was) and was.phase is :stopped(earlier) {
-    @mode is :running(run)
-      and run.phase is :stopped(later)
-      and earlier.hold_left_ms - later.hold_left_ms
-        <= if taken.order is some(:off) { min(taken.age_ms, now_ms - old @clock_ms) } else { 0 }
-  }
-
-  // The strip that's remembered only gives way to another that's finished.
-  claim @last_strip == old @last_strip
-    or @mode is :running(run) and run.job is :strip(_) and run.is_finished()
-
-  claim @clock_ms == now_ms
-  claim @editor == old @editor and @question == old @question and @has_quit == old @has_quit
-
-  if edit @mode is :running(run) {
-    run.advance(now_ms - @clock_ms, taken)
-    if not run.is_counting() { @notice.clear() }  // So that nothing covers OFF.
-    if run.job is :strip(strip) and run.is_finished() { @last_strip = strip }
-  }
-
-  @clock_ms = now_ms
-}
-
-// Whether two runs are just as far through the same job.
-spec fn is_same_place(a: Run, b: Run) -> Bool {
-  a.job == b.job and a.exposure == b.exposure and a.given_ms == b.given_ms
-}
 
 // `folder` is where plans are saved.
 pub fn App.handle(edit self, event: Event, folder: Path) {
@@ -409,104 +325,4 @@ fn App.confirm(edit self, question: Question, folder: Path) {
     :replace_saved(name) => @save(name, folder, may_replace: true)
     :drop_changes(next) => @switch_to(next)
   }
-}
-
-fn App.begin_run(edit self) {
-  run = Run(@editor.plan) catch _ {
-    fits_without_gaps = Plan { ..@editor.plan, gap_ms: 0 }.overrun_ms() is none
-    return @notice.add(
-      if fits_without_gaps {
-        "Not started. Shorten the gap, or weaken or remove a dodge."
-      } else {
-        "Not started. Weaken or remove a dodge: a longer base won't help."
-      }
-    )
-  }
-
-  @enter(:running(run))
-}
-
-fn App.press_setting_up(edit self, key: Key) {
-  proved require @mode is :setting_up
-
-  match key {
-    :left => if Count.of(@patch_count - 2) is some(fewer) { @patch_count = fewer }
-    :right => if Count.of(@patch_count + 2) is some(more) { @patch_count = more }
-    :char('f') => @editor.next_increment()
-    :char('m') => @method = @method.other()
-    :char(' ') => @begin_strip()
-    :escape => @enter(:planning)
-    :char('q') => @ask_to_quit()
-    else => {}
-  }
-}
-
-fn App.begin_strip(edit self) {
-  strip = Strip(@layout()) catch _ {
-    return @notice.add("Not started. Change the patches, the step size, the method or the base.")
-  }
-
-  @enter(:running(Run.of_strip(strip)))
-}
-
-fn App.press_running(edit self, key: Key) {
-  // A key may start or move the run, which mustn't happen under a question.
-  proved require @question is none and not is_holding_off(@mode)
-
-  :running(run) = edit @mode else return
-  match key {
-    :char(' ') if run.is_finished() and run.job is :strip(_) => @begin_reading()
-    :char(' ') if run.is_finished() => @enter(:planning)
-    :char(' ') => run.start()
-    :char('p') | :escape if run.is_counting() => run.pause()
-    :escape if run.is_under_way() => @question = :abandon_run
-    :escape => @leave_run()
-    :left | :right if run.job is :strip(_) => @notice = "Left and Right can't be used in a strip."
-    :left if run.is_paused() => @question = :begin_again(run.left_ms())
-    :left => run.go_back()
-    :right if run.is_paused() => @question = :skip_rest(run.left_ms())
-    :right => run.skip()
-    :char('q') => @ask_to_quit()
-    else => {}
-  }
-}
-
-fn App.leave_run(edit self) {
-  :running(run) = @mode else return
-  @enter(if run.job is :strip(_) and not run.is_finished() { :setting_up } else { :planning })
-}
-
-fn App.begin_reading(edit self) {
-  strip =
-    @last_strip else return @notice.add("There's no finished strip to read. Press e to make one.")
-  @enter(:reading(Reading { strip, selected: strip.patches.size / 2 }))
-}
-
-// Space does nothing here, since the one that ended the run may still be held down.
-fn App.press_reading(edit self, key: Key) {
-  :reading(reading) = edit @mode else return
-  patch = reading.strip.patches[reading.selected]
-  match key {
-    :up => if reading.selected > 0 { reading.selected -= 1 }
-    :down => if reading.selected + 1 < reading.strip.patches.size { reading.selected += 1 }
-    :enter => {
-      @editor.replace_base(patch)
-      @enter(:planning)
-    }
-    :char('a') => @begin_area(patch.ms())
-    :escape => @enter(:planning)
-    :char('q') => @ask_to_quit()
-    else => {}
-  }
-}
-
-fn App.begin_area(edit self, patch_ms: BaseMs) {
-  area = @editor.area_lit_for(patch_ms) catch reason {
-    return @notice.add(match reason {
-      :too_close => "Not added: to the nearest twelfth of a stop, that patch is the base."
-      :too_far => "Not added: that patch is over {max_stops} stops from the base."
-    })
-  }
-
-  @ask_for_name(area)
 }

@@ -60,16 +60,8 @@ pub type App {
   // No question about a saved plan comes up in a run, or over a strip.
   claim if @question is some(:replace_saved(_) | :drop_changes(_)) { is_at_plan(@mode) }
 
+  // A strip is remembered as soon as it's finished, and no other is ever read.
   claim is_remembered(@mode, @last_strip)
-
-// A strip is remembered as soon as it's finished, and no other is ever read.
-spec fn is_remembered(mode: Mode, last_strip: Strip?) -> Bool {
-  match mode {
-    :running(run) => if run.job is :strip(strip) and run.is_finished() { last_strip == strip }
-    :reading(reading) => last_strip == reading.strip
-    else => true
-  }
-}
 
 // A helper that may lead to a question about a saved plan requires this, to keep App's claim.
 spec fn is_at_plan(mode: Mode) -> Bool { mode is :planning | :typing(_) | :opening(_) }
@@ -77,22 +69,40 @@ spec fn is_at_plan(mode: Mode) -> Bool { mode is :planning | :typing(_) | :openi
 // A helper that may lead to a question in a run rules this out, to keep App's claim.
 spec fn is_holding_off(mode: Mode) -> Bool { mode is :running(run) and run.is_holding_off() }
 
+spec fn is_y(event: Event) -> Bool { event is :key(:char('y' | 'Y'), _) }
+
+// Whether this is that key with no modifier, and isn't the answer to a question.
+spec fn is_command(app: App, event: Event, key: Key) -> Bool {
+  app.question is none and event == :key(key, :plain)
+}
+
 pub fn App.new() -> App { App {} }
 
-// `folder` is where plans are saved.
+// Acts on a key or a paste. `folder` is where plans are saved.
+//
+// The claims list all that's promised of a key, by subject. Each is spelled out at the end of that
+// subject's part, where `before` and `after` are the app on either side of this call.
 pub fn App.handle(edit self, event: Event, folder: Path) {
-  // Only y, in answer to the question, replaces a saved plan.
-  claim if not (old @question is some(:replace_saved(_)) and event is :key(:char('y' | 'Y'), _)) {
-    io.save never called
-  }
-
+  // Saved plans, in app/saving.
   claim never uses files except [files.read, shelf.save]
-
-  // What's saved is the plan on the screen, and what's replaced is the one that the question named.
   claim before shelf.save(_, name, plan, may_replace) {
-    plan == old @editor.plan
-      and (not may_replace or old @question is some(:replace_saved(asked)) and asked == name)
+    may_save(old self, name, plan, may_replace)
   }
+
+  claim only_y_replaces_a_plan(old self, event)
+  claim before Editor.replace_plan(_, _) { may_drop_plan(old self, event) }
+
+  // The gap, in app/typing.
+  claim gap_only_changes_when_typed(old self, event, self)
+  claim typing_a_gap_changes_only_that(old self, self)
+
+  // Test strips, in app/strips. All that's claimed of a run holds for a strip too.
+  claim space_runs_a_strip_that_can_be_made(old self, event, self)
+  claim strip_keeps_its_place(old self, self)
+  claim strip_leads_to_setup_or_reading(old self, event, self)
+  claim last_strip_is_kept_for_r(old self, event, self)
+  claim enter_makes_the_patch_the_base(old self, event, self)
+  claim only_enter_changes_the_plan(old self, event, self)
 
   // No key changes anything while OFF is being held on the screen, except that Space begins the
   // half second again. So one that's held down starts nothing more.
@@ -158,11 +168,6 @@ pub fn App.handle(edit self, event: Event, folder: Path) {
     }
   }
 
-  // No key changes a strip's place.
-  claim if old @mode is :running(was) and was.job is :strip(_) and @mode is :running(run) {
-    is_same_place(was, run)
-  }
-
   // Any answer but y leaves a run as it was.
   claim if old @mode is :running(_) and old @question is not none {
     @mode == old @mode or event is :key(:char('y' | 'Y'), _)
@@ -181,33 +186,9 @@ pub fn App.handle(edit self, event: Event, folder: Path) {
       or old @question is not none and event is :key(:char('y' | 'Y'), _)
   }
 
-  // So is a plan with changes that aren't saved.
-  claim before Editor.replace_plan(_, _) {
-    old @editor.plan == old @original.plan
-      or old @question is some(:drop_changes(_)) and event is :key(:char('y' | 'Y'), _)
-  }
-
-  // The gap only changes when one is typed, or with the whole plan, so it never follows the base.
-  claim if @editor.plan.gap_ms != old @editor.plan.gap_ms {
-    old @mode is :typing(Entry { field: :gap_seconds, .. }) and event is :key(:enter, _)
-      or Editor.replace_plan called
-  }
-
-  // Typing a gap changes nothing else in the plan.
-  claim if old @mode is :typing(Entry { field: :gap_seconds, .. }) and old @question is none {
-    @editor.plan == Plan { ..old @editor.plan, gap_ms: @editor.plan.gap_ms }
-  }
-
   // Space goes from the plan to a run exactly when the dodges fit, with their gaps.
   claim if old @mode is :planning and old @question is none and event is :key(:char(' '), :plain) {
     (@mode is :running(_)) == (@editor.plan.overrun_ms() is none)
-  }
-
-  // It goes from a strip's setup to a run exactly when the strip can be made, whatever the dodges.
-  claim if old @mode is :setting_up
-      and old @question is none
-      and event is :key(:char(' '), :plain) {
-    (@mode is :running(_)) == old @layout().can_be_made()
   }
 
   // A run makes the plan or the strip that was on the screen, and begins at its beginning.
@@ -222,34 +203,6 @@ pub fn App.handle(edit self, event: Event, folder: Path) {
   }
 
   claim if old @mode is :running(was) and @mode is :running(run) { run.job == was.job }
-
-  // No key forgets the last finished strip, and r shows it.
-  claim @last_strip == old @last_strip
-  claim if old @mode is :planning and old @question is none and event is :key(:char('r'), :plain) {
-    (@mode is :reading(_)) == (@last_strip is not none)
-  }
-
-  // Enter makes the selected patch the base, and changes nothing else in the plan.
-  claim if old @mode is :reading(reading)
-      and old @question is none
-      and event is :key(:enter, :plain) {
-    @mode is :planning
-      and @editor.plan == Plan { ..old @editor.plan, base: reading.strip.patches[reading.selected] }
-  }
-
-  // No other key changes the plan while a strip is set up, run or read.
-  claim if not is_at_plan(old @mode) and @editor.plan != old @editor.plan {
-    old @mode is :reading(_) and old @question is none and event is :key(:enter, _)
-  }
-
-  // An unfinished strip is left for its setup, and Space goes from a finished one to its reading.
-  claim if old @mode is :running(was) and was.job is :strip(strip) {
-    if not was.is_finished() {
-      @mode is :running(_) | :setting_up
-    } else if was.is_waiting() and old @question is none and event is :key(:char(' '), :plain) {
-      @mode is :reading(reading) and reading.strip == strip
-    }
-  }
 
   // A key can't make the next tick lose or gain time.
   claim @clock_ms == old @clock_ms

@@ -66,3 +66,21 @@ fn App.switch_to(edit self, next: Original) {
   @original = next
   @enter(:planning)
 }
+
+// What App.handle promises about saved plans.
+
+// What's saved is the plan on the screen, and what's replaced is the one that the question named.
+spec fn may_save(app: App, name: Str, plan: Plan, may_replace: Bool) -> Bool {
+  plan == app.editor.plan
+    and (not may_replace or app.question is some(:replace_saved(asked)) and asked == name)
+}
+
+// Only y, in answer to that question, replaces a saved plan.
+spec fn only_y_replaces_a_plan(before: App, event: Event) -> Bool {
+  if not (before.question is some(:replace_saved(_)) and is_y(event)) { io.save never called }
+}
+
+// A plan with changes that aren't saved is only cleared, or swapped for another, after y.
+spec fn may_drop_plan(app: App, event: Event) -> Bool {
+  app.editor.plan == app.original.plan or app.question is some(:drop_changes(_)) and is_y(event)
+}

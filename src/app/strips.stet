@@ -71,3 +71,62 @@ fn App.begin_area(edit self, patch_ms: BaseMs) {
 
   @ask_for_name(area)
 }
+
+// Whether any finished strip that this mode shows is `last_strip`.
+spec fn is_remembered(mode: Mode, last_strip: Strip?) -> Bool {
+  match mode {
+    :running(run) => if run.job is :strip(strip) and run.is_finished() { last_strip == strip }
+    :reading(reading) => last_strip == reading.strip
+    else => true
+  }
+}
+
+// What App.handle promises about strips, from the setup through the run to the reading.
+
+// Space goes from the setup to a run exactly when the strip can be made, whatever the dodges.
+spec fn space_runs_a_strip_that_can_be_made(before: App, event: Event, after: App) -> Bool {
+  if before.mode is :setting_up and is_command(before, event, :char(' ')) {
+    (after.mode is :running(_)) == before.layout().can_be_made()
+  }
+}
+
+// No key changes a strip's place, not even those that `only_arrows_move_a_run` allows.
+spec fn strip_keeps_its_place(before: App, after: App) -> Bool {
+  if before.mode is :running(was) and was.job is :strip(_) and after.mode is :running(run) {
+    is_same_place(was, run)
+  }
+}
+
+// An unfinished strip is left for its setup, and Space goes from a finished one to its reading.
+spec fn strip_leads_to_setup_or_reading(before: App, event: Event, after: App) -> Bool {
+  if before.mode is :running(was) and was.job is :strip(strip) {
+    if not was.is_finished() {
+      after.mode is :running(_) | :setting_up
+    } else if was.is_waiting() and is_command(before, event, :char(' ')) {
+      after.mode is :reading(reading) and reading.strip == strip
+    }
+  }
+}
+
+// No key forgets the last finished strip, and r shows it.
+spec fn last_strip_is_kept_for_r(before: App, event: Event, after: App) -> Bool {
+  after.last_strip == before.last_strip
+    and if before.mode is :planning and is_command(before, event, :char('r')) {
+      (after.mode is :reading(_)) == (after.last_strip is not none)
+    }
+}
+
+// Enter makes the selected patch the base, and changes nothing else in the plan.
+spec fn enter_makes_the_patch_the_base(before: App, event: Event, after: App) -> Bool {
+  if before.mode is :reading(reading) and is_command(before, event, :enter) {
+    base = reading.strip.patches[reading.selected]
+    after.mode is :planning and after.editor.plan == Plan { ..before.editor.plan, base }
+  }
+}
+
+// No other key changes the plan while a strip is set up, run or read, or while a print is run.
+spec fn only_enter_changes_the_plan(before: App, event: Event, after: App) -> Bool {
+  if not is_at_plan(before.mode) and after.editor.plan != before.editor.plan {
+    before.mode is :reading(_) and before.question is none and event is :key(:enter, _)
+  }
+}

@@ -49,3 +49,20 @@ fn App.spare_name(self) -> Text {
   while areas.any(area => area.name == "area {number}") { number += 1 }
   "area {number}"
 }
+
+// What App.handle promises about the gap. That the gaps have to fit is among the promises of a run.
+
+// The gap only changes when one is typed, or with the whole plan, so it never follows the base.
+spec fn gap_only_changes_when_typed(before: App, event: Event, after: App) -> Bool {
+  if after.editor.plan.gap_ms != before.editor.plan.gap_ms {
+    before.mode is :typing(Entry { field: :gap_seconds, .. }) and event is :key(:enter, _)
+      or Editor.replace_plan called
+  }
+}
+
+// Typing a gap changes nothing else in the plan.
+spec fn typing_a_gap_changes_only_that(before: App, after: App) -> Bool {
+  if before.mode is :typing(Entry { field: :gap_seconds, .. }) and before.question is none {
+    after.editor.plan == Plan { ..before.editor.plan, gap_ms: after.editor.plan.gap_ms }
+  }
+}

@@ -96,7 +96,23 @@ pub fn App.handle(edit self, event: Event, folder: Path) {
   claim gap_only_changes_when_typed(old self, event, self)
   claim typing_a_gap_changes_only_that(old self, self)
 
-  // Test strips, in app/strips. All that's claimed of a run holds for a strip too.
+  // A run, in app/running.
+  claim space_runs_a_plan_that_fits(old self, event, self)
+  claim run_is_of_what_was_shown(old self, self)
+  claim run_keeps_its_job(old self, self)
+  claim only_space_starts_an_exposure(old self, event, self)
+  claim space_starts_a_waiting_exposure(old self, event, self)
+  claim only_a_pause_disturbs_a_countdown(old self, event, self)
+  claim off_follows_lamp_on(old self, self)
+  claim hold_ignores_keys(old self, event, self)
+  claim only_arrows_move_a_run(old self, event, self)
+  claim arrows_ask_in_a_paused_print(old self, event, self)
+  claim other_answers_leave_a_run(old self, event, self)
+  claim only_y_loses_a_paused_place(old self, event, self)
+  claim only_y_abandons_a_run(old self, event, self)
+  claim @clock_ms == old @clock_ms  // So a key can't make the next tick lose or gain time.
+
+  // Test strips, in app/strips. What's claimed of any run holds for a strip's too.
   claim space_runs_a_strip_that_can_be_made(old self, event, self)
   claim strip_keeps_its_place(old self, self)
   claim strip_leads_to_setup_or_reading(old self, event, self)
@@ -104,113 +120,8 @@ pub fn App.handle(edit self, event: Event, folder: Path) {
   claim enter_makes_the_patch_the_base(old self, event, self)
   claim only_enter_changes_the_plan(old self, event, self)
 
-  // No key changes anything while OFF is being held on the screen, except that Space begins the
-  // half second again. So one that's held down starts nothing more.
-  claim if old @mode is :running(was) and was.phase is :stopped(off) and off.hold_left_ms > 0 {
-    if event is :key(:char(' '), _) {
-      self == App { ..old self, mode: @mode }
-        and @mode is :running(run)
-        and is_same_place(was, run)
-        and run.phase == :stopped(Off { ..off, hold_left_ms: 500 })
-    } else {
-      self == old self
-    }
-  }
-
-  // Only Space starts an exposure. It's the one that was waiting, and it gets a whole lead-in.
-  claim if @is_counting() and not old @is_counting() {
-    event is :key(:char(' '), _)
-      and old @mode is :running(was)
-      and @mode is :running(run)
-      and is_same_place(was, run)
-      and run.phase == :lead_in(3_000)
-  }
-
-  // Space does start one that's waiting, unless it's the answer to a question.
-  claim if old @mode is :running(was) and was.is_waiting() and not was.is_finished() {
-    if event is :key(:char(' '), :plain) and old @question is none { @is_counting() }
-  }
-
-  // In a countdown, p and Esc pause it and keep its place, and no other key disturbs it.
-  claim if old @mode is :running(was) and was.is_counting() {
-    if event is :key(:char('p' | 'P') | :escape, :plain | :shift) {
-      @mode is :running(run) and is_same_place(was, run) and not run.is_counting()
-    } else {
-      @mode == old @mode
-    }
-  }
-
-  // However the lamp's time is cut short, OFF is then held for half a second.
-  claim if old @mode is :running(was) and was.phase is :exposing(_) {
-    @mode is :running(run) and run.phase is :exposing(_) | :stopped(Off { hold_left_ms: 500, .. })
-  }
-
-  // Only Left and Right change which exposure is next, or how much of it is left. If they asked
-  // first, y does just what the question said.
-  claim if old @mode is :running(was) and @mode is :running(run) and not is_same_place(was, run) {
-    run.given_ms == 0 and match old @question {
-      none => event is :key(:left | :right, _)
-      some(:begin_again(_)) => event is :key(:char('y' | 'Y'), _) and run.exposure == was.exposure
-      some(:skip_rest(_)) => event is :key(:char('y' | 'Y'), _) and run.exposure == was.exposure + 1
-      else => false
-    }
-  }
-
-  // In a print, they ask exactly when the waiting exposure has had part of its time, and say what
-  // it has left. In a strip, they ask nothing.
-  claim if old @mode is :running(was) and was.is_waiting() and old @question is none {
-    if was.job is :strip(_) {
-      if event is :key(:left | :right, _) { @question is none }
-    } else if event is :key(:left, :plain) {
-      @question == if was.given_ms > 0 { some(:begin_again(was.left_ms())) } else { none }
-    } else if event is :key(:right, :plain) {
-      @question == if was.given_ms > 0 { some(:skip_rest(was.left_ms())) } else { none }
-    }
-  }
-
-  // Any answer but y leaves a run as it was.
-  claim if old @mode is :running(_) and old @question is not none {
-    @mode == old @mode or event is :key(:char('y' | 'Y'), _)
-  }
-
-  // An exposure that has had part of its time only loses its place after y.
-  claim if old @mode is :running(was) and was.given_ms > 0 {
-    @mode is :running(run) and is_same_place(was, run)
-      or old @question is not none and event is :key(:char('y' | 'Y'), _)
-  }
-
-  // A print or a strip that's part of the way through is only left after y.
-  claim if old @mode is :running(was) and @mode is not :running(_) {
-    was.exposure == 0 and was.given_ms == 0
-      or was.exposure >= was.job.exposure_count()
-      or old @question is not none and event is :key(:char('y' | 'Y'), _)
-  }
-
-  // Space goes from the plan to a run exactly when the dodges fit, with their gaps.
-  claim if old @mode is :planning and old @question is none and event is :key(:char(' '), :plain) {
-    (@mode is :running(_)) == (@editor.plan.overrun_ms() is none)
-  }
-
-  // A run makes the plan or the strip that was on the screen, and begins at its beginning.
-  claim if old @mode is not :running(_) and @mode is :running(run) {
-    run.exposure == 0
-      and run.given_ms == 0
-      and if old @mode is :setting_up {
-        run.job is :strip(strip) and strip.layout == old @layout()
-      } else {
-        run.job == :print(old @editor.plan)
-      }
-  }
-
-  claim if old @mode is :running(was) and @mode is :running(run) { run.job == was.job }
-
-  // A key can't make the next tick lose or gain time.
-  claim @clock_ms == old @clock_ms
-
   // Only y, in answer to the question, ends the program and so brings the bright shell back.
-  claim if @has_quit and not old @has_quit {
-    old @question is some(:quit) and event is :key(:char('y' | 'Y'), _)
-  }
+  claim if @has_quit and not old @has_quit { old @question is some(:quit) and is_y(event) }
 
   if edit @mode is :running(run) and run.is_holding_off() {
     if event is :key(:char(' '), _) { run.restart_hold() }

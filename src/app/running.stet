@@ -83,10 +83,7 @@ pub fn App.tick(edit self, now_ms: Int, taken: Taken) {
   }
 
   // After LAMP ON comes OFF, and its hold only runs once the terminal has taken it.
-  claim if old @mode is :running(was) and was.phase is :exposing(_) {
-    @mode is :running(run) and run.phase is :exposing(_) | :stopped(Off { hold_left_ms: 500, .. })
-  }
-
+  claim off_follows_lamp_on(old self, self)
   claim if old @mode is :running(was) and was.phase is :stopped(earlier) {
     @mode is :running(run)
       and run.phase is :stopped(later)
@@ -113,4 +110,135 @@ pub fn App.tick(edit self, now_ms: Int, taken: Taken) {
 // Whether two runs are just as far through the same job.
 spec fn is_same_place(a: Run, b: Run) -> Bool {
   a.job == b.job and a.exposure == b.exposure and a.given_ms == b.given_ms
+}
+
+// What App.handle promises about a run, from its beginning to its end.
+
+// Space goes from the plan to a run exactly when the dodges fit, with their gaps.
+spec fn space_runs_a_plan_that_fits(before: App, event: Event, after: App) -> Bool {
+  if before.mode is :planning and is_command(before, event, :char(' ')) {
+    (after.mode is :running(_)) == (after.editor.plan.overrun_ms() is none)
+  }
+}
+
+// A run makes the plan or the strip that was on the screen, and begins at its beginning.
+spec fn run_is_of_what_was_shown(before: App, after: App) -> Bool {
+  if before.mode is not :running(_) and after.mode is :running(run) {
+    run.exposure == 0
+      and run.given_ms == 0
+      and if before.mode is :setting_up {
+        run.job is :strip(strip) and strip.layout == before.layout()
+      } else {
+        run.job == :print(before.editor.plan)
+      }
+  }
+}
+
+spec fn run_keeps_its_job(before: App, after: App) -> Bool {
+  if before.mode is :running(was) and after.mode is :running(run) { run.job == was.job }
+}
+
+// Only Space starts an exposure. It's the one that was waiting, and it gets a whole lead-in.
+spec fn only_space_starts_an_exposure(before: App, event: Event, after: App) -> Bool {
+  if after.is_counting() and not before.is_counting() {
+    event is :key(:char(' '), _)
+      and before.mode is :running(was)
+      and after.mode is :running(run)
+      and is_same_place(was, run)
+      and run.phase == :lead_in(3_000)
+  }
+}
+
+// The other way around: Space does start one that's waiting.
+spec fn space_starts_a_waiting_exposure(before: App, event: Event, after: App) -> Bool {
+  if before.mode is :running(was) and was.is_waiting() and not was.is_finished() {
+    if is_command(before, event, :char(' ')) { after.is_counting() }
+  }
+}
+
+// In a countdown, p and Esc pause it and keep its place, and no other key disturbs it.
+spec fn only_a_pause_disturbs_a_countdown(before: App, event: Event, after: App) -> Bool {
+  if before.mode is :running(was) and was.is_counting() {
+    if event is :key(:char('p' | 'P') | :escape, :plain | :shift) {
+      after.mode is :running(run) and is_same_place(was, run) and not run.is_counting()
+    } else {
+      after.mode == before.mode
+    }
+  }
+}
+
+// However the lamp's time ends, OFF comes next, with all of its hold to go. App.tick claims it too.
+spec fn off_follows_lamp_on(before: App, after: App) -> Bool {
+  if before.mode is :running(was) and was.phase is :exposing(_) {
+    after.mode is :running(run)
+      and run.phase is :exposing(_) | :stopped(Off { hold_left_ms: 500, .. })
+  }
+}
+
+// No key changes anything in OFF's hold, except that Space begins the hold again. So one that's
+// kept down starts nothing more.
+spec fn hold_ignores_keys(before: App, event: Event, after: App) -> Bool {
+  if before.mode is :running(was) and was.phase is :stopped(off) and off.hold_left_ms > 0 {
+    if event is :key(:char(' '), _) {
+      after == App { ..before, mode: after.mode }
+        and after.mode is :running(run)
+        and is_same_place(was, run)
+        and run.phase == :stopped(Off { ..off, hold_left_ms: 500 })
+    } else {
+      after == before
+    }
+  }
+}
+
+// Only Left and Right change which exposure is next, or how much of it is left. If they asked
+// first, y does just what the question said.
+spec fn only_arrows_move_a_run(before: App, event: Event, after: App) -> Bool {
+  if before.mode is :running(was) and after.mode is :running(run) and not is_same_place(was, run) {
+    run.given_ms == 0 and match before.question {
+      none => event is :key(:left | :right, _)
+      some(:begin_again(_)) => is_y(event) and run.exposure == was.exposure
+      some(:skip_rest(_)) => is_y(event) and run.exposure == was.exposure + 1
+      else => false
+    }
+  }
+}
+
+// In a print, they ask exactly when the waiting exposure has had part of its time, and say what it
+// has left. In a strip, they ask nothing.
+spec fn arrows_ask_in_a_paused_print(before: App, event: Event, after: App) -> Bool {
+  if before.mode is :running(was) and was.is_waiting() and before.question is none {
+    if was.job is :strip(_) {
+      if event is :key(:left | :right, _) { after.question is none }
+    } else if event is :key(:left, :plain) {
+      after.question == if was.given_ms > 0 { some(:begin_again(was.left_ms())) } else { none }
+    } else if event is :key(:right, :plain) {
+      after.question == if was.given_ms > 0 { some(:skip_rest(was.left_ms())) } else { none }
+    }
+  }
+}
+
+// Any answer but y leaves a run as it was, whatever the question.
+spec fn other_answers_leave_a_run(before: App, event: Event, after: App) -> Bool {
+  if before.mode is :running(_) and before.question is not none {
+    after.mode == before.mode or is_y(event)
+  }
+}
+
+// An exposure that has had part of its time only loses its place after y. This is the harm that the
+// promises about the arrows and about abandoning prevent. It overlaps them on purpose, and holds
+// for every key and modifier.
+spec fn only_y_loses_a_paused_place(before: App, event: Event, after: App) -> Bool {
+  if before.mode is :running(was) and was.given_ms > 0 {
+    after.mode is :running(run) and is_same_place(was, run)
+      or before.question is not none and is_y(event)
+  }
+}
+
+// A print or a strip that's part of the way through is only left after y, even between exposures.
+spec fn only_y_abandons_a_run(before: App, event: Event, after: App) -> Bool {
+  if before.mode is :running(was) and after.mode is not :running(_) {
+    was.exposure == 0 and was.given_ms == 0
+      or was.exposure >= was.job.exposure_count()
+      or before.question is not none and is_y(event)
+  }
 }

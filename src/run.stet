@@ -83,7 +83,7 @@ pub fn Run.is_counting(self) -> Bool {
   @phase is :lead_in(_) | :exposing(_)
 }
 
-// Returns the order that the run's screen gives.
+// Returns the order for the lamp. The screen gives it, and src/order_record follows its uptake.
 pub fn Run.order(self) -> Order? {
   match @phase {
     :lead_in(_) => :lead_in

@@ -40,7 +40,7 @@ pub fn draw(edit frame: Frame, run: Run) {
   }
 
   if top >= 1 {
-    line = order_line(run, frame.columns, has_digits: digit_rows > 0)
+    line = lamp_line(run, frame.columns, has_digits: digit_rows > 0)
     paint.centered(edit frame, min(top - 1, 1), line, lit_ink(run))
   }
 
@@ -50,7 +50,7 @@ pub fn draw(edit frame: Frame, run: Run) {
 
 // The task gets what the order and its countdown leave.
 fn draw_in_one_row(edit frame: Frame, run: Run) {
-  line = order_line(run, frame.columns, has_digits: false)
+  line = lamp_line(run, frame.columns, has_digits: false)
   room = frame.columns - line.size
   if not has_task(run) or room < min_task_columns {
     return paint.centered(edit frame, 0, line, lit_ink(run))
@@ -109,35 +109,48 @@ fn exposure_line(run: Run, columns: Size) -> Text {
   fitting(["{number}: {burn}", "{next}{burn}{time}", "{next}{burn}", burn], columns)
 }
 
-// A countdown that has no digits of its own goes at the end of this line.
-fn order_line(run: Run, columns: Size, has_digits: Bool) -> Text {
+// Returns the line that gives the lamp's order, or says that the run is ready if there's none. A
+// countdown that has no digits of its own goes at the end of it.
+fn lamp_line(run: Run, columns: Size, has_digits: Bool) -> Text {
   count = if run.is_counting() and not has_digits { " {countdown(run)}" } else { "" }
-  line = order(run, columns - count.size) + count
+  line = lamp_words(run, columns - count.size) + count
   if line.size + 2 <= columns { " {line} " } else { line }
 }
 
-// A lead-in's words change to fit, since "Switch the lamp on…" would be obeyed.
-fn order(run: Run, columns: Int) -> Text {
+// Puts `Run.order` into words. A lead-in's change to fit, since "Switch the lamp on…" would be
+// obeyed.
+fn lamp_words(run: Run, columns: Int) -> Text {
   claim (result == "LAMP ON") == (run.phase is :exposing(_))
   claim if run.phase is :stopped(_) { result.starts_with("LAMP OFF") or result.starts_with("OFF") }
 
-  rest: Text = match run.phase {
-    :lead_in(_) => return fitting(["Switch the lamp on in", "Wait: lamp on in", "Wait"], columns)
-    :exposing(_) => return "LAMP ON"
-    :stopped(off) if off.cause is :interrupted =>
-      ": the lead-in was interrupted, with {seconds.text(run.left_ms())} s to go"
-    _ if run.is_finished() => ""
-    _ if run.given_ms > 0 => ": paused with {seconds.text(run.left_ms())} s to go"
-    :stopped(_) => ": press Space when you're ready"
-    :ready => return "Press Space when you're ready"
+  match run.order() {
+    none => "Press Space when you're ready"
+    some(:lead_in) => fitting(["Switch the lamp on in", "Wait: lamp on in", "Wait"], columns)
+    some(:on) => "LAMP ON"
+    some(:off) => off_words(run, columns)
   }
+}
 
+// How late OFF was gets its room before the rest.
+fn off_words(run: Run, columns: Int) -> Text {
+  rest = off_detail(run)
   late_ms = run.late_ms() else return "LAMP OFF{rest}"
   late = "{seconds.text(late_ms)} s late"
   fitting(
     ["LAMP OFF was {late}{rest}", "LAMP OFF was {late}", "LAMP OFF {late}", "OFF {late}"],
     columns,
   )
+}
+
+// Returns what follows OFF, to say where the run has got to.
+fn off_detail(run: Run) -> Text {
+  if run.phase is :stopped(off) and off.cause is :interrupted {
+    return ": the lead-in was interrupted, with {seconds.text(run.left_ms())} s to go"
+  }
+
+  if run.is_finished() { return "" }
+  if run.given_ms > 0 { return ": paused with {seconds.text(run.left_ms())} s to go" }
+  ": press Space when you're ready"
 }
 
 fn countdown(run: Run) -> Text {

@@ -4,12 +4,11 @@ import extra/tui { Frame }
 import ./digits
 import ./paint
 import ./plan { Area }
+import ./room { Room }
 import ./run { Run }
 import ./safelight { Ink }
 import ./seconds
 import ./strip { Strip }
-
-const heading_rows = 3
 
 // The task is what the printer's hands have to do: a dodge, moving to the next, or covering a
 // strip's patches.
@@ -24,43 +23,58 @@ const min_task_columns = 13
 // A burn's name isn't cut shorter than this to make room for its time.
 const min_burn_columns = 40
 
+// How many rows each thing gets, from the top down. With none, the countdown and the task share the
+// lamp's row.
+data Rows { heading: Size, lamp: Size, blank: Size, countdown: Size, task: Size }
+
+// Returns the rows that the lamp's order has to have. Only a question comes before those.
+pub fn order_rows(run: Run) -> Size {
+  if run.order() is none { 0 } else { 1 }
+}
+
+fn share_rows(run: Run, rows: Size) -> Rows {
+  // Every row is used, and an order always gets one.
+  claim result.heading + result.lamp + result.blank + result.countdown + result.task == rows
+  claim if rows > 0 and run.order() is not none { result.lamp == 1 }
+
+  wanted_for_task = if rows >= min_rows_for_task_digits { task_rows } else { 1 }
+  var room = Room(rows)
+  order = room.give(order_rows(run))
+  task = room.give(if has_task(run) { wanted_for_task } else { 0 })
+  least_countdown = room.give(1)
+  lamp = order + room.give(1 - order)  // Words that aren't an order wait until now.
+  heading = room.give(1)
+  blank = room.give(1)
+  Rows { heading, lamp, blank, countdown: least_countdown + room.rows, task }
+}
+
 pub fn draw(edit frame: Frame, run: Run) {
-  has_order = run.order() is not none
-  if has_order and frame.rows == 1 { return draw_in_one_row(edit frame, run) }
-
-  is_roomy = frame.rows >= min_rows_for_task_digits
-  below = if not has_task(run) { 0 } else if is_roomy { task_rows } else { 1 }
-
-  // On a short screen the exposure's line gives way first. Then the countdown gives its row to the
-  // lamp's order, if there is one.
-  top = max(min(heading_rows, frame.rows - below - 1), if has_order { 1 } else { 0 })
-  digit_rows = frame.rows - top - below
-  if top >= 2 {
+  rows = share_rows(run, frame.rows)
+  if rows.heading > 0 {
     paint.centered(edit frame, 0, exposure_line(run, frame.columns), :text)
   }
 
-  if top >= 1 {
-    line = lamp_line(run, frame.columns, has_digits: digit_rows > 0)
-    paint.centered(edit frame, min(top - 1, 1), line, lit_ink(run))
+  if rows.lamp > 0 { draw_lamp_row(edit frame, run, rows) }
+  draw_countdown(edit frame, rows.heading + rows.lamp + rows.blank, rows.countdown, run)
+  if rows.task > 0 {
+    draw_task(edit frame, frame.rows - rows.task, run, is_roomy: rows.task > 1)
   }
-
-  draw_countdown(edit frame, top, digit_rows, run)
-  if has_task(run) { draw_task(edit frame, frame.rows - below, run, is_roomy) }
 }
 
-// The task gets what the order and its countdown leave.
-fn draw_in_one_row(edit frame: Frame, run: Run) {
-  line = lamp_line(run, frame.columns, has_digits: false)
-  room = frame.columns - line.size
-  if not has_task(run) or room < min_task_columns {
-    return paint.centered(edit frame, 0, line, lit_ink(run))
+// A task that has no row of its own gets what the lamp's line leaves of this one, if that's enough.
+fn draw_lamp_row(edit frame: Frame, run: Run, rows: Rows) {
+  row = rows.heading
+  line = lamp_line(run, frame.columns, has_digits: rows.countdown > 0)
+  spare = frame.columns - line.size
+  if rows.task > 0 or not has_task(run) or spare < min_task_columns {
+    return paint.centered(edit frame, row, line, lit_ink(run))
   }
 
-  var rest = Frame.new((room, 1))
+  var rest = Frame.new((spare, 1))
   paint.black(edit rest)
   draw_task(edit rest, 0, run, is_roomy: false)
-  paint.text(edit frame, 0, 0, line, lit_ink(run))
-  frame.put_frame(line.size, 0, rest)
+  paint.text(edit frame, 0, row, line, lit_ink(run))
+  frame.put_frame(line.size, row, rest)
 }
 
 // Returns the ink for a line that's marked while the lamp is on.

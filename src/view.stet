@@ -6,6 +6,7 @@ import ./app { App, Entry, Question }
 import ./order_record { OrderRecord }
 import ./paint
 import ./plan_screen
+import ./room { Room }
 import ./run { Run }
 import ./run_screen
 import ./safelight { Ink }
@@ -118,27 +119,43 @@ fn title(app: App) -> Text {
   if app.has_changes() { "{name} (not saved)" } else { name }
 }
 
+// Returns the messages, the prompt and the keys, as far as there's room. They get it in this order:
+// the prompt, the lamp's order, the messages, the least that the body needs, and the keys.
 fn footer_lines(app: App, columns: Size, rows: Size) -> List<Line> {
   // Nothing falls off the bottom of the screen.
   claim result.size <= rows
 
-  // What needs an answer gets its room first, then the lamp's order or the warning, and then the
-  // notice.
+  var room = Room(rows)
   prompt = prompt_lines(app, columns)
-  if prompt.size >= rows { return copy prompt.last_items(rows) }
+  var lines = copy prompt.last_items(room.give(prompt.size))
+  if room.rows == 0 { return lines }
 
-  // A notice takes no room from a countdown, and goes in the gap above the keys.
-  (notice, gap): (Str, Str) = if app.is_counting() { ("", app.notice) } else { (app.notice, "") }
-  messages = paragraph(warning(app) else "", columns, :marked) + paragraph(notice, columns, :text)
-  order_rows = if app.order() is none { 0 } else { 1 }
-  lines = messages.first_items(rows - prompt.size - order_rows) + prompt
-  if app.question is not none { return lines }
+  order_rows = room.give(if app.mode is :running(run) { run_screen.order_rows(run) } else { 0 })
+  messages = message_lines(app, columns)
+  lines = messages.first_items(room.give(messages.size)) + lines
+  if app.question is not none { return lines }  // It names its own keys.
 
-  keys = [Line { text: gap, ink: :text }] + key_lines(key_help(app), columns)
+  _ = room.give(least_body_rows(app) - order_rows)
+  help = help_lines(app, columns)
+  if help.size <= room.rows { lines + help } else { lines }
+}
 
-  // A strip's setup doesn't scroll, so its heading and all of its patches come before the keys.
-  body_rows = if app.mode is :setting_up { 1 + app.layout().count } else { min_body_rows }
-  if rows - lines.size - keys.size >= body_rows { lines + keys } else { lines }
+// A strip's setup doesn't scroll, so its heading and all of its patches come before the keys.
+fn least_body_rows(app: App) -> Size {
+  if app.mode is :setting_up { 1 + app.layout().count } else { min_body_rows }
+}
+
+// Returns the warning and then the notice. In a countdown, `help_lines` has the notice instead.
+fn message_lines(app: App, columns: Size) -> List<Line> {
+  lines = paragraph(warning(app) else "", columns, :marked)
+  if app.is_counting() { lines } else { lines + paragraph(app.notice, columns, :text) }
+}
+
+// Returns the keys, below a blank row. In a countdown the notice goes on that row, so that it takes
+// no room from the digits.
+fn help_lines(app: App, columns: Size) -> List<Line> {
+  above = Line { text: if app.is_counting() { app.notice } else { "" }, ink: :text }
+  [above] + key_lines(key_help(app), columns)
 }
 
 // Dodges play no part in a test strip, and nothing runs that has a warning.

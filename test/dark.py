@@ -1,102 +1,9 @@
 #!/usr/bin/env python3
-"""Runs the built program on a real terminal device, and checks every byte that it writes.
-
-The checker shares nothing with the program's filter. It takes the terminal's own colors to be
-bright, and refuses any sequence that it doesn't know.
-"""
-import fcntl, json, os, pty, re, select, signal, struct, termios, time
-
-TOKEN = re.compile(r"\x1b\[([0-?]*)([@-~])|\x1b\](.*?)\x1b\\|(.)", re.S)
-DIM = re.compile(r"0;31;40;38;5;(16|52|88);48;5;(16|52|88)")
-MODES = {"?7", "?2004", "?2026", "?1049"}
-LIGHTS_ON = "\x1b]110\x1b\\\x1b]111\x1b\\\x1b]112\x1b\\\x1b[0m\x1b[?25h\x1b[J"
-
-
-def check_dark(output):
-    """Checks that all that's drawn is dim.
-
-    From the first blackout on, so is anything that the runtime might print between two sequences.
-    """
-    is_dim, has_cursor, is_blacked_out = False, True, False
-    for token in TOKEN.finditer(output):
-        parameters, command, setting, char = token.groups()
-        where = repr(output[max(token.start() - 60, 0) : token.end()])
-        if setting is not None:
-            assert re.fullmatch(r"1[012];#(00|5f|87)0000", setting), where
-        elif command == "m":
-            is_dim = DIM.fullmatch(parameters) is not None
-        elif command in ("h", "l") and parameters == "?25":
-            has_cursor = command == "h"
-        elif command in ("h", "l"):
-            assert parameters in MODES, where
-        else:
-            assert is_dim and not has_cursor, where
-            assert command in "HJK@" if command else char in "\r\n█▀▄…" or " " <= char <= "~", where
-            is_blacked_out = is_blacked_out or command == "J"
-        assert not is_blacked_out or is_dim and not has_cursor, where
-
-
-class Darkroom:
-    def __init__(self, arguments=("plans",), expected="Base", **environment):
-        self.output = b""
-        self.pid, self.terminal = pty.fork()
-        if self.pid == 0:
-            os.symlink(os.ttyname(0), f"device-{os.getpid()}")
-            os.execve(os.environ["PROGRAM"], ["darkroom", *arguments], environment)
-        self.press("", expected)
-
-    def read(self):
-        assert select.select([self.terminal], [], [], 20)[0], self.output[-2000:]
-        try:
-            chunk = os.read(self.terminal, 1 << 16)
-        except OSError:
-            chunk = b""
-        self.output += chunk
-        return chunk
-
-    def press(self, keys, expected):
-        """Types the keys, and returns the time at which the text was drawn.
-
-        Only changed cells are sent, so each key is followed by Ctrl-L, which redraws them all.
-        """
-        start, deadline = len(self.output), time.monotonic() + 60
-        os.write(self.terminal, (keys and keys + "\x0c").encode())
-        while expected.encode() not in self.output[start:]:
-            assert self.read() and time.monotonic() < deadline, self.output[-2000:]
-        return time.monotonic()
-
-    def wait_out_off(self):
-        """No key works in OFF's half second, which begins once all of its frame has been taken."""
-        while select.select([self.terminal], [], [], 1)[0]:
-            assert self.read(), self.output[-2000:]
-
-    def resize(self, columns, rows):
-        fcntl.ioctl(self.terminal, termios.TIOCSWINSZ, struct.pack("HHHH", rows, columns, 0, 0))
-
-    def freeze(self, seconds):
-        """Makes the terminal take no output for a while. The program keeps running."""
-        device = os.open(f"device-{self.pid}", os.O_RDWR | os.O_NOCTTY)
-        termios.tcflow(device, termios.TCOOFF)
-        time.sleep(seconds)
-        termios.tcflow(device, termios.TCOON)
-        os.close(device)
-
-    def finish(self):
-        while self.read():
-            pass
-        return os.waitstatus_to_exitcode(os.waitpid(self.pid, 0)[1]), self.output.decode()
-
-    def quit(self):
-        self.press("\x03", "Put your paper away")
-        os.write(self.terminal, b"y")
-        code, output = self.finish()
-        assert code == 0 and output.endswith(LIGHTS_ON)
-        check_dark(output[: -len(LIGHTS_ON)])
-
-
-def write_plan(name, contents):
-    with open(f"plans/{name}.json", "w") as file:
-        file.write(contents)
+"""Checks that the built program writes nothing bright, in a print, at errors and at signals."""
+import json, os, signal, time
+from brightness import check_dark
+from driver import Darkroom
+from plan_files import write_largest_plan, write_plan
 
 
 def a_print_in_real_time():
@@ -170,10 +77,7 @@ def the_limit_on_a_file():
     os.mkdir("large")
     with open("large/a huge one.json", "w") as file:
         file.truncate(2_000_000_000)
-    burns = [{"name": "", "twelfths": 1}] * 399_000
-    plan = json.dumps({"base": {"start_ms": 1000}, "dodges": [], "burns": burns}, separators=",:")
-    with open("large/most burns.json", "w") as file:
-        file.write(plan.ljust(10_000_000))
+    write_largest_plan("most burns", base_ms=1000, dodges=0, folder="large")
 
     darkroom = Darkroom(["large"], TERM="xterm")
     darkroom.press("o\r", "too large")

@@ -1,10 +1,8 @@
 #!/usr/bin/env python3
-"""Runs a print with a gap on a real terminal device, and gives the largest plan a gap.
-
-As it quits, dark.py checks that every byte was dim.
-"""
-import json, os, time
-from dark import Darkroom, write_plan
+"""Runs a print with a gap on a real terminal device, and gives the largest plan a gap."""
+import time
+from driver import Darkroom
+from plan_files import MOST_AREAS, write_largest_plan
 
 darkroom = Darkroom(TERM="xterm")
 darkroom.press("t8\rdface\rdhand\rg2\rsabbey\r", "Saved")
@@ -20,9 +18,7 @@ for text, seconds in [("MOVE TO", 1.65), ("DODGE", 3.65), ("dodging", 5.3), ("OF
 darkroom.wait_out_off()
 darkroom.quit()
 
-dodges = [{"name": "", "twelfths": 1}] * 399_000
-plan = {"base": {"start_ms": 9_999_000}, "dodges": dodges, "burns": [], "gap_ms": 10_000}
-write_plan("largest", json.dumps(plan, separators=",:").ljust(10_000_000))
+write_largest_plan("largest", base_ms=9_999_000, dodges=MOST_AREAS, gap_ms=10_000)
 
 darkroom = Darkroom(TERM="xterm")
 darkroom.press("o\x1b[B\r", "Gap 10.0 s")

@@ -1,11 +1,11 @@
 #!/usr/bin/env python3
 """Freezes a real terminal device and stops the built program, and checks the lamp's orders.
 
-A busy machine can only make an order late, so the simulated tests check the exact times. As each
-case quits, dark.py checks that every byte was dim.
+A busy machine can only make an order late, so the simulated tests check the exact times.
 """
 import multiprocessing, os, re, select, signal, termios, time
-from dark import TOKEN, Darkroom
+from brightness import TOKEN
+from driver import Darkroom
 
 FRAME_END = b"\x1b[?2026l"
 

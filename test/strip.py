@@ -1,15 +1,10 @@
 #!/usr/bin/env python3
-"""Makes and reads a test strip on a real terminal device, with the largest plan open.
+"""Makes and reads a test strip on a real terminal device, with the largest plan open."""
+import time
+from driver import Darkroom
+from plan_files import MOST_AREAS, write_largest_plan
 
-As it quits, dark.py checks that every byte was dim.
-"""
-import json, os, time
-from dark import Darkroom, write_plan
-
-os.mkdir("plans")
-areas = [{"name": "", "twelfths": 1}] * 199_500
-plan = {"base": {"start_ms": 2000}, "dodges": areas, "burns": areas}
-write_plan("largest", json.dumps(plan, separators=",:").ljust(10_000_000))
+write_largest_plan("largest", base_ms=2000, dodges=MOST_AREAS // 2)
 
 darkroom = Darkroom(TERM="xterm")
 darkroom.press("o\r", "row 1 of 399001")

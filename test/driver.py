@@ -2,7 +2,7 @@
 
 Whenever a script quits the program, every byte that it wrote is checked for brightness.
 """
-import fcntl, os, pty, select, struct, termios, time
+import fcntl, os, pty, select, signal, struct, termios, time
 from brightness import LIGHTS_ON, check_dark
 
 
@@ -43,13 +43,24 @@ class Darkroom:
     def resize(self, columns, rows):
         fcntl.ioctl(self.terminal, termios.TIOCSWINSZ, struct.pack("HHHH", rows, columns, 0, 0))
 
-    def freeze(self, seconds):
-        """Makes the terminal take no output for a while. The program keeps running."""
+    def freeze(self):
+        """Makes the terminal take no output until `thaw`. The program keeps running."""
+        self._set_flow(termios.TCOOFF)
+
+    def thaw(self):
+        self._set_flow(termios.TCOON)
+
+    def _set_flow(self, action):
         device = os.open(f"device-{self.pid}", os.O_RDWR | os.O_NOCTTY)
-        termios.tcflow(device, termios.TCOOFF)
-        time.sleep(seconds)
-        termios.tcflow(device, termios.TCOON)
+        termios.tcflow(device, action)
         os.close(device)
+
+    def stop(self):
+        """Keeps the program from running until `resume`."""
+        os.kill(self.pid, signal.SIGSTOP)
+
+    def resume(self):
+        os.kill(self.pid, signal.SIGCONT)
 
     def finish(self):
         while self.read():

@@ -24,6 +24,23 @@ test "a print is counted down, one exposure for each press of Space" {
   expect bench.press(" ").contains("Burn sky +2 48.0")
 }
 
+test "the first print in README.md runs as shown" {
+  var bench = Bench {}
+  expect bench.press("t16\rdface\r++bsky\r++")
+    .contains("stops seconds\nBase 0 16.0\nDodge face -1 8.0\nBurn sky +1 16.0")
+  expect bench.press(" ").contains("Exposure 1 of 2, 16.0 s: base")
+  expect bench.press(" ").contains("Switch the lamp on in")
+  lit = bench.wait(3s)
+  expect lit.contains("LAMP ON") and lit.contains("DODGE 8.0 s: face")
+  expect bench.wait(8s).contains("No more dodging")
+  expect bench.wait(8s).contains("Next is exposure 2 of 2, 16.0 s: burn sky\nLAMP OFF")
+  _ = bench.wait(5s)
+  expect bench.expose(16s).contains("The print is finished\nLAMP OFF")
+  expect bench.press(" ").contains("Base 0 16.0")
+  _ = bench.press("qy")
+  expect bench.session.has_quit()
+}
+
 test "each burn is counted down under its own name, for the time that the plan showed" {
   var bench = Bench {}
   expect bench.press("t8\rbsky\r+++++bedge\rbroad\r++")

@@ -164,7 +164,7 @@ test "a late OFF leaves the next exposure as it was" {
 }
 
 test "a pause's OFF is only late if it comes after the exposure would have ended" {
-  // The digits don't change between the freeze and the key, so it's OFF that's held up.
+  // The digits don't change between the freeze and the key, so it's OFF's frame that waits.
   (until, line) = each((7_400, "LAMP OFF"), (9_500, "LAMP OFF was 2.5 s late"))
   outcome = play(Script {
     setup: "t4\r  ",
